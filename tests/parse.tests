@@ -1,0 +1,58 @@
+import langtag { ParseError, Problem, parse }
+
+test "each piece is classified by its length, characters and position" {
+  tag = parse("sl-Latn-IT-rozaj-1994")
+  expect tag.language == "sl" and tag.script == "Latn" and tag.region == "IT"
+  expect tag.variants == ["rozaj", "1994"]
+
+  expect parse("es-419").region == "419" and parse("es-419").script is none
+  expect parse("zh-Hant").region is none
+  expect parse("zh-yue-HK").language == "zh-yue"
+}
+
+fn spelling(text: Str) -> Text { "{parse(text)}" }
+
+test spelling {
+  "EN"             => "en"
+  "zH-hANT-tw"     => "zh-Hant-TW"
+  "ZH-CMN-HANS-CN" => "zh-cmn-Hans-CN"
+  "de-ch-1901"     => "de-CH-1901"
+  "SL-ROZAJ-BISKE" => "sl-rozaj-biske"
+  "pt_br"          => "pt-BR"
+  "English-latn"   => "english-Latn"
+}
+
+fn refusal(text: Str) -> (Problem, Text, Int)? {
+  _ = parse(text) catch e { return (e.problem, e.piece, e.index) }
+  none
+}
+
+test refusal {
+  ""                    => (:empty, "", 0)
+  "en-"                 => (:empty, "", 1)
+  "en--US"              => (:empty, "", 1)
+  " en"                 => (:bad_character, " en", 0)
+  "en-ÜS"               => (:bad_character, "ÜS", 1)
+  "en_US.UTF-8"         => (:bad_character, "US.UTF", 1)
+  "en-abcdefghi"        => (:too_long, "abcdefghi", 1)
+  "Hant-zh"             => (:not_a_language, "Hant", 0)
+  "419"                 => (:not_a_language, "419", 0)
+  "a-DE"                => (:not_a_language, "a", 0)
+  "en-12"               => (:unrecognized, "12", 1)
+  "en-a1b2"             => (:unrecognized, "a1b2", 1)
+  "english-usa"         => (:unrecognized, "usa", 1)
+  "zh-yue-cmn"          => (:repeated(:extended_language), "cmn", 2)
+  "zh-Hant-TW-Hans"     => (:repeated(:script), "Hans", 3)
+  "de-419-DE"           => (:repeated(:region), "DE", 2)
+  "sl-rozaj-1994-ROZAJ" => (:repeated(:variant), "ROZAJ", 3)
+  "zh-Hant-yue"         => (:out_of_order(:extended_language), "yue", 2)
+  "zh-TW-Hant"          => (:out_of_order(:script), "Hant", 2)
+  "de-1901-CH"          => (:out_of_order(:region), "CH", 2)
+  "zh-TW-Hant-?"        => (:out_of_order(:script), "Hant", 2)
+}
+
+test "an error names the piece and says what's wrong with it" {
+  error = ParseError { problem: :out_of_order(:script), piece: "Hant", index: 2 }
+  expect "{error}"
+    == `piece 3 of the language tag, "Hant", is out of order, since the script comes earlier`
+}
