@@ -9,24 +9,40 @@ must only panic explicitly
 
 // A well-formed language tag, in canonical spelling. `"{tag}"` writes it out.
 pub type Tag {
-  // In lower case. An extended language is part of it, as in "zh-yue".
-  pub readonly language: Text,
+  // In lower case. An extended language is part of it, as in "zh-yue". A tag that's all private,
+  // such as x-pirate, has none.
+  pub readonly language: Text? = none,
   // In title case, as in "Hant".
   pub readonly script: Text? = none,
   // In upper case, as in "TW" or "419".
   pub readonly region: Text? = none,
   // In lower case, and in the order that they were written.
   pub readonly variants: List<Text> = [],
+  // In lower case, and sorted by key.
+  pub readonly extensions: List<Extension> = [],
+  // The pieces after the marker x, in lower case.
+  pub readonly private_use: List<Text> = [],
 }
+
+// In en-u-ca-gregory, the key is "u" and the pieces are "ca" and "gregory".
+pub data Extension { key: Text, pieces: List<Text> }
 
 Tag is Equal
 
 Tag is Shown {
   fn text(self) -> Text {
-    var pieces: List<Text> = [@language]
+    var pieces = List<Text>()
+    if @language is some(language) { pieces.push(language) }
     if @script is some(script) { pieces.push(script) }
     if @region is some(region) { pieces.push(region) }
     pieces.extend(@variants)
+    for extension in @extensions {
+      pieces.push(extension.key)
+      pieces.extend(extension.pieces)
+    }
+
+    if not @private_use.is_empty() { pieces.push(private_marker) }
+    pieces.extend(@private_use)
     pieces.join("-")
   }
 }

@@ -3,6 +3,7 @@
 part of langtag
 
 const max_piece_size = 8
+const private_marker = "x"
 
 // The kinds of piece, in the order that a tag has them.
 pub table Kind      | label: Str {
@@ -11,14 +12,16 @@ pub table Kind      | label: Str {
   script            | "script"
   region            | "region"
   variant           | "variant"
+  extension         | "extension"
 }
 
 pub type Problem =
   | empty
-  | bad_character   // It has something other than ASCII letters and digits.
-  | too_long        // It has more than eight characters.
-  | not_a_language  // It's the first piece, where the language belongs.
-  | unrecognized    // No kind of piece has its shape.
+  | bad_character    // It has something other than ASCII letters and digits.
+  | too_long         // It has more than eight characters.
+  | not_a_language   // It's the first piece, where the language belongs.
+  | unrecognized     // No kind of piece has its shape.
+  | nothing_follows  // It's an extension's key or the marker x, with no pieces of its own.
   | repeated(Kind)
   | out_of_order(Kind)
 
@@ -33,6 +36,7 @@ ParseError is Shown {
       :too_long => "is longer than {max_piece_size} characters"
       :not_a_language => "isn't a language"
       :unrecognized => "isn't a script, a region or a variant"
+      :nothing_follows => "needs a piece of its own after it"
       :repeated(kind) => "is a repeated {kind.label}"
       :out_of_order(kind) => "is out of order, since the {kind.label} comes earlier"
     }
@@ -46,6 +50,10 @@ data Fault { problem: Problem, index: Size }
 
 // Reads a tag in any case. An underscore counts as a hyphen, as in the file name en_US.
 pub fn parse(text: Str) -> Tag fails ParseError {
+  claim if succeeds {
+    result.extensions.is_sorted_by(extension => extension.key[..])
+  }
+
   read_tag(pieces_of(text.lower_ascii())) catch fault {
     piece = pieces_of(text).get(fault.index) else panic("case doesn't affect where text splits")
     fail ParseError { problem: fault.problem, piece, index: fault.index }
@@ -57,22 +65,55 @@ fn pieces_of(text: Str) -> List<Text> {
 }
 
 fn read_tag(pieces: [Text]) -> Tag fails Fault {
-  var tag = Tag { language: "" }, latest = Kind.language, variants = Set<Text>()
-  for index, piece in pieces {
-    check_characters(piece, index)
-    if index == 0 {
-      if not is_language(piece) { fail Fault { problem: :not_a_language, index } }
-      tag.language = piece
-      continue
+  // The private pieces are exactly those after the first marker, and the rest of the tag is what
+  // it would be without them.
+  claim if succeeds {
+    if pieces.find("x") is some(at) {
+      result.private_use == pieces[at + 1..]
+        and read_public(pieces[..at]) returns public
+        and result == Tag { ..public, private_use: result.private_use }
+    } else {
+      result.private_use.is_empty()
     }
+  }
 
-    kind = kind_of(piece, pieces[0]) else fail Fault { problem: :unrecognized, index }
+  marker = pieces.find(private_marker) else return read_public(pieces)
+  public = read_public(pieces[..marker])
+  Tag { ..public, private_use: read_run(pieces, marker, pieces.size - marker - 1) }
+}
+
+// Reads all that comes before the private-use marker.
+fn read_public(pieces: [Text]) -> Tag fails Fault {
+  if pieces.is_empty() { return Tag {} }
+
+  // The first piece has to be a language, so it's never taken for an extension's key.
+  first_key = 1 + count_until_key(pieces[1..])
+  core = read_core(pieces[..first_key])
+  Tag { ..core, extensions: read_extensions(pieces, first_key) }
+}
+
+fn count_until_key(pieces: [Text]) -> Size {
+  pieces.find_where(piece => piece.size == 1) else pieces.size
+}
+
+// Reads the language, script, region and variants.
+fn read_core(pieces: [Text]) -> Tag fails Fault {
+  require not pieces.is_empty()
+
+  language = pieces[0]
+  check_characters(language, 0)
+  if not is_language(language) { fail Fault { problem: :not_a_language, index: 0 } }
+
+  var tag = Tag { language }, latest = Kind.language, variants = Set<Text>()
+  for index in 1..pieces.size {
+    piece = pieces[index]
+    check_characters(piece, index)
+    kind = kind_of(piece, language) else fail Fault { problem: :unrecognized, index }
     is_repeated = match kind {
-      :language => true
-      :extended_language => tag.language.has('-')
+      :extended_language => tag.language != language
       :script => tag.script is not none
       :region => tag.region is not none
-      :variant => variants.has(piece)
+      else => variants.has(piece)
     }
 
     if is_repeated { fail Fault { problem: :repeated(kind), index } }
@@ -80,14 +121,41 @@ fn read_tag(pieces: [Text]) -> Tag fails Fault {
     latest = kind
 
     match kind {
-      :language | :extended_language => tag.language.add("-{piece}")
+      :extended_language => tag.language = "{language}-{piece}"
       :script => tag.script = title_case(piece)
       :region => tag.region = piece.upper_ascii()
-      :variant => variants.add(piece)
+      else => variants.add(piece)
     }
   }
 
   Tag { ..tag, variants: variants.keys() }
+}
+
+// Reads the extensions from `start` on. Each piece of one character is the key of a new one.
+fn read_extensions(pieces: [Text], start: Size) -> List<Extension> fails Fault {
+  var extensions = List<Extension>(), index = start
+  while index < pieces.size {
+    key = pieces[index]
+    check_characters(key, index)
+    if extensions.any(earlier => earlier.key == key) {
+      fail Fault { problem: :repeated(:extension), index }
+    }
+
+    count = count_until_key(pieces[index + 1..])
+    extensions.push(Extension { key, pieces: read_run(pieces, index, count) })
+    index += 1 + count
+  }
+
+  extensions.sorted_by(extension => extension.key[..])
+}
+
+// Returns the `count` pieces that belong to the key or marker at `index`.
+fn read_run(pieces: [Text], index: Size, count: Size) -> List<Text> fails Fault {
+  require index + count < pieces.size
+
+  if count == 0 { fail Fault { problem: :nothing_follows, index } }
+  for at in index + 1..=index + count { check_characters(pieces[at], at) }
+  copy pieces[index + 1..index + 1 + count]
 }
 
 // Checks what every piece has to be, wherever it stands.
@@ -122,4 +190,11 @@ fn is_letters(piece: Str) -> Bool { piece.bytes.all(c => c.is_letter()) }
 fn title_case(word: Str) -> Text {
   initial = word.first_bytes(1)
   initial.upper_ascii() + word[initial.size..].lower_ascii()
+}
+
+// Tags that differ only in case are read as the same Tag, or else both are refused.
+pub proof fn case_is_ignored(a: Str, b: Str) {
+  require a.lower_ascii() == b.lower_ascii()
+
+  claim if parse(a) returns tag { parse(b) == tag }
 }

@@ -1,4 +1,4 @@
-import langtag { ParseError, Problem, parse }
+import langtag { Extension, ParseError, Problem, parse }
 
 test "each piece is classified by its length, characters and position" {
   tag = parse("sl-Latn-IT-rozaj-1994")
@@ -10,16 +10,38 @@ test "each piece is classified by its length, characters and position" {
   expect parse("zh-yue-HK").language == "zh-yue"
 }
 
+test "the pieces of an extension aren't classified" {
+  tag = parse("en-u-ca-gregory-A-Hant-TW")
+  expect tag.script is none and tag.region is none and tag.variants.is_empty()
+  expect tag.extensions == [
+    Extension { key: "a", pieces: ["hant", "tw"] },
+    Extension { key: "u", pieces: ["ca", "gregory"] },
+  ]
+}
+
+test "everything after the private-use marker stays private" {
+  tag = parse("en-X-Hant-TW-u-ca-a-x-x")
+  expect tag.private_use == ["hant", "tw", "u", "ca", "a", "x", "x"]
+  expect tag.script is none and tag.region is none and tag.extensions.is_empty()
+
+  expect parse("x-en-US").language is none and parse("x-en-US").private_use == ["en", "us"]
+}
+
 fn spelling(text: Str) -> Text { "{parse(text)}" }
 
 test spelling {
-  "EN"             => "en"
-  "zH-hANT-tw"     => "zh-Hant-TW"
-  "ZH-CMN-HANS-CN" => "zh-cmn-Hans-CN"
-  "de-ch-1901"     => "de-CH-1901"
-  "SL-ROZAJ-BISKE" => "sl-rozaj-biske"
-  "pt_br"          => "pt-BR"
-  "English-latn"   => "english-Latn"
+  "EN"                  => "en"
+  "zH-hANT-tw"          => "zh-Hant-TW"
+  "ZH-CMN-HANS-CN"      => "zh-cmn-Hans-CN"
+  "de-ch-1901"          => "de-CH-1901"
+  "SL-ROZAJ-BISKE"      => "sl-rozaj-biske"
+  "pt_br"               => "pt-BR"
+  "English-latn"        => "english-Latn"
+  "en-Z-zz-B-bb-0-00"   => "en-0-00-b-bb-z-zz"
+  "en-z-zz-x-b-bb-a-aa" => "en-z-zz-x-b-bb-a-aa"
+  "en-u-nu-latn-ca-roc" => "en-u-nu-latn-ca-roc"
+  "en-a-bbb-b-bbb-bbb"  => "en-a-bbb-b-bbb-bbb"
+  "X-Pirate"            => "x-pirate"
 }
 
 fn refusal(text: Str) -> (Problem, Text, Int)? {
@@ -48,6 +70,15 @@ test refusal {
   "zh-Hant-yue"         => (:out_of_order(:extended_language), "yue", 2)
   "zh-TW-Hant"          => (:out_of_order(:script), "Hant", 2)
   "de-1901-CH"          => (:out_of_order(:region), "CH", 2)
+  "en-a-bbb-A-ccc"      => (:repeated(:extension), "A", 3)
+  "en-a"                => (:nothing_follows, "a", 1)
+  "en-a-b-cc"           => (:nothing_follows, "a", 1)
+  "en-a-x-cc"           => (:nothing_follows, "a", 1)
+  "en-x"                => (:nothing_follows, "x", 1)
+  "x"                   => (:nothing_follows, "x", 0)
+  "en-*-cc"             => (:bad_character, "*", 1)
+  "en-u-ca-"            => (:empty, "", 3)
+  "en-x-abcdefghi"      => (:too_long, "abcdefghi", 2)
   "zh-TW-Hant-?"        => (:out_of_order(:script), "Hant", 2)
 }
 
@@ -55,4 +86,12 @@ test "an error names the piece and says what's wrong with it" {
   error = ParseError { problem: :out_of_order(:script), piece: "Hant", index: 2 }
   expect "{error}"
     == `piece 3 of the language tag, "Hant", is out of order, since the script comes earlier`
+}
+
+test "the order of extensions makes no difference" {
+  extensions = ["u-ca-gregory", "a-zz-aa", "7-seven"]
+  first = each(0..3)
+  step = each(1, 2)
+  shuffled = [0, 1, 2].map(n => extensions[(first + n * step) % 3]).join("-")
+  expect spelling("de-1901-{shuffled}-x-b-a") == "de-1901-7-seven-a-zz-aa-u-ca-gregory-x-b-a"
 }
