@@ -4,6 +4,7 @@ part of langtag
 
 const max_piece_size = 8
 const private_marker = "x"
+const separators = ascii_set("-_")
 
 // The kinds of piece, in the order that a tag has them.
 pub table Kind      | label: Str {
@@ -54,14 +55,13 @@ pub fn parse(text: Str) -> Tag fails ParseError {
     result.extensions.is_sorted_by(extension => extension.key[..])
   }
 
-  read_tag(pieces_of(text.lower_ascii())) catch fault {
-    piece = pieces_of(text).get(fault.index) else panic("case doesn't affect where text splits")
+  spelling = text.lower_ascii().replace("_", "-")
+  pieces = (modern_form(spelling) else spelling).split('-').map(piece => Text(piece))
+  read_tag(pieces) catch fault {
+    written = text.split_in(separators)
+    piece = written.get(fault.index) else panic("a fault is in one of the text's own pieces")
     fail ParseError { problem: fault.problem, piece, index: fault.index }
   }
-}
-
-fn pieces_of(text: Str) -> List<Text> {
-  text.replace("_", "-").split('-').map(piece => Text(piece))
 }
 
 fn read_tag(pieces: [Text]) -> Tag fails Fault {

@@ -95,3 +95,33 @@ test "the order of extensions makes no difference" {
   shuffled = [0, 1, 2].map(n => extensions[(first + n * step) % 3]).join("-")
   expect spelling("de-1901-{shuffled}-x-b-a") == "de-1901-7-seven-a-zz-aa-u-ca-gregory-x-b-a"
 }
+
+test "an irregular tag is read as its modern form" {
+  (written, modern) = each(
+    ("en-GB-oed", "en-GB-oxendict"),
+    ("i-ami", "ami"),
+    ("i-bnn", "bnn"),
+    ("i-default", "en-x-i-default"),
+    ("i-enochian", "und-x-i-enochian"),
+    ("i-hak", "hak"),
+    ("I_KLINGON", "tlh"),
+    ("i-lux", "lb"),
+    ("i-mingo", "see-x-i-mingo"),
+    ("i-navajo", "nv"),
+    ("i-pwn", "pwn"),
+    ("i-tao", "tao"),
+    ("i-tay", "tay"),
+    ("i-tsu", "tsu"),
+    ("sgn-BE-FR", "sfb"),
+    ("sgn-BE-NL", "vgt"),
+    ("sgn-CH-DE", "sgg"),
+    ("zh-min-nan", "nan"),
+  )
+
+  expect spelling(written) == modern
+}
+
+test "only a whole tag is irregular" {
+  expect refusal("i-klingon-US") == (:not_a_language, "i", 0)
+  expect parse("x-i-klingon").private_use == ["i", "klingon"]
+}

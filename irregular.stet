@@ -1,0 +1,28 @@
+// The closed list of tags that RFC 5646 keeps from earlier standards although they don't fit its
+// grammar. A Tag can't hold them as they are, so no alias of the caller's could replace them.
+
+part of langtag
+
+// Returns the modern form of an irregular tag, given in lower case. These are the registry's
+// preferred values. The three that have none keep their old name as private use.
+table modern_form(text: Str) -> Str? {
+  "en-gb-oed"  => "en-gb-oxendict"
+  "i-ami"      => "ami"
+  "i-bnn"      => "bnn"
+  "i-default"  => "en-x-i-default"
+  "i-enochian" => "und-x-i-enochian"
+  "i-hak"      => "hak"
+  "i-klingon"  => "tlh"
+  "i-lux"      => "lb"
+  "i-mingo"    => "see-x-i-mingo"
+  "i-navajo"   => "nv"
+  "i-pwn"      => "pwn"
+  "i-tao"      => "tao"
+  "i-tay"      => "tay"
+  "i-tsu"      => "tsu"
+  "sgn-be-fr"  => "sfb"
+  "sgn-be-nl"  => "vgt"
+  "sgn-ch-de"  => "sgg"
+  "zh-min-nan" => "nan"
+  else         => none
+}
