@@ -1,0 +1,74 @@
+// The caller's tables. The package has no language data of its own.
+
+part of langtag
+
+pub type Tables { aliases: Aliases }
+
+pub type TableProblem =
+  | malformed(ParseError)
+  | has_extra_pieces  // It has a kind of piece that its table doesn't take.
+  | adds_language     // It's an alias from und to a particular language.
+  | replaces_nothing  // It's an alias that would still apply to its own result.
+  | conflict          // An earlier entry gives the same tag another answer.
+  | endless           // It's an alias that may be applied forever, because some replace each other.
+
+// The entry that was refused, as it was written.
+pub data TableError { problem: TableProblem, entry: (Text, Text) }
+
+TableError is Shown {
+  fn text(self) -> Text {
+    complaint = match @problem {
+      :malformed(error) => "is malformed: {error}"
+      :has_extra_pieces => "has a kind of piece that its table doesn't take"
+      :adds_language => "can't give every language the same replacement"
+      :replaces_nothing => "doesn't replace any piece"
+      :conflict => "contradicts an earlier one"
+      :endless => "is in a loop of aliases, or follows from one"
+    }
+
+    "the entry from \"{@entry.0}\" to \"{@entry.1}\" {complaint}"
+  }
+}
+
+// Checks and indexes the tables. Make them once, and keep them.
+//
+// An alias applies to each tag that has all the pieces of its left side, where the language und
+// stands for any. It replaces those pieces, and fills in others that the tag lacks:
+//
+//     ("iw", "he")           iw-IL becomes he-IL
+//     ("sh", "sr-Latn")      sh becomes sr-Latn, but sh-Cyrl becomes sr-Cyrl
+//     ("und-BU", "und-MM")   my-BU becomes my-MM
+//     ("sgn-BR", "bzs")      sgn-BR becomes bzs
+pub fn Tables.new(aliases: [(Str, Str)] = []) -> Tables fails TableError {
+  Tables { aliases: Aliases.new(aliases) }
+}
+
+// Replaces aliases until none applies.
+pub fn Tables.canonical(self, tag: Tag) -> Tag {
+  claim result.private_use == tag.private_use and result.extensions == tag.extensions
+  claim @aliases.best_for(result) is none
+  claim if @aliases.best_for(tag) is none { result == tag }
+
+  // This ends because `Aliases.new` refuses a table that could keep it going.
+  var current = copy tag
+  while @aliases.best_for(current) is some(alias) { current = alias.applied_to(current) }
+  current
+}
+
+pub proof fn canonical_is_settled(tables: Tables, tag: Tag) {
+  claim if tables.canonical(tag) returns once { tables.canonical(once) == once }
+}
+
+fn refused(problem: TableProblem, entry: (Str, Str)) -> TableError {
+  TableError { problem, entry: (Text(entry.0), Text(entry.1)) }
+}
+
+// Reads one side of an entry. Tables have no say over extensions or private use.
+fn read_side(side: Str, entry: (Str, Str)) -> Tag fails TableError {
+  tag = parse(side) catch error { fail refused(:malformed(error), entry) }
+  if not tag.extensions.is_empty() or not tag.private_use.is_empty() {
+    fail refused(:has_extra_pieces, entry)
+  }
+
+  tag
+}

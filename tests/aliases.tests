@@ -1,0 +1,98 @@
+import langtag { ParseError, TableError, TableProblem, Tables, parse }
+
+const aliases: List<(Str, Str)> = [
+  ("iw", "he"),
+  ("sh", "sr-Latn"),
+  ("cnr", "sr-ME"),
+  ("zh-cmn", "cmn"),
+  ("cmn", "zh"),
+  ("art-lojban", "jbo"),
+  ("und-DD", "und-DE"),
+  ("sgn-DE", "gsg"),
+  ("und-Qaai", "und-Zinh"),
+  ("und-heploc", "und-alalc97"),
+  ("ja-hepburn-heploc", "ja-alalc97"),
+  ("und-aaland", "und-AX"),
+]
+
+fn canonical(text: Str) -> Text { "{Tables.new(aliases).canonical(parse(text))}" }
+
+test canonical {
+  "IW-il"                     => "he-IL"
+  "sh-BA"                     => "sr-Latn-BA"
+  "sh-Cyrl"                   => "sr-Cyrl"
+  "cnr"                       => "sr-ME"
+  "cnr-BA"                    => "sr-BA"
+  "art-lojban"                => "jbo"
+  "art"                       => "art"
+  "zh-cmn-Hans-CN"            => "zh-Hans-CN"
+  "iw-Qaai-DD"                => "he-Zinh-DE"
+  "sgn-DD"                    => "gsg"
+  "dd"                        => "dd"
+  "sv-aaland"                 => "sv-AX"
+  "ja-Latn-hepburn-heploc"    => "ja-Latn-alalc97"
+  "ru-1901-heploc-1996"       => "ru-1901-alalc97-1996"
+  "ru-alalc97-heploc"         => "ru-alalc97"
+  "iw-t-iw-dd-x-iw-DD-heploc" => "he-t-iw-dd-x-iw-dd-heploc"
+  "x-iw"                      => "x-iw"
+}
+
+test "of two aliases that name as many pieces, the earlier is applied first" {
+  expect Tables([("aa-XX", "bb"), ("aa-Latn", "cc")]).canonical(parse("aa-Latn-XX"))
+    == parse("bb-Latn")
+  expect Tables([("aa-Latn", "cc"), ("aa-XX", "bb")]).canonical(parse("aa-Latn-XX"))
+    == parse("cc-XX")
+}
+
+fn refusal(entries: [(Str, Str)]) -> TableProblem? {
+  _ = Tables.new(entries) catch e { return e.problem }
+  none
+}
+
+test refusal {
+  [("iw", "h")]                                        => :malformed(ParseError { problem: :not_a_language, piece: "h", index: 0 })
+  [("x-pirate", "en")]                                 => :has_extra_pieces
+  [("en", "en-x-pirate")]                              => :has_extra_pieces
+  [("ja-JP", "ja-u-ca-japanese")]                      => :has_extra_pieces
+  [("und-BU", "my-MM")]                                => :adds_language
+  [("und", "und")]                                     => :replaces_nothing
+  [("zh-TW", "zh-Hant-TW")]                            => :replaces_nothing
+  [("iw", "he"), ("IW", "yi")]                         => :conflict
+  [("iw", "he"), ("IW", "HE")]                         => none
+  [("no", "nb"), ("nb", "nn"), ("nn", "no")]           => :endless
+  [("aa-Latn", "bb-Latn"), ("bb-XX", "aa-XX")]         => :endless
+  [("abcde-XX", "en-abcde"), ("en-abcde", "abcde-XX")] => :endless
+}
+
+test "an error names the entry" {
+  error = TableError { problem: :conflict, entry: ("IW", "yi") }
+  expect Tables([("iw", "he"), ("IW", "yi")]) fails TableError { entry: ("IW", "yi"), .. }
+  expect "{error}" == `the entry from "IW" to "yi" contradicts an earlier one`
+}
+
+// With so few pieces, aliases often overlap, follow each other and loop.
+fn small_tags() -> List<Text> {
+  var tags: List<Text> = ["und", "aa", "bb"]
+  for choices in [["", "-Latn", "-Cyrl"], ["", "-XX", "-YY"], ["", "-1901", "-1996-1901"]] {
+    tags = tags.flat_map(tag => choices.map(choice => "{tag}{choice}"))
+  }
+
+  tags
+}
+
+test "any table that's accepted takes every tag to a settled form" (picks: List<(u8, u8)>) {
+  tags = small_tags()
+  var entries = List<(Str, Str)>()
+  for (from, to) in picks {
+    entries.push((tags[Int(from) % tags.size], tags[Int(to) % tags.size]))
+    if refusal(entries) is not none { _ = entries.pop() }
+  }
+
+  tables = Tables.new(entries)
+  for text in tags {
+    settled = tables.canonical(parse(text))
+    expect tables.canonical(parse("{settled}")) == settled
+    expect not entries.any(entry => parse(entry.0) == settled)
+    expect "{tables.canonical(parse("{text}-x-aa-latn-xx"))}" == "{settled}-x-aa-latn-xx"
+  }
+}
