@@ -2,14 +2,15 @@
 
 part of langtag
 
-pub type Tables { aliases: Aliases }
+pub type Tables { aliases: Aliases, default_scripts: DefaultScripts }
 
 pub type TableProblem =
   | malformed(ParseError)
   | has_extra_pieces  // It has a kind of piece that its table doesn't take.
+  | not_a_script      // It's a default script that isn't four letters, or that an alias removes.
   | adds_language     // It's an alias from und to a particular language.
   | replaces_nothing  // It's an alias that would still apply to its own result.
-  | conflict          // An earlier entry gives the same tag another answer.
+  | conflict          // Another entry gives the same tag another answer.
   | endless           // It's an alias that may be applied forever, because some replace each other.
 
 // The entry that was refused, as it was written.
@@ -20,9 +21,10 @@ TableError is Shown {
     complaint = match @problem {
       :malformed(error) => "is malformed: {error}"
       :has_extra_pieces => "has a kind of piece that its table doesn't take"
+      :not_a_script => "doesn't name a script"
       :adds_language => "can't give every language the same replacement"
       :replaces_nothing => "doesn't replace any piece"
-      :conflict => "contradicts an earlier one"
+      :conflict => "contradicts another"
       :endless => "is in a loop of aliases, or follows from one"
     }
 
@@ -39,8 +41,15 @@ TableError is Shown {
 //     ("sh", "sr-Latn")      sh becomes sr-Latn, but sh-Cyrl becomes sr-Cyrl
 //     ("und-BU", "und-MM")   my-BU becomes my-MM
 //     ("sgn-BR", "bzs")      sgn-BR becomes bzs
-pub fn Tables.new(aliases: [(Str, Str)] = []) -> Tables fails TableError {
-  Tables { aliases: Aliases.new(aliases) }
+//
+// A default script is for a language, or for a language in one region:
+//
+//     ("zh", "Hans"), ("zh-TW", "Hant")
+pub fn Tables.new(aliases: [(Str, Str)] = [], default_scripts: [(Str, Str)] = []) -> Tables
+    fails TableError {
+  var tables = Tables { aliases: Aliases.new(aliases), default_scripts: Map() }
+  for entry in default_scripts { tables.add_default_script(entry) }
+  tables
 }
 
 // Replaces aliases until none applies.

@@ -67,7 +67,7 @@ test refusal {
 test "an error names the entry" {
   error = TableError { problem: :conflict, entry: ("IW", "yi") }
   expect Tables([("iw", "he"), ("IW", "yi")]) fails TableError { entry: ("IW", "yi"), .. }
-  expect "{error}" == `the entry from "IW" to "yi" contradicts an earlier one`
+  expect "{error}" == `the entry from "IW" to "yi" contradicts another`
 }
 
 // With so few pieces, aliases often overlap, follow each other and loop.
