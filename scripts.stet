@@ -36,3 +36,18 @@ fn Tables.add_default_script(edit self, entry: (Str, Str)) fails TableError {
   settled = key.script else @default_scripts.get_or_insert((key.language, key.region), script)
   if settled != script { fail refused(:conflict, entry) }
 }
+
+// How a translation's script compares with the reader's, best first. It's unknown if either is.
+pub type ScriptFit = same | unknown | different
+
+// Both tags have to be canonical already.
+fn Tables.script_fit(self, wanted: Tag, offered: Tag) -> ScriptFit {
+  wanted_script = @known_script(wanted) else return :unknown
+  offered_script = @known_script(offered) else return :unknown
+  if wanted_script == offered_script { :same } else { :different }
+}
+
+// The harm that the claims on `fallbacks` and `choose` rule out.
+pub spec fn Tables.scripts_differ(self, a: Tag, b: Tag) -> Bool {
+  @script_of(a) is some(first) and @script_of(b) is some(second) and first != second
+}

@@ -1,0 +1,67 @@
+// Lists the tags to try for a reader, from the closest to the most general.
+
+part of langtag
+
+// Returns the canonical tag and then its more general forms, each of them once. The private use is
+// dropped, then the extensions, and then the variants from the last. That's done first with the
+// region and then without it, and each form is spelled both with its script and without:
+//
+//     zh-TW, zh-Hant-TW, zh-Hant                 if zh is Hans and zh-TW is Hant
+//     ca-ES-valencia, ca-ES, ca-valencia, ca     if ca has no default script
+//
+// Forms whose script is unknown come after those in the reader's. Those in another script, such as
+// zh above, come last if they're allowed.
+//
+// Once a variant has been dropped, at most `max_variants` are kept. Real tags have three at most,
+// and a stranger's tag with thousands would otherwise make a chain of millions of pieces.
+pub fn Tables.fallbacks(
+  self,
+  tag: Tag,
+  allow_other_scripts: Bool = false,
+  max_variants: Size = 8,
+) -> List<Tag> {
+  claim allow_other_scripts or every fallback in result { not @scripts_differ(tag, fallback) }
+  claim every fallback in result {
+    if @canonical(fallback) returns settled { settled == fallback }
+  }
+
+  claim result.first() == @canonical(tag)
+
+  wanted = @canonical(tag)
+  other_spelling = if wanted.script is none { @known_script(wanted) } else { none }
+  shortened = shortenings(wanted, max_variants)
+  var forms = List<Tag>()
+  for region in one_or_both(wanted.region, none) {
+    for form in shortened {
+      for script in one_or_both(wanted.script, other_spelling) {
+        forms.push(Tag { ..form, script, region })
+      }
+    }
+  }
+
+  // Spelling out a script can make a form that an alias says not to use.
+  forms.retain(form => form != wanted and @aliases.best_for(form) is none)
+  forms.retain(form => allow_other_scripts or @script_fit(wanted, form) != :different)
+  [wanted] + forms.sorted_by(form => Int(@script_fit(wanted, form)))
+}
+
+// Returns the tag, and what's left as its private use, extensions and variants are dropped.
+fn shortenings(tag: Tag, max_variants: Size) -> List<Tag> {
+  var forms: List<Tag> = [tag]
+
+  // Nothing would be left of a tag that's all private.
+  if tag.language is none { return forms }
+
+  forms.push_unique(Tag { ..tag, private_use: [] })
+  forms.push_unique(Tag { ..tag, extensions: [], private_use: [] })
+  for count in reverse 0..min(tag.variants.size, max_variants + 1) {
+    variants = copy tag.variants[..count]
+    forms.push(Tag { language: tag.language, script: tag.script, region: tag.region, variants })
+  }
+
+  forms
+}
+
+fn one_or_both(first: Text?, second: Text?) -> List<Text?> {
+  if first == second { [first] } else { [first, second] }
+}
