@@ -2,7 +2,7 @@
 
 pub module
 
-part aliases, fallbacks, irregular, parse, scripts, tables
+part aliases, choose, fallbacks, irregular, parse, scripts, tables
 
 // Tags come from strangers, so a release has to prove each index and sum.
 must only panic explicitly

@@ -1,0 +1,120 @@
+import langtag { Choice, Tables, Tag, parse }
+import ./sample { sample_tables }
+
+fn tags(list: Str) -> List<Tag> { list.words().map(word => parse(word)) }
+
+fn chosen(preferences: Str, available: Str) -> Text? {
+  choice = try sample_tables().choose(tags(preferences), tags(available))
+  "{choice.tag}"
+}
+
+test chosen {
+  // The closest fallback wins.
+  "en-GB", "en en-US en-GB"               => "en-GB"
+  "en-GB", "en-US en"                     => "en"
+  "en-US", "en-Latn-US en-US"             => "en-US"
+  "ca-ES-valencia", "ca ca-valencia"      => "ca-valencia"
+  "de-u-co-phonebk", "de de-u-co-phonebk" => "de-u-co-phonebk"
+
+  // Aliases apply to both lists.
+  "iw-IL", "en he"                        => "he"
+  "he", "en iw"                           => "iw"
+  "sh", "sr sr-Latn"                      => "sr-Latn"
+
+  // The earliest preference decides the language, and later ones can narrow it.
+  "fr-CA en", "en fr"                     => "fr"
+  "ja en", "fr en"                        => "en"
+  "en-GB fr", "fr en-US"                  => "en-US"
+  "en-GB fr en-AU", "fr en-US en-AU"      => "en-AU"
+
+  // Among other forms, the reader's region comes first, then the plainest, then the first listed.
+  "pt", "pt-PT pt-BR"                     => "pt-PT"
+  "de-CH", "de-DE de-CH-1996"             => "de-CH-1996"
+  "en", "en-fonipa en-t-ja en-US"         => "en-US"
+  "fr", "fr-Brai fr-FR"                   => "fr-FR"
+
+  // Scripts.
+  "zh-TW", "zh zh-Hant"                   => "zh-Hant"
+  "zh-Hant", "zh-CN zh-TW"                => "zh-TW"
+  "zh-HK", "zh zh-TW"                     => "zh-TW"
+  "zh-TW", "zh zh-CN zh-Hans-TW"          => none
+  "zh-TW en", "zh en"                     => "en"
+  "sr-ME", "sr sr-RS"                     => none
+  "uz-Cyrl", "uz uz-Cyrl-UZ"              => "uz-Cyrl-UZ"
+  "uz-Cyrl", "uz-Latn uz"                 => "uz"
+
+  // A private translation is only for a reader who asks for it.
+  "en", "en-x-pirate"                     => none
+  "en-x-ninja", "en-x-pirate en"          => "en"
+  "en-US-x-pirate", "en en-x-pirate"      => "en-x-pirate"
+  "x-pirate", "en x-ninja x-pirate"       => "x-pirate"
+  "x-en", "en"                            => none
+  "zh-x-Hant", "zh-Hant zh-Hans"          => "zh-Hans"
+
+  "", "en"                                => none
+  "en", ""                                => none
+  "und", "en"                             => none
+}
+
+test "a choice says where it came from" {
+  expect sample_tables().choose(tags("ja he-IL"), tags("en fr iw"))
+    == Choice { tag: parse("iw"), index: 2, preference: 1, script_fit: :same }
+  expect Tables.new().choose(tags("zh-Hant"), tags("zh"))?.script_fit == :unknown
+}
+
+test "another script is used if it's allowed, but only when there's nothing better" {
+  tables = sample_tables()
+  expect tables.choose(tags("zh-TW en"), tags("en zh"), allow_other_scripts: true)
+    == Choice { tag: parse("zh"), index: 1, preference: 0, script_fit: :different }
+  expect tables.choose(tags("zh-TW"), tags("zh zh-HK"), allow_other_scripts: true)?.index == 1
+}
+
+// What each tag means under the sample tables, written out by hand.
+table Known   | written: Str | language: Str | script: Str | private: Str {
+  zh          | "zh"         | "zh"          | "Hans"      | ""
+  zh_tw       | "zh-TW"      | "zh"          | "Hant"      | ""
+  zh_hant     | "zh-Hant"    | "zh"          | "Hant"      | ""
+  zh_hans_tw  | "zh-Hans-TW" | "zh"          | "Hans"      | ""
+  zh_private  | "zh-x-hant"  | "zh"          | "Hans"      | "hant"
+  sr          | "sr-YU"      | "sr"          | "Cyrl"      | ""
+  sr_me       | "sr-ME"      | "sr"          | "Latn"      | ""
+  sh          | "sh"         | "sr"          | "Latn"      | ""
+  pa          | "pa"         | "pa"          | ""          | ""
+  pa_pk       | "pa-PK"      | "pa"          | "Arab"      | ""
+  pa_guru     | "pa-Guru"    | "pa"          | "Guru"      | ""
+  all_private | "x-hant"     | ""            | ""          | "hant"
+}
+
+fn is_readable(reader: Known, translation: Known, allow_other_scripts: Bool) -> Bool {
+  differ = reader.script != "" and translation.script != "" and reader.script != translation.script
+  reader.language == translation.language
+    and (allow_other_scripts or not differ)
+    and (translation.private == "" or translation.private == reader.private)
+}
+
+test "a choice agrees with what the tags mean" (
+  preferences: List<Known>,
+  available: List<Known>,
+  allow: Bool,
+) {
+  choice = sample_tables().choose(
+    preferences.map(known => parse(known.written)),
+    available.map(known => parse(known.written)),
+    allow,
+  )
+
+  expect choice?.preference
+    == preferences.find_where(reader => available.any(known => is_readable(reader, known, allow)))
+  if choice is some(made) {
+    reader = preferences[made.preference]
+    given = available[made.index]
+    expect is_readable(reader, given, allow)
+    if available.has(reader) { expect given == reader }
+    if reader.script != ""
+        and available.any(
+          known => is_readable(reader, known, allow) and known.script == reader.script
+        ) {
+      expect given.script == reader.script and made.script_fit == :same
+    }
+  }
+}
