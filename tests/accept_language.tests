@@ -1,0 +1,33 @@
+import langtag {
+  HeaderError, ParseError, parse, parse_accept_language, parse_accept_language_lossy,
+}
+
+fn preferences(header: Str) -> Text { parse_accept_language(header).map(tag => "{tag}").join(" ") }
+
+test preferences {
+  "fr-CH, fr;q=0.9, en;q=0.8, de;q=0.7, *;q=0.5" => "fr-CH fr en de"
+  "en;q=0.5,zh-tw,de;q=0.75"        => "zh-TW de en"
+  "sv;q=1.000, da, nb;q=1., fi;q=1" => "sv da nb fi"
+  "en;q=0.09, de;q=0.1, fr;q=0.001" => "de en fr"
+  " en ;\tQ=0.5 ,, de,"             => "de en"
+  "en;q=0, de;q=0.000, fr"          => "fr"
+  "*"                               => ""
+  ""                                => ""
+}
+
+test "a malformed weight is reported" {
+  entry =
+    "en;{each("", "q=", "q=2", "q=1.001", "q=0.1234", "q=-1", "q=.5", "q=0.x", "a=1", "q=1;q=1")}"
+  expect parse_accept_language("de, {entry}") fails :bad_weight(reported) and reported == entry
+}
+
+test "a malformed tag is reported, unless the caller asks to skip it" {
+  header = "zh-TW-Hant, de;q=high, en;q=0.5, fr"
+  expect parse_accept_language(header) fails :bad_tag(ParseError { piece: "Hant", .. })
+  expect parse_accept_language_lossy(header) == [parse("fr"), parse("en")]
+}
+
+test "an error names the entry" {
+  expect "{HeaderError.bad_weight("en;q=2")}"
+    == `the weight in "en;q=2" isn't from q=0 to q=1, with three decimals at most`
+}
