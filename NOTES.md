@@ -15,3 +15,21 @@ SPEC.md is a brief, so these were decided here. Where it's silent, the package f
 5. A piece that's repeated, out of order or malformed is reported, and never dropped or guessed at.
 6. A canonical tag is settled: it reads back as itself, and making it canonical again changes nothing.
 7. No text that a stranger sends can crash or hang my program.
+
+## Other rules
+- An underscore counts as a hyphen. Nothing else is forgiven, so spaces and the rest of a POSIX locale name, as in `en_US.UTF-8` or `sr@latin`, are refused.
+- Pieces are checked for shape, and not against the registry, so `qq-Abcd-ZZ` is a tag.
+- A language of four letters and a second extended language are refused. RFC 5646 reserves both, and no valid tag has them.
+- The 18 old tags that don't fit that grammar are read as their modern forms, so `i-klingon` is `tlh` and `zh-min-nan` is `nan`. Those that fit, such as `art-lojban`, are left to the caller's aliases.
+- An extended language is part of the language. So `zh-yue` never falls back to `zh`, and only an alias makes it `yue`.
+- Private use is put in lower case like the rest. It's dropped or compared as a whole.
+- If several aliases apply, the one that names the most pieces goes first, and then the one listed first.
+- An alias has to replace some piece, so `zh-TW` to `zh-Hant-TW` is refused. That's what a default script is for.
+- The check for loops is cautious. It refuses aliases that put back each other's pieces, even if no one tag could go round them.
+- Entries of default scripts are made canonical, so one for `iw` applies to `he`, and the two may not disagree.
+- A default script is looked up after aliases are replaced. If `cnr` is an alias of `sr-ME`, then `cnr-BA` has the script of `sr-BA`. An alias to `sr-Latn-ME` would keep it Latin.
+- Script codes are only compared for equality, so `Hani` differs from `Hans`.
+- In a chain of fallbacks, a tag that has lost a variant keeps at most `max_variants` of them, which is 8 unless the caller says otherwise. `choose` ranks by that default.
+- Among translations that aren't fallbacks, one in the reader's region comes first, then one with no script, variant or extension that wasn't asked for, and then the first listed.
+- In Accept-Language, `*` and tags with `q=0` are left out. A tag with `q=0` can still be reached as another's fallback or relative.
+- `und` matches only `und` when choosing.
