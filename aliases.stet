@@ -47,9 +47,9 @@ fn endless_aliases(aliases: [Alias]) -> List<Alias> {
     decreases suspects.size
 
     added = Set.of(suspects.flat_map(alias => alias.adds()))
-    remaining = suspects.filter(alias => alias.removes().all(piece => added.has(piece)))
-    if remaining.size == suspects.size { return remaining }
-    suspects = remaining
+    before = suspects.size
+    suspects.retain(alias => alias.removes().all(piece => added.has(piece)))
+    if suspects.size == before { return suspects }
   }
 }
 
