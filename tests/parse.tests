@@ -1,4 +1,4 @@
-import langtag { Extension, ParseError, Problem, parse }
+import langtag { Extension, Problem, parse }
 
 test "each piece is classified by its length, characters and position" {
   tag = parse("sl-Latn-IT-rozaj-1994")
@@ -82,10 +82,19 @@ test refusal {
   "zh-TW-Hant-?"        => (:out_of_order(:script), "Hant", 2)
 }
 
-test "an error names the piece and says what's wrong with it" {
-  error = ParseError { problem: :out_of_order(:script), piece: "Hant", index: 2 }
-  expect "{error}"
-    == `piece 3 of the language tag, "Hant", is out of order, since the script comes earlier`
+fn message(text: Str) -> Text {
+  spelling(text) catch e { "{e}" }
+}
+
+test message {
+  "en-"          => `piece 2 of the language tag, "", is empty`
+  "e!"           => `piece 1 of the language tag, "e!", has a character that isn't an ASCII letter or digit`
+  "en-Australia" => `piece 2 of the language tag, "Australia", is longer than 8 characters`
+  "Hant"         => `piece 1 of the language tag, "Hant", isn't a language`
+  "en-12"        => `piece 2 of the language tag, "12", isn't a script, a region or a variant`
+  "en-u"         => `piece 2 of the language tag, "u", needs a piece of its own after it`
+  "en-US-GB"     => `piece 3 of the language tag, "GB", is a repeated region`
+  "zh-TW-Hant"   => `piece 3 of the language tag, "Hant", is out of order, since the script comes earlier`
 }
 
 test "the order of extensions makes no difference" {
