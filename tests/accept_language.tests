@@ -30,4 +30,6 @@ test "a malformed tag is reported, unless the caller asks to skip it" {
 test "an error names the entry" {
   expect "{HeaderError.bad_weight("en;q=2")}"
     == `the weight in "en;q=2" isn't from q=0 to q=1, with three decimals at most`
+  expect "{HeaderError.bad_tag(ParseError { problem: :empty, piece: "", index: 1 })}"
+    == `piece 2 of the language tag, "", is empty`
 }

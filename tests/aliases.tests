@@ -44,6 +44,10 @@ test "of two aliases that name as many pieces, the earlier is applied first" {
     == parse("cc-XX")
 }
 
+test "an alias that replaces no variant puts its own first" {
+  expect Tables([("aa", "bb-1901")]).canonical(parse("aa-1996")) == parse("bb-1901-1996")
+}
+
 fn refusal(entries: [(Str, Str)]) -> TableProblem? {
   _ = Tables.new(entries) catch e { return e.problem }
   none
@@ -68,6 +72,19 @@ test "an error names the entry" {
   error = TableError { problem: :conflict, entry: ("IW", "yi") }
   expect Tables([("iw", "he"), ("IW", "yi")]) fails TableError { entry: ("IW", "yi"), .. }
   expect "{error}" == `the entry from "IW" to "yi" contradicts another`
+}
+
+fn complaint(problem: TableProblem) -> Text {
+  "{TableError { problem, entry: ("a", "b") }}".trim_prefix(`the entry from "a" to "b" `)
+}
+
+test complaint {
+  :malformed(ParseError { problem: :empty, piece: "", index: 0 }) => `is malformed: piece 1 of the language tag, "", is empty`
+  :has_extra_pieces => "has a kind of piece that its table doesn't take"
+  :not_a_script     => "doesn't name a script"
+  :adds_language    => "can't give every language the same replacement"
+  :replaces_nothing => "doesn't replace any piece"
+  :endless          => "is in a loop of aliases, or follows from one"
 }
 
 // With so few pieces, aliases often overlap, follow each other and loop.

@@ -10,50 +10,55 @@ fn chosen(preferences: Str, available: Str) -> Text? {
 
 test chosen {
   // The closest fallback wins.
-  "en-GB", "en en-US en-GB"               => "en-GB"
-  "en-GB", "en-US en"                     => "en"
-  "en-US", "en-Latn-US en-US"             => "en-US"
-  "ca-ES-valencia", "ca ca-valencia"      => "ca-valencia"
-  "de-u-co-phonebk", "de de-u-co-phonebk" => "de-u-co-phonebk"
+  "en-GB", "en en-US en-GB"                        => "en-GB"
+  "en-GB", "en-US en"                              => "en"
+  "en-US", "en-Latn-US en-US"                      => "en-US"
+  "ca-ES-valencia", "ca ca-valencia"               => "ca-valencia"
+  "de-u-co-phonebk", "de de-u-co-phonebk"          => "de-u-co-phonebk"
 
   // Aliases apply to both lists.
-  "iw-IL", "en he"                        => "he"
-  "he", "en iw"                           => "iw"
-  "sh", "sr sr-Latn"                      => "sr-Latn"
+  "iw-IL", "en he"                                 => "he"
+  "he", "en iw"                                    => "iw"
+  "sh", "sr sr-Latn"                               => "sr-Latn"
 
   // The earliest preference decides the language, and later ones can narrow it.
-  "fr-CA en", "en fr"                     => "fr"
-  "ja en", "fr en"                        => "en"
-  "en-GB fr", "fr en-US"                  => "en-US"
-  "en-GB fr en-AU", "fr en-US en-AU"      => "en-AU"
+  "fr-CA en", "en fr"                              => "fr"
+  "ja en", "fr en"                                 => "en"
+  "en-GB fr", "fr en-US"                           => "en-US"
+  "en-GB fr en-AU", "fr en-US en-AU"               => "en-AU"
 
   // Among other forms, the reader's region comes first, then the plainest, then the first listed.
-  "pt", "pt-PT pt-BR"                     => "pt-PT"
-  "de-CH", "de-DE de-CH-1996"             => "de-CH-1996"
-  "en", "en-fonipa en-t-ja en-US"         => "en-US"
-  "fr", "fr-Brai fr-FR"                   => "fr-FR"
+  "pt", "pt-PT pt-BR"                              => "pt-PT"
+  "de-CH", "de-DE de-CH-1996"                      => "de-CH-1996"
+  "en", "en-fonipa en-t-ja en-US"                  => "en-US"
+  "fr", "fr-Brai fr-FR"                            => "fr-FR"
+
+  // A variant, an extension or a script that the reader asked for doesn't count against a form.
+  "de-1996", "de-AT-1901 de-CH-1996"               => "de-CH-1996"
+  "de-u-co-trad", "de-AT-u-co-eor de-CH-u-co-trad" => "de-CH-u-co-trad"
+  "en-GB", "en-Latn-US en-AU"                      => "en-Latn-US"
 
   // Scripts.
-  "zh-TW", "zh zh-Hant"                   => "zh-Hant"
-  "zh-Hant", "zh-CN zh-TW"                => "zh-TW"
-  "zh-HK", "zh zh-TW"                     => "zh-TW"
-  "zh-TW", "zh zh-CN zh-Hans-TW"          => none
-  "zh-TW en", "zh en"                     => "en"
-  "sr-ME", "sr sr-RS"                     => none
-  "uz-Cyrl", "uz uz-Cyrl-UZ"              => "uz-Cyrl-UZ"
-  "uz-Cyrl", "uz-Latn uz"                 => "uz"
+  "zh-TW", "zh zh-Hant"                            => "zh-Hant"
+  "zh-Hant", "zh-CN zh-TW"                         => "zh-TW"
+  "zh-HK", "zh zh-TW"                              => "zh-TW"
+  "zh-TW", "zh zh-CN zh-Hans-TW"                   => none
+  "zh-TW en", "zh en"                              => "en"
+  "sr-ME", "sr sr-RS"                              => none
+  "uz-Cyrl", "uz uz-Cyrl-UZ"                       => "uz-Cyrl-UZ"
+  "uz-Cyrl", "uz-Latn uz"                          => "uz"
 
   // A private translation is only for a reader who asks for it.
-  "en", "en-x-pirate"                     => none
-  "en-x-ninja", "en-x-pirate en"          => "en"
-  "en-US-x-pirate", "en en-x-pirate"      => "en-x-pirate"
-  "x-pirate", "en x-ninja x-pirate"       => "x-pirate"
-  "x-en", "en"                            => none
-  "zh-x-Hant", "zh-Hant zh-Hans"          => "zh-Hans"
+  "en", "en-x-pirate"                              => none
+  "en-x-ninja", "en-x-pirate en"                   => "en"
+  "en-US-x-pirate", "en en-x-pirate"               => "en-x-pirate"
+  "x-pirate", "en x-ninja x-pirate"                => "x-pirate"
+  "x-en", "en"                                     => none
+  "zh-x-Hant", "zh-Hant zh-Hans"                   => "zh-Hans"
 
-  "", "en"                                => none
-  "en", ""                                => none
-  "und", "en"                             => none
+  "", "en"                                         => none
+  "en", ""                                         => none
+  "und", "en"                                      => none
 }
 
 test "a choice says where it came from" {
@@ -67,6 +72,11 @@ test "another script is used if it's allowed, but only when there's nothing bett
   expect tables.choose(tags("zh-TW en"), tags("en zh"), allow_other_scripts: true)
     == Choice { tag: parse("zh"), index: 1, preference: 0, script_fit: :different }
   expect tables.choose(tags("zh-TW"), tags("zh zh-HK"), allow_other_scripts: true)?.index == 1
+}
+
+test "a fallback in another script beats a relative in that script" {
+  expect sample_tables().choose(tags("zh-TW"), tags("zh-CN zh"), allow_other_scripts: true)?.tag
+    == parse("zh")
 }
 
 // What each tag means under the sample tables, written out by hand.
