@@ -1,0 +1,244 @@
+// Compares aliases, default scripts, fallbacks and choosing with a plain reading of README.md and
+// NOTES.md. The model shares no code with the package, and never parses a tag.
+
+import langtag { Tables, Tag, parse }
+import random
+
+// A tag, where "" stands for a part that's missing.
+data Form {
+  language: Text,
+  script: Text = "",
+  region: Text = "",
+  variants: List<Text> = [],
+  extension: Text = "",
+  private: Text = "",
+}
+
+fn Form.written(self) -> Text {
+  ([@language, @script, @region] + @variants + [@extension, @private])
+    .filter(part => part != "")
+    .join("-")
+}
+
+fn Form.tag(self) -> Tag { parse(@written()) }
+
+// The pieces that an alias from this form names. No two kinds are spelled alike in these tests.
+fn Form.named(self) -> List<Text> {
+  ([@language, @script, @region] + @variants).filter(piece => piece != "" and piece != "und")
+}
+
+data Model { aliases: List<(Form, Form)> = [], scripts: List<(Form, Text)> = [] }
+
+fn Model.tables(self) -> Tables {
+  aliases = @aliases.map(((from, to)) => (from.written(), to.written()))
+  scripts = @scripts.map(((form, script)) => (form.written(), script))
+  Tables.new(
+    aliases.map(entry => (entry.0[..], entry.1[..])),
+    scripts.map(entry => (entry.0[..], entry.1[..])),
+  )
+}
+
+fn Model.is_accepted(self) -> Bool {
+  _ = @tables() catch _ { return false }
+  true
+}
+
+fn Model.next_alias(self, form: Form) -> (Form, Form)? {
+  var best: (Form, Form)? = none
+  for (from, to) in @aliases {
+    if from.named().all(piece => form.named().has(piece))
+        and from.named().size > (best?.0.named().size else 0) {
+      best = (from, to)
+    }
+  }
+
+  best
+}
+
+fn replaced(form: Form, from: Form, to: Form) -> Form {
+  var out = copy form
+  if from.language != "und" { out.language = to.language }
+  if from.script != "" or form.script == "" { out.script = to.script }
+  if from.region != "" or form.region == "" { out.region = to.region }
+  out.variants = if from.variants.is_empty() { to.variants } else { [] }
+  for variant in form.variants {
+    if from.variants.has(variant) {
+      for added in to.variants { out.variants.push_unique(added) }
+    } else {
+      out.variants.push_unique(variant)
+    }
+  }
+
+  out
+}
+
+fn Model.canonical(self, form: Form) -> Form {
+  var current = copy form
+  for _ in 0..100 {
+    (from, to) = @next_alias(current) else return current
+    current = replaced(current, from, to)
+  }
+
+  panic("a table that loops was accepted")
+}
+
+fn Model.script_of(self, form: Form) -> Text {
+  settled = @canonical(form)
+  if settled.script != "" { return settled.script }
+  for region in [settled.region, ""] {
+    for (listed, script) in @scripts {
+      if @canonical(listed) == Form { language: settled.language, region } {
+        return @canonical(Form { language: "und", script }).script
+      }
+    }
+  }
+
+  ""
+}
+
+// 0 for the same script, 1 if either is unknown, and 2 for different ones.
+fn Model.fit(self, a: Form, b: Form) -> Int {
+  scripts = [@script_of(a), @script_of(b)]
+  if scripts.has("") { 1 } else if scripts[0] == scripts[1] { 0 } else { 2 }
+}
+
+fn Model.fallbacks(self, form: Form, allow: Bool, max_variants: Size = 8) -> List<Form> {
+  full = @canonical(form)
+  var shorter: List<Form> = [full, Form { ..full, private: "" }]
+  for kept in reverse 0..=full.variants.size {
+    if kept == full.variants.size or kept <= max_variants {
+      shorter.push(Form { ..full, variants: full.variants[..kept], extension: "", private: "" })
+    }
+  }
+
+  var chain: List<Form> = [full]
+  for fit in 0..=(if allow { 2 } else { 1 }) {
+    for region in [full.region, ""] {
+      for short in shorter {
+        for script in [full.script, @script_of(full), ""] {
+          next = Form { ..short, script, region }
+          if @next_alias(next) is none and @fit(full, next) == fit { chain.push_unique(next) }
+        }
+      }
+    }
+  }
+
+  chain
+}
+
+// Each rule in turn narrows the translations, unless that would leave none.
+fn narrow(edit left: List<Form>, is_better: fn(Form) -> Bool) {
+  if left.any(is_better) { left.retain(is_better) }
+}
+
+// Returns the positions of the preference and of the translation.
+fn Model.choose(self, preferences: [Form], available: [Form], allow: Bool) -> (Int, Int)? {
+  offered = available.map(form => @canonical(form))
+  for at, preference in preferences {
+    want = @canonical(preference)
+    var left = offered.filter(
+      offer => offer.language == want.language
+        and (allow or @fit(want, offer) != 2)
+        and (offer.private == "" or offer.private == want.private)
+    )
+
+    if left.is_empty() { continue }
+    for fit in [0, 1] { narrow(edit left, offer => @fit(want, offer) == fit) }
+    for fallback in preferences[at..].flat_map(later => @fallbacks(later, allow)) {
+      narrow(edit left, offer => offer == fallback)
+    }
+
+    narrow(edit left, offer => want.region != "" and offer.region == want.region)
+    narrow(
+      edit left,
+      offer => offer.variants.all(variant => want.variants.has(variant))
+        and (offer.extension == "" or offer.extension == want.extension)
+        and (offer.script == "" or offer.script == @script_of(want)),
+    )
+
+    return (at, try offered.find(left[0]))
+  }
+
+  none
+}
+
+// With so few pieces, tags and entries often overlap. A choice that's listed twice is likelier.
+fn pick(edit rng: random.Rng, choices: [Str]) -> Text { choices[rng.below(choices.size)] }
+
+fn random_core(edit rng: random.Rng, languages: [Str]) -> Form {
+  Form {
+    language: pick(edit rng, languages),
+    script: pick(edit rng, ["", "", "", "Latn", "Cyrl"]),
+    region: pick(edit rng, ["", "", "XX", "YY", "ZZ"]),
+    variants: pick(edit rng, ["", "", "", "", "1901", "1996", "1996 1901", "1606 1901 1996"])
+      .words()
+      .map(word => Text(word)),
+  }
+}
+
+fn random_form(edit rng: random.Rng) -> Form {
+  Form {
+    ..random_core(edit rng, ["aa", "aa", "aa", "aa", "bb", "bb", "und"]),
+    extension: pick(edit rng, ["", "", "", "u-aa", "u-bb"]),
+    private: pick(edit rng, ["", "", "", "", "x-aa", "x-latn"]),
+  }
+}
+
+// Keeps each entry that the package accepts.
+fn random_model(edit rng: random.Rng) -> Model {
+  var model = Model {}
+  for _ in 0..rng.below(10) {
+    from = random_core(edit rng, ["aa", "bb", "und"])
+    model.aliases.push((from, random_core(edit rng, [from.language, "aa", "bb"])))
+    if not model.is_accepted() { _ = model.aliases.pop() }
+  }
+
+  for _ in 0..rng.below(6) {
+    language = pick(edit rng, ["aa", "aa", "bb"])
+    region = pick(edit rng, ["", "XX", "YY"])
+    model.scripts.push((Form { language, region }, pick(edit rng, ["Latn", "Cyrl"])))
+    if not model.is_accepted() { _ = model.scripts.pop() }
+  }
+
+  model
+}
+
+test "canonical forms and scripts are the model's" (seed: u64) {
+  var rng = random.new(seed)
+  model = random_model(edit rng)
+  tables = model.tables()
+  for _ in 0..10 {
+    form = random_form(edit rng)
+    expect "{tables.canonical(form.tag())}" == model.canonical(form).written()
+    expect (tables.script_of(form.tag()) else "") == model.script_of(form)
+  }
+}
+
+test "chains of fallbacks are the model's" (seed: u64, allow: Bool) {
+  var rng = random.new(seed)
+  model = random_model(edit rng)
+  form = random_form(edit rng)
+  max_variants = rng.below(4)
+  expect model.tables().fallbacks(form.tag(), allow, max_variants).map(tag => "{tag}")
+    == model.fallbacks(form, allow, max_variants).map(fallback => fallback.written())
+}
+
+test "choices are the model's" (seed: u64, allow: Bool) {
+  var rng = random.new(seed)
+  model = random_model(edit rng)
+  tables = model.tables()
+  preferences = List.filled_by(1 + rng.below(3), _ => random_form(edit rng))
+  var available = List.filled_by(8, _ => random_form(edit rng))
+
+  // Taking each choice away in turn compares the whole ranking, and not just its top.
+  loop {
+    choice =
+      tables.choose(preferences.map(form => form.tag()), available.map(form => form.tag()), allow)
+    expect choice.map(made => (made.preference, made.index))
+      == model.choose(preferences, available, allow)
+
+    made = choice else break
+    expect Int(made.script_fit) == model.fit(preferences[made.preference], available[made.index])
+    available.remove(made.index)
+  }
+}
