@@ -55,16 +55,41 @@ pub fn parse(text: Str) -> Tag fails ParseError {
     result.extensions.is_sorted_by(extension => extension.key[..])
   }
 
+  // No piece is dropped, added or moved, except that the extensions are sorted.
+  claim if succeeds {
+    result.is_well_formed() and (is_irregular(text) or spells(text, result))
+  }
+
+  // The private use is exactly what comes after the first x.
+  spec given = pieces_of(text)
+  claim if succeeds and not is_irregular(text) {
+    if given.find("x") is some(at) {
+      result.private_use == given[at + 1..]
+    } else {
+      result.private_use.is_empty()
+    }
+  }
+
   spelling = text.lower_ascii().replace("_", "-")
   pieces = (modern_form(spelling) else spelling).split('-').map(piece => Text(piece))
-  read_tag(pieces) catch fault {
+  var tag = read_tag(pieces) catch fault {
     written = text.split_in(separators)
     piece = written.get(fault.index) else panic("a fault is in one of the text's own pieces")
     fail ParseError { problem: fault.problem, piece, index: fault.index }
   }
+
+  tag.extensions.sort_by(extension => extension.key[..])
+  tag
 }
 
+// Leaves the extensions in the order that they were written.
 fn read_tag(pieces: [Text]) -> Tag fails Fault {
+  proved require not pieces.is_empty()
+  proved require every piece in pieces { is_lower(piece) }
+  claim if succeeds {
+    result.has_valid_parts() and result.pieces(result.extensions) == pieces
+  }
+
   // The private pieces are exactly those after the first marker, and the rest of the tag is what
   // it would be without them.
   claim if succeeds {
@@ -84,6 +109,17 @@ fn read_tag(pieces: [Text]) -> Tag fails Fault {
 
 // Reads all that comes before the private-use marker.
 fn read_public(pieces: [Text]) -> Tag fails Fault {
+  proved require every piece in pieces { is_lower(piece) }
+  proved require not pieces.has("x")
+  claim if pieces.is_empty() { succeeds and result == Tag {} }
+  claim if succeeds and not pieces.is_empty() {
+    result.has_valid_core()
+      and are_extensions(result.extensions)
+      and result.leading_pieces() + extension_pieces(result.extensions) == pieces
+  }
+
+  claim if succeeds { result.private_use.is_empty() }
+
   if pieces.is_empty() { return Tag {} }
 
   // The first piece has to be a language, so it's never taken for an extension's key.
@@ -99,6 +135,14 @@ fn count_until_key(pieces: [Text]) -> Size {
 // Reads the language, script, region and variants.
 fn read_core(pieces: [Text]) -> Tag fails Fault {
   require not pieces.is_empty()
+  proved require every piece in pieces { is_lower(piece) }
+  claim if succeeds {
+    result.has_valid_core() and result.leading_pieces() == pieces
+  }
+
+  claim if succeeds {
+    result.extensions.is_empty() and result.private_use.is_empty()
+  }
 
   language = pieces[0]
   check_characters(language, 0)
@@ -106,6 +150,15 @@ fn read_core(pieces: [Text]) -> Tag fails Fault {
 
   var tag = Tag { language }, latest = Kind.language, variants = Set<Text>()
   for index in 1..pieces.size {
+    spec so_far = Tag { ..tag, variants: variants.keys() }
+
+    invariant so_far.has_valid_core()
+    invariant so_far.leading_pieces() == pieces[..index]
+    invariant tag.extensions.is_empty() and tag.private_use.is_empty()
+    invariant if Int(latest) < Int(Kind.variant) { variants.is_empty() }
+    invariant if Int(latest) < Int(Kind.region) { tag.region is none }
+    invariant if Int(latest) < Int(Kind.script) { tag.script is none }
+
     piece = pieces[index]
     check_characters(piece, index)
     kind = kind_of(piece, language) else fail Fault { problem: :unrecognized, index }
@@ -133,8 +186,20 @@ fn read_core(pieces: [Text]) -> Tag fails Fault {
 
 // Reads the extensions from `start` on. Each piece of one character is the key of a new one.
 fn read_extensions(pieces: [Text], start: Size) -> List<Extension> fails Fault {
+  proved require every piece in pieces { is_lower(piece) }
+  proved require not pieces.has("x") and start <= pieces.size
+  proved require start == pieces.size or pieces[start].size == 1
+  claim if succeeds {
+    are_extensions(result) and extension_pieces(result) == pieces[start..]
+  }
+
   var extensions = List<Extension>(), index = start
   while index < pieces.size {
+    invariant start <= index <= pieces.size
+    invariant index == pieces.size or pieces[index].size == 1
+    invariant are_extensions(extensions)
+    invariant extension_pieces(extensions) == pieces[start..index]
+
     key = pieces[index]
     check_characters(key, index)
     if extensions.any(earlier => earlier.key == key) {
@@ -146,12 +211,15 @@ fn read_extensions(pieces: [Text], start: Size) -> List<Extension> fails Fault {
     index += 1 + count
   }
 
-  extensions.sorted_by(extension => extension.key[..])
+  extensions
 }
 
 // Returns the `count` pieces that belong to the key or marker at `index`.
 fn read_run(pieces: [Text], index: Size, count: Size) -> List<Text> fails Fault {
   require index + count < pieces.size
+  proved require every piece in pieces { is_lower(piece) }
+  claim succeeds == (count > 0 and are_words(pieces[index + 1..index + 1 + count], 1))
+  claim if succeeds { result == pieces[index + 1..index + 1 + count] }
 
   if count == 0 { fail Fault { problem: :nothing_follows, index } }
   for at in index + 1..=index + count { check_characters(pieces[at], at) }
@@ -160,6 +228,9 @@ fn read_run(pieces: [Text], index: Size, count: Size) -> List<Text> fails Fault 
 
 // Checks what every piece has to be, wherever it stands.
 fn check_characters(piece: Str, index: Size) fails Fault {
+  proved require is_lower(piece)
+  claim succeeds == is_word(piece, 1)
+
   if piece.is_empty() { fail Fault { problem: :empty, index } }
   if not piece.bytes.all(c => c.is_letter() or c.is_digit()) {
     fail Fault { problem: :bad_character, index }
