@@ -60,6 +60,14 @@ pub fn parse(text: Str) -> Tag fails ParseError {
     result.is_well_formed() and (is_irregular(text) or spells(text, result))
   }
 
+  // Each spelling of a well-formed tag is read as that tag.
+  claim every tag: Tag {
+    if tag.is_well_formed() and spells(text, tag) { succeeds and result == tag }
+  } by {
+    spelling_is_accepted(text, tag)
+    if succeeds { spelling_is_unique(text, tag, result) }
+  }
+
   // The private use is exactly what comes after the first x.
   spec given = pieces_of(text)
   claim if succeeds and not is_irregular(text) {
@@ -70,16 +78,29 @@ pub fn parse(text: Str) -> Tag fails ParseError {
     }
   }
 
-  spelling = text.lower_ascii().replace("_", "-")
-  pieces = (modern_form(spelling) else spelling).split('-').map(piece => Text(piece))
-  var tag = read_tag(pieces) catch fault {
+  as_written = read_tag(split_pieces(text)) catch fault {
     written = text.split_in(separators)
     piece = written.get(fault.index) else panic("a fault is in one of the text's own pieces")
     fail ParseError { problem: fault.problem, piece, index: fault.index }
   }
 
-  tag.extensions.sort_by(extension => extension.key[..])
-  tag
+  with_sorted_extensions(as_written)
+}
+
+fn split_pieces(text: Str) -> List<Text> {
+  claim not result.is_empty() and every piece in result { is_lower(piece) }
+  claim is_irregular(text) or result == pieces_of(text)
+
+  spelling = text.lower_ascii().replace("_", "-")
+  (modern_form(spelling) else spelling).split('-').map(piece => Text(piece))
+}
+
+fn with_sorted_extensions(take tag: Tag) -> Tag {
+  proved require tag.has_valid_parts()
+  claim result == Tag { ..tag, extensions: result.extensions }
+  claim is_permutation(tag.extensions, result.extensions) and result.is_well_formed()
+
+  Tag { ..tag, extensions: tag.extensions.sorted_by(extension => extension.key[..]) }
 }
 
 // Leaves the extensions in the order that they were written.
@@ -89,6 +110,8 @@ fn read_tag(pieces: [Text]) -> Tag fails Fault {
   claim if succeeds {
     result.has_valid_parts() and result.pieces(result.extensions) == pieces
   }
+
+  claim if are_tag_pieces(pieces) { succeeds }
 
   // The private pieces are exactly those after the first marker, and the rest of the tag is what
   // it would be without them.
@@ -119,6 +142,7 @@ fn read_public(pieces: [Text]) -> Tag fails Fault {
   }
 
   claim if succeeds { result.private_use.is_empty() }
+  claim if are_public_pieces(pieces) { succeeds }
 
   if pieces.is_empty() { return Tag {} }
 
@@ -144,6 +168,8 @@ fn read_core(pieces: [Text]) -> Tag fails Fault {
     result.extensions.is_empty() and result.private_use.is_empty()
   }
 
+  claim if are_core_pieces(pieces) { succeeds }
+
   language = pieces[0]
   check_characters(language, 0)
   if not is_language(language) { fail Fault { problem: :not_a_language, index: 0 } }
@@ -158,6 +184,8 @@ fn read_core(pieces: [Text]) -> Tag fails Fault {
     invariant if Int(latest) < Int(Kind.variant) { variants.is_empty() }
     invariant if Int(latest) < Int(Kind.region) { tag.region is none }
     invariant if Int(latest) < Int(Kind.script) { tag.script is none }
+    invariant Int(latest) == if index == 1 { 0 } else { place_of(pieces[index - 1], language) }
+    invariant if latest is :language { tag.language == language }
 
     piece = pieces[index]
     check_characters(piece, index)
@@ -193,12 +221,15 @@ fn read_extensions(pieces: [Text], start: Size) -> List<Extension> fails Fault {
     are_extensions(result) and extension_pieces(result) == pieces[start..]
   }
 
+  claim if are_extension_pieces(pieces[start..]) { succeeds }
+
   var extensions = List<Extension>(), index = start
   while index < pieces.size {
     invariant start <= index <= pieces.size
     invariant index == pieces.size or pieces[index].size == 1
     invariant are_extensions(extensions)
     invariant extension_pieces(extensions) == pieces[start..index]
+    invariant every extension in extensions { pieces[start..index].has(extension.key) }
 
     key = pieces[index]
     check_characters(key, index)
@@ -245,6 +276,9 @@ fn is_language(piece: Str) -> Bool { is_letters(piece) and piece.size is 2 | 3 |
 
 // Classifies a piece that comes after the language.
 fn kind_of(piece: Str, language: Str) -> Kind? {
+  proved require is_word(piece, 1)
+  claim (if result is some(kind) { Int(kind) } else { 0 }) == place_of(piece, language)
+
   match piece.size {
     2 if is_letters(piece) => :region
     3 if piece.bytes.all(c => c.is_digit()) => :region
