@@ -51,6 +51,8 @@ data Fault { problem: Problem, index: Size }
 
 // Reads a tag in any case. An underscore counts as a hyphen, as in the file name en_US.
 pub fn parse(text: Str) -> Tag fails ParseError {
+  claim never panics
+  claim terminates
   claim if succeeds {
     result.extensions.is_sorted_by(extension => extension.key[..])
   }
@@ -90,8 +92,15 @@ pub fn parse(text: Str) -> Tag fails ParseError {
 fn split_pieces(text: Str) -> List<Text> {
   claim not result.is_empty() and every piece in result { is_lower(piece) }
   claim is_irregular(text) or result == pieces_of(text)
+  claim if is_irregular(text) {
+    are_tag_pieces(result)
+  } else {
+    result.size == text.bytes.count(c => separators.has(c)) + 1
+  }
 
   spelling = text.lower_ascii().replace("_", "-")
+  proof separators_are_counted(text)
+  proof if modern_form(spelling) is some(modern) { modern_is_accepted(spelling, modern) }
   (modern_form(spelling) else spelling).split('-').map(piece => Text(piece))
 }
 
@@ -112,6 +121,7 @@ fn read_tag(pieces: [Text]) -> Tag fails Fault {
   }
 
   claim if are_tag_pieces(pieces) { succeeds }
+  claim if fails fault { fault.index < pieces.size }
 
   // The private pieces are exactly those after the first marker, and the rest of the tag is what
   // it would be without them.

@@ -171,3 +171,30 @@ proof fn irregular_is_refused(spelling: Str) {
       and pieces[0].size >= 2
       and 'a' <= pieces[2][0])
 }
+
+proof fn modern_is_accepted(spelling: Str, modern: Str) {
+  require modern_form(spelling) == modern
+  claim are_tag_pieces(modern.bytes.parts('-'))
+}
+
+proof fn underscores_are_replaced(text: [u8]) {
+  decreases text.size
+  claim text.replace("_", "-") == text.map(c => if c == '_' { '-' } else { c })
+
+  if text.find_bytes("_") is some(at) { underscores_are_replaced(text[at + 1..]) }
+}
+
+proof fn hyphens_are_counted(text: [u8]) {
+  decreases text.size
+  claim text.parts('-').size == text.count(c => c == '-') + 1
+
+  spec end = text.find_or_end('-')
+  if end < text.size { hyphens_are_counted(text[end + 1..]) }
+}
+
+proof fn separators_are_counted(text: [u8]) {
+  claim pieces_of(text).size == text.count(c => separators.has(c)) + 1
+
+  underscores_are_replaced(text.lower_ascii())
+  hyphens_are_counted(text.lower_ascii().replace("_", "-"))
+}
