@@ -313,3 +313,28 @@ pub proof fn case_is_ignored(a: Str, b: Str) {
 
   claim if parse(a) returns tag { parse(b) == tag }
 }
+
+// If one text is read as a tag, so is any other that has its extensions in another order.
+pub proof fn extension_order_is_ignored(a: Str, b: Str, order: [Extension]) {
+  claim if parse(a) returns tag
+      and is_permutation(order, tag.extensions)
+      and pieces_of(b) == tag.pieces(order) {
+    parse(b) == tag
+  }
+
+  if parse(a) returns tag
+      and is_permutation(order, tag.extensions)
+      and pieces_of(b) == tag.pieces(order) {
+    prove spells(b, tag)
+  }
+}
+
+// The rest of a tag is what it would be if its text ended before the first x.
+pub proof fn private_use_changes_nothing_else(text: Str, public: Str) {
+  require pieces_of(text).find("x") is some(at) and pieces_of(public) == pieces_of(text)[..at]
+
+  claim if parse(text) returns tag { parse(public) == Tag { ..tag, private_use: [] } }
+
+  if is_irregular(text) { irregular_is_refused(text.lower_ascii().replace("_", "-")) }
+  if parse(text) returns tag { public_part_is_spelled(text, public, tag) }
+}

@@ -198,3 +198,19 @@ proof fn separators_are_counted(text: [u8]) {
   underscores_are_replaced(text.lower_ascii())
   hyphens_are_counted(text.lower_ascii().replace("_", "-"))
 }
+
+proof fn public_part_is_spelled(text: Str, public: Str, tag: Tag) {
+  require tag.is_well_formed(), spells(text, tag)
+  require pieces_of(text).find("x") is some(at) and pieces_of(public) == pieces_of(text)[..at]
+
+  spec rest = Tag { ..tag, private_use: [] }
+  claim rest.is_well_formed() and spells(public, rest)
+
+  prove every order: List<Extension> {
+    if is_permutation(order, tag.extensions) and pieces_of(text) == tag.pieces(order) {
+      pieces_of(public) == rest.pieces(order) and tag.language is not none
+    }
+  } by {
+    parts_are_found(tag, order)
+  }
+}
