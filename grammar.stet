@@ -23,6 +23,20 @@ pub spec fn Tag.pieces(self, order: [Extension]) -> [[u8]] {
   @leading_pieces() + extension_pieces(order) + private_pieces(@private_use)
 }
 
+// The same as a tag is written out, where an extended language is still joined to its language.
+spec fn Tag.written_pieces(self) -> [[u8]] {
+  kept(@language)
+    + kept(@script)
+    + kept(@region)
+    + @variants
+    + extension_pieces(@extensions)
+    + private_pieces(@private_use)
+}
+
+spec fn kept(part: Text?) -> [[u8]] {
+  if part is some(piece) { [piece.bytes] } else { [] }
+}
+
 // Those that come before its extensions.
 spec fn Tag.leading_pieces(self) -> [[u8]] {
   language: [[u8]] = if @language is some(name) { name.bytes.parts('-') } else { [] }

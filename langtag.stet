@@ -3,7 +3,7 @@
 pub module
 
 part accept_language, aliases, choose, fallbacks, grammar, irregular, parse, scripts, tables
-part proofs/parse
+part proofs/parse, proofs/text
 
 // Tags come from strangers, so a release has to prove each index and sum.
 must only panic explicitly
@@ -32,18 +32,33 @@ Tag is Equal
 
 Tag is Shown {
   fn text(self) -> Text {
+    claim result == @written_pieces().join("-")
+
     var pieces = List<Text>()
     if @language is some(language) { pieces.push(language) }
     if @script is some(script) { pieces.push(script) }
     if @region is some(region) { pieces.push(region) }
     pieces.extend(@variants)
-    for extension in @extensions {
+    spec core = pieces
+    for at, extension in @extensions {
+      invariant pieces == core + extension_pieces(@extensions[..at])
+
       pieces.push(extension.key)
       pieces.extend(extension.pieces)
     }
 
     if not @private_use.is_empty() { pieces.push(private_marker) }
     pieces.extend(@private_use)
+    prove pieces == @written_pieces()
     pieces.join("-")
   }
+}
+
+// Writing a tag out and parsing it gives the same tag.
+pub proof fn tag_reads_back(tag: Tag) {
+  require tag.is_well_formed()
+
+  claim parse("{tag}") == tag
+
+  writing_spells(tag)
 }
