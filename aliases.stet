@@ -9,18 +9,86 @@ type Piece = (Kind, Text)
 
 // `position` is its place in the caller's table.
 type Alias { from: Tag, to: Tag, position: Size }
+  claim @from.has_valid_core() and @to.has_valid_core()
+  claim @from.language != "und" or @to.language == "und"
 
 // Each alias is filed under one of the pieces that it needs.
-type Aliases { by_piece: Map<Piece, List<Alias>> }
+type Aliases { listed: ProofOnly<List<Alias>>, by_piece: Map<Piece, List<Alias>> }
+  claim are_filed(@listed, @by_piece)
+
+spec fn are_read_from(aliases: [Alias], entries: [(Str, Str)]) -> Bool {
+  aliases.size == entries.size and every at, alias in aliases {
+    alias.position == at and alias.from == parse(entries[at].0) and alias.to == parse(entries[at].1)
+  }
+}
+
+spec fn are_filed(aliases: [Alias], by_piece: Map<Piece, List<Alias>>) -> Bool {
+  (every alias in aliases {
+    any piece: Piece {
+      alias.requires(piece) and by_piece.get(piece) is some(filed) and filed.has(alias)
+    }
+  })
+    and every _, filed in by_piece {
+      every alias in filed { aliases.has(alias) }
+    }
+}
+
+spec fn Tag.has_piece(self, piece: Piece) -> Bool {
+  match piece.0 {
+    :language => @language == piece.1
+    :script => @script == piece.1
+    :region => @region == piece.1
+    :variant => @variants.has(piece.1)
+    :extended_language | :extension => false
+  }
+}
+
+spec fn Alias.requires(self, piece: Piece) -> Bool {
+  @from.has_piece(piece) and piece != (:language, "und")
+}
+
+spec fn Alias.piece_count(self) -> Int {
+  Int(@from.language != "und")
+    + Int(@from.script is not none)
+    + Int(@from.region is not none)
+    + @from.variants.size
+}
+
+spec fn Alias.matches(self, tag: Tag) -> Bool {
+  every piece: Piece { not @requires(piece) or tag.has_piece(piece) }
+}
+
+// The tag keeps each piece that the alias doesn't name.
+spec fn Alias.spares(self, tag: Tag, piece: Piece) -> Bool {
+  tag.has_piece(piece) and not @requires(piece)
+}
+
+// It gains each piece of the right side, unless it's left with its own language, script or region.
+spec fn Alias.gives(self, tag: Tag, piece: Piece) -> Bool {
+  @to.has_piece(piece) and match piece.0 {
+    :language => @from.language != "und"
+    :script => tag.script is none or @from.script is not none
+    :region => tag.region is none or @from.region is not none
+    else => true
+  }
+}
 
 fn Aliases.new(entries: [(Str, Str)]) -> Aliases fails TableError {
+  claim if succeeds { are_read_from(result.listed, entries) }
+
   var aliases = List<Alias>(), replacements = Map<Text, Tag>()
   for position, entry in entries {
-    alias = Alias { from: read_side(entry.0, entry), to: read_side(entry.1, entry), position }
-    if alias.from.language == any_language and alias.to.language != any_language {
+    invariant are_read_from(aliases, entries[..position])
+
+    invariant every alias in aliases { alias.needs_something() }
+
+    from = read_side(entry.0, entry)
+    to = read_side(entry.1, entry)
+    if from.language == any_language and to.language != any_language {
       fail refused(:adds_language, entry)
     }
 
+    alias = Alias { from, to, position }
     if alias.removes().is_empty() { fail refused(:replaces_nothing, entry) }
     if replacements.get_or_insert("{alias.from}", alias.to) != alias.to {
       fail refused(:conflict, entry)
@@ -34,9 +102,23 @@ fn Aliases.new(entries: [(Str, Str)]) -> Aliases fails TableError {
     fail refused(:endless, entry)
   }
 
-  // The last piece is only und if it's the only one, and such an alias was refused above.
-  by_piece = aliases.group_by(alias => core_pieces(alias.from).last() else panic("no language"))
-  Aliases { by_piece }
+  Aliases { listed: proof_only(aliases), by_piece: file_by_piece(aliases) }
+}
+
+fn file_by_piece(aliases: [Alias]) -> Map<Piece, List<Alias>> {
+  proved require every alias in aliases { alias.needs_something() }
+  claim are_filed(aliases, result)
+
+  var by_piece = Map<Piece, List<Alias>>()
+  for at, alias in aliases {
+    invariant are_filed(aliases[..at], by_piece)
+
+    piece = alias.needs().last() else panic("an alias that needs no piece replaces none")
+    prove alias.requires(piece)
+    by_piece.get_or_insert(piece, []).push(alias)
+  }
+
+  by_piece
 }
 
 // Returns the aliases that might be applied to one tag without end. An alias can't be if it removes
@@ -55,18 +137,52 @@ fn endless_aliases(aliases: [Alias]) -> List<Alias> {
 
 // Of the aliases that apply, returns the one that names the most pieces, and then the earliest.
 fn Aliases.best_for(self, tag: Tag) -> Alias? {
+  claim if result is some(alias) { @listed.has(alias) and alias.matches(tag) }
+  claim if result is some(best) {
+    every alias in @listed {
+      if alias.matches(tag) {
+        (-best.piece_count(), best.position) <= (-alias.piece_count(), alias.position)
+      }
+    }
+  }
+
+  claim if result is none {
+    every alias in @listed { not alias.matches(tag) }
+  }
+
   var applicable = List<Alias>()
-  for piece in core_pieces(tag) {
+  pieces = core_pieces(tag)
+  for at, piece in pieces {
+    invariant every alias in applicable { @listed.has(alias) and alias.matches(tag) }
+    invariant every done in pieces[..at] {
+      if @by_piece.get(done) is some(filed) {
+        every alias in filed { not alias.matches(tag) or applicable.has(alias) }
+      }
+    }
+
     if @by_piece.get(piece) is some(filed) {
       applicable.append(filed.filter(alias => alias.applies_to(tag)))
     }
   }
 
+  prove every alias in @listed { not alias.matches(tag) or applicable.has(alias) }
   try applicable.min_by(alias => (-alias.needs().size, alias.position))
 }
 
 fn Alias.needs(self) -> List<Piece> {
-  core_pieces(@from).filter(((kind, text)) => kind != :language or text != any_language)
+  claim every piece: Piece { result.has(piece) == @requires(piece) }
+  claim result.size == @piece_count()
+
+  all = core_pieces(@from)
+  prove every i in 1..all.size { all[i].0 != :language }
+  prove all[1..].filter(((kind, text)) => kind != :language or text != any_language) == all[1..]
+  prove all == [all[0]] + all[1..]
+
+  all.filter(((kind, text)) => kind != :language or text != any_language)
+}
+
+spec fn Alias.needs_something(self) -> Bool {
+  any piece: Piece { @requires(piece) }
 }
 
 fn Alias.removes(self) -> List<Piece> { pieces_only_in(@from, @to) }
@@ -74,6 +190,9 @@ fn Alias.removes(self) -> List<Piece> { pieces_only_in(@from, @to) }
 fn Alias.adds(self) -> List<Piece> { pieces_only_in(@to, @from) }
 
 fn Alias.applies_to(self, tag: Tag) -> Bool {
+  claim result == @matches(tag)
+
+  proof matching_parts(self, tag)
   (@from.language == any_language or @from.language == tag.language)
     and (@from.script is none or @from.script == tag.script)
     and (@from.region is none or @from.region == tag.region)
@@ -81,20 +200,44 @@ fn Alias.applies_to(self, tag: Tag) -> Bool {
 }
 
 fn Alias.applied_to(self, take tag: Tag) -> Tag {
+  proved require @matches(tag)
+  claim result.private_use == tag.private_use and result.extensions == tag.extensions
+  claim every piece: Piece {
+    result.has_piece(piece) == (@spares(tag, piece) or @gives(tag, piece))
+  }
+
+  proof matching_parts(self, tag)
+
   // New variants go where the first of the old ones was, or else at the front.
   at = tag.variants.find_where(variant => @from.variants.has(variant)) else 0
   later = tag.variants[at..].filter(variant => not @from.variants.has(variant))
+  variants = Set.of(tag.variants[..at] + @to.variants + later).keys()
+  prove every variant: Text {
+    variants.has(variant)
+      == (@to.variants.has(variant)
+        or (tag.variants.has(variant) and not @from.variants.has(variant)))
+  }
+
   Tag {
     ..tag,
     language: if @from.language == any_language { tag.language } else { @to.language },
     script: if @from.script is none { tag.script else @to.script } else { @to.script },
     region: if @from.region is none { tag.region else @to.region } else { @to.region },
-    variants: Set.of(tag.variants[..at] + @to.variants + later).keys(),
+    variants,
   }
 }
 
 // The language, script, region and variants, which are all that an alias sees of a tag.
 fn core_pieces(tag: Tag) -> List<Piece> {
+  claim every piece: Piece { result.has(piece) == tag.has_piece(piece) }
+  claim result.size
+    == Int(tag.language is not none)
+      + Int(tag.script is not none)
+      + Int(tag.region is not none)
+      + tag.variants.size
+  claim if tag.language is some(language) { result.first() == (:language, language) }
+  claim every i in 1..result.size { result[i].0 != :language }
+
   var pieces = List<Piece>()
   if tag.language is some(language) { pieces.push((:language, language)) }
   if tag.script is some(script) { pieces.push((:script, script)) }
@@ -104,6 +247,10 @@ fn core_pieces(tag: Tag) -> List<Piece> {
 }
 
 fn pieces_only_in(tag: Tag, other: Tag) -> List<Piece> {
+  claim every piece: Piece {
+    result.has(piece) == (tag.has_piece(piece) and not other.has_piece(piece))
+  }
+
   others = core_pieces(other)
   core_pieces(tag).filter(piece => not others.has(piece))
 }

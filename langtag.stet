@@ -3,7 +3,7 @@
 pub module
 
 part accept_language, aliases, choose, fallbacks, grammar, irregular, parse, scripts, tables
-part proofs/parse, proofs/text
+part proofs/aliases, proofs/parse, proofs/text
 
 // Tags come from strangers, so a release has to prove each index and sum.
 must only panic explicitly

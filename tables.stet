@@ -47,6 +47,8 @@ TableError is Shown {
 //     ("zh", "Hans"), ("zh-TW", "Hant")
 pub fn Tables.new(aliases: [(Str, Str)] = [], default_scripts: [(Str, Str)] = []) -> Tables
     fails TableError {
+  claim if succeeds { are_read_from(result.aliases.listed, aliases) }
+
   var tables = Tables { aliases: Aliases.new(aliases), default_scripts: Map() }
   for entry in default_scripts { tables.add_default_script(entry) }
   tables
@@ -57,6 +59,8 @@ pub fn Tables.canonical(self, tag: Tag) -> Tag {
   claim result.private_use == tag.private_use and result.extensions == tag.extensions
   claim @aliases.best_for(result) is none
   claim if @aliases.best_for(tag) is none { result == tag }
+  claim every alias in @aliases.listed { not alias.matches(result) }
+  claim result == tag or any alias in @aliases.listed { alias.matches(tag) }
 
   // This ends because `Aliases.new` refuses a table that could keep it going.
   var current = copy tag
@@ -74,6 +78,8 @@ fn refused(problem: TableProblem, entry: (Str, Str)) -> TableError {
 
 // Reads one side of an entry. Tables have no say over extensions or private use.
 fn read_side(side: Str, entry: (Str, Str)) -> Tag fails TableError {
+  claim if succeeds { parse(side) == result and result.has_valid_core() }
+
   tag = parse(side) catch error { fail refused(:malformed(error), entry) }
   if not tag.extensions.is_empty() or not tag.private_use.is_empty() {
     fail refused(:has_extra_pieces, entry)
