@@ -13,8 +13,14 @@ type Alias { from: Tag, to: Tag, position: Size }
   claim @from.language != "und" or @to.language == "und"
 
 // Each alias is filed under one of the pieces that it needs.
-type Aliases { listed: ProofOnly<List<Alias>>, by_piece: Map<Piece, List<Alias>> }
+type Aliases {
+  by_piece: Map<Piece, List<Alias>>,
+  listed: ProofOnly<List<Alias>>,
+  heaviest_first: ProofOnly<List<Piece>>,
+}
   claim are_filed(@listed, @by_piece)
+  // Each alias makes a tag lighter, so they can't be applied without end.
+  claim every alias in @listed { alias.lightens(@heaviest_first) }
 
 spec fn are_read_from(aliases: [Alias], entries: [(Str, Str)]) -> Bool {
   aliases.size == entries.size and every at, alias in aliases {
@@ -97,12 +103,13 @@ fn Aliases.new(entries: [(Str, Str)]) -> Aliases fails TableError {
     aliases.push(alias)
   }
 
-  if endless_aliases(aliases).first() is some(alias) {
+  (endless, heaviest_first) = endless_aliases(aliases)
+  if endless.first() is some(alias) {
     entry = entries.get(alias.position) else panic("each alias came from an entry")
     fail refused(:endless, entry)
   }
 
-  Aliases { listed: proof_only(aliases), by_piece: file_by_piece(aliases) }
+  Aliases { by_piece: file_by_piece(aliases), listed: proof_only(aliases), heaviest_first }
 }
 
 fn file_by_piece(aliases: [Alias]) -> Map<Piece, List<Alias>> {
@@ -123,15 +130,36 @@ fn file_by_piece(aliases: [Alias]) -> Map<Piece, List<Alias>> {
 
 // Returns the aliases that might be applied to one tag without end. An alias can't be if it removes
 // a piece that no alias adds, and once it has run out, what it adds no longer counts.
-fn endless_aliases(aliases: [Alias]) -> List<Alias> {
+//
+// For the proof, it also returns the pieces in the order that they were found to run out.
+fn endless_aliases(aliases: [Alias]) -> (List<Alias>, ProofOnly<List<Piece>>) {
+  claim every alias in result.0 { aliases.has(alias) }
+  claim every alias in aliases { result.0.has(alias) or alias.lightens(result.1) }
+
   var suspects = copy aliases
+  spec var spent: [Piece] = []
   loop {
     decreases suspects.size
+    invariant every alias in suspects { aliases.has(alias) }
+    invariant every alias in suspects { alias.brings_none(spent) }
+    invariant every alias in aliases { suspects.has(alias) or alias.lightens(spent) }
 
     added = Set.of(suspects.flat_map(alias => alias.adds()))
     before = suspects.size
+    spec earlier = suspects
+    spec run_out = pieces_that_run_out(suspects)
+    prove every piece: Piece {
+      added.has(piece) == any alias in suspects { alias.brings(piece) }
+    }
+
     suspects.retain(alias => alias.removes().all(piece => added.has(piece)))
-    if suspects.size == before { return suspects }
+    prove every alias in earlier {
+      suspects.has(alias) or any piece in run_out { alias.drops(piece) }
+    }
+
+    proof more_pieces_run_out(aliases, earlier, suspects, spent, run_out)
+    spec spent = spent + run_out
+    if suspects.size == before { return (suspects, proof_only(spent)) }
   }
 }
 

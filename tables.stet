@@ -56,15 +56,22 @@ pub fn Tables.new(aliases: [(Str, Str)] = [], default_scripts: [(Str, Str)] = []
 
 // Replaces aliases until none applies.
 pub fn Tables.canonical(self, tag: Tag) -> Tag {
+  claim terminates
   claim result.private_use == tag.private_use and result.extensions == tag.extensions
   claim @aliases.best_for(result) is none
   claim if @aliases.best_for(tag) is none { result == tag }
   claim every alias in @aliases.listed { not alias.matches(result) }
   claim result == tag or any alias in @aliases.listed { alias.matches(tag) }
 
-  // This ends because `Aliases.new` refuses a table that could keep it going.
   var current = copy tag
-  while @aliases.best_for(current) is some(alias) { current = alias.applied_to(current) }
+  while @aliases.best_for(current) is some(alias) {
+    decreases current.weight(@aliases.heaviest_first)
+
+    spec before = current
+    current = alias.applied_to(current)
+    proof alias_lightens(alias, before, current, @aliases.heaviest_first)
+  }
+
   current
 }
 
