@@ -11,6 +11,7 @@ type Piece = (Kind, Text)
 type Alias { from: Tag, to: Tag, position: Size }
   claim @from.has_valid_core() and @to.has_valid_core()
   claim @from.language != "und" or @to.language == "und"
+  claim any piece: Piece { @from.has_piece(piece) and piece != (:language, "und") }
 
 // Each alias is filed under one of the pieces that it needs.
 type Aliases {
@@ -86,21 +87,15 @@ fn Aliases.new(entries: [(Str, Str)]) -> Aliases fails TableError {
   for position, entry in entries {
     invariant are_read_from(aliases, entries[..position])
 
-    invariant every alias in aliases { alias.needs_something() }
-
     from = read_side(entry.0, entry)
     to = read_side(entry.1, entry)
     if from.language == any_language and to.language != any_language {
       fail refused(:adds_language, entry)
     }
 
-    alias = Alias { from, to, position }
-    if alias.removes().is_empty() { fail refused(:replaces_nothing, entry) }
-    if replacements.get_or_insert("{alias.from}", alias.to) != alias.to {
-      fail refused(:conflict, entry)
-    }
-
-    aliases.push(alias)
+    if pieces_only_in(from, to).is_empty() { fail refused(:replaces_nothing, entry) }
+    if replacements.get_or_insert("{from}", to) != to { fail refused(:conflict, entry) }
+    aliases.push(Alias { from, to, position })
   }
 
   (endless, heaviest_first) = endless_aliases(aliases)
@@ -113,7 +108,6 @@ fn Aliases.new(entries: [(Str, Str)]) -> Aliases fails TableError {
 }
 
 fn file_by_piece(aliases: [Alias]) -> Map<Piece, List<Alias>> {
-  proved require every alias in aliases { alias.needs_something() }
   claim are_filed(aliases, result)
 
   var by_piece = Map<Piece, List<Alias>>()
@@ -209,10 +203,6 @@ fn Alias.needs(self) -> List<Piece> {
   all.filter(((kind, text)) => kind != :language or text != any_language)
 }
 
-spec fn Alias.needs_something(self) -> Bool {
-  any piece: Piece { @requires(piece) }
-}
-
 fn Alias.removes(self) -> List<Piece> { pieces_only_in(@from, @to) }
 
 fn Alias.adds(self) -> List<Piece> { pieces_only_in(@to, @from) }
@@ -229,6 +219,7 @@ fn Alias.applies_to(self, tag: Tag) -> Bool {
 
 fn Alias.applied_to(self, take tag: Tag) -> Tag {
   proved require @matches(tag)
+  claim if tag.is_well_formed() { result.is_well_formed() }
   claim result.private_use == tag.private_use and result.extensions == tag.extensions
   claim every piece: Piece {
     result.has_piece(piece) == (@spares(tag, piece) or @gives(tag, piece))
@@ -246,6 +237,7 @@ fn Alias.applied_to(self, take tag: Tag) -> Tag {
         or (tag.variants.has(variant) and not @from.variants.has(variant)))
   }
 
+  prove if tag.is_well_formed() { tag.has_valid_core() and are_variants(variants) }
   Tag {
     ..tag,
     language: if @from.language == any_language { tag.language } else { @to.language },

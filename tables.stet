@@ -57,6 +57,7 @@ pub fn Tables.new(aliases: [(Str, Str)] = [], default_scripts: [(Str, Str)] = []
 // Replaces aliases until none applies.
 pub fn Tables.canonical(self, tag: Tag) -> Tag {
   claim terminates
+  claim if tag.is_well_formed() { result.is_well_formed() }
   claim result.private_use == tag.private_use and result.extensions == tag.extensions
   claim @aliases.best_for(result) is none
   claim if @aliases.best_for(tag) is none { result == tag }
@@ -66,6 +67,7 @@ pub fn Tables.canonical(self, tag: Tag) -> Tag {
   var current = copy tag
   while @aliases.best_for(current) is some(alias) {
     decreases current.weight(@aliases.heaviest_first)
+    invariant if tag.is_well_formed() { current.is_well_formed() }
 
     spec before = current
     current = alias.applied_to(current)
@@ -77,6 +79,13 @@ pub fn Tables.canonical(self, tag: Tag) -> Tag {
 
 pub proof fn canonical_is_settled(tables: Tables, tag: Tag) {
   claim if tables.canonical(tag) returns once { tables.canonical(once) == once }
+}
+
+// Whatever the text and the tables, a canonical tag is written in a way that reads back as itself.
+pub proof fn canonical_reads_back(tables: Tables, text: Str) {
+  claim if parse(text) returns tag { parse("{tables.canonical(tag)}") == tables.canonical(tag) }
+
+  if parse(text) returns tag { tag_reads_back(tables.canonical(tag)) }
 }
 
 fn refused(problem: TableProblem, entry: (Str, Str)) -> TableError {
