@@ -157,6 +157,28 @@ fn endless_aliases(aliases: [Alias]) -> (List<Alias>, ProofOnly<List<Piece>>) {
   }
 }
 
+fn Aliases.replace_all(self, tag: Tag) -> Tag {
+  claim never panics
+  claim terminates
+  claim if tag.is_well_formed() { result.is_well_formed() }
+  claim result.private_use == tag.private_use and result.extensions == tag.extensions
+  claim @best_for(result) is none
+  claim (result.language is none) == (tag.language is none)
+  claim if @best_for(tag) is none { result == tag }
+
+  var current = copy tag
+  while @best_for(current) is some(alias) {
+    decreases current.weight(@heaviest_first)
+    invariant if tag.is_well_formed() { current.is_well_formed() }
+
+    spec before = current
+    current = alias.applied_to(current)
+    proof alias_lightens(alias, before, current, @heaviest_first)
+  }
+
+  current
+}
+
 // Of the aliases that apply, returns the one that names the most pieces, and then the earliest.
 fn Aliases.best_for(self, tag: Tag) -> Alias? {
   claim if result is some(alias) { @listed.has(alias) and alias.matches(tag) }

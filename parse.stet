@@ -303,6 +303,11 @@ fn kind_of(piece: Str, language: Str) -> Kind? {
 fn is_letters(piece: Str) -> Bool { piece.bytes.all(c => c.is_letter()) }
 
 fn title_case(word: Str) -> Text {
+  claim never panics
+  claim if word.size == 4 and is_run(word.bytes.lower_ascii(), 'a', 'z') {
+    is_script(result) and result.bytes.lower_ascii() == word.bytes.lower_ascii()
+  }
+
   initial = word.first_bytes(1)
   initial.upper_ascii() + word[initial.size..].lower_ascii()
 }

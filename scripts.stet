@@ -21,20 +21,88 @@ fn Tables.known_script(self, tag: Tag) -> Text? {
 }
 
 // Entries are made canonical, so that one written with an old name still applies.
-fn Tables.add_default_script(edit self, entry: (Str, Str)) fails TableError {
+fn read_default_scripts(entries: [(Str, Str)], aliases: Aliases) -> DefaultScripts
+    fails TableError {
+  claim if succeeds { aliases.agree(entries, result) }
+
+  var scripts: DefaultScripts = Map()
+  for at, entry in entries {
+    invariant aliases.agree(entries[..at], scripts)
+
+    (key, script) = read_default_script(entry, aliases)
+
+    // An alias such as sh to sr-Latn settles the script itself, and says nothing about plain sr.
+    settled = key.script else scripts.get_or_insert((key.language, key.region), script)
+    if settled != script { fail refused(:conflict, entry) }
+  }
+
+  scripts
+}
+
+fn read_default_script(entry: (Str, Str), aliases: Aliases) -> (Tag, Text) fails TableError {
+  claim if succeeds {
+    aliases.tag_named(entry.0) == result.0
+      and aliases.script_named(entry.1) == result.1
+      and result.0.language is not none
+      and is_script(result.1)
+  }
+
   written = read_side(entry.0, entry)
-  key = @canonical(written)
+  key = aliases.replace_all(written)
   if written.script is not none or not written.variants.is_empty() or not key.variants.is_empty() {
     fail refused(:has_extra_pieces, entry)
   }
 
   if entry.1.size != 4 or not is_letters(entry.1) { fail refused(:not_a_script, entry) }
-  script = @canonical(Tag { language: any_language, script: title_case(entry.1) }).script
+  script = aliases.replace_all(Tag { language: any_language, script: title_case(entry.1) }).script
     else fail refused(:not_a_script, entry)
+  (key, script)
+}
 
-  // An alias such as sh to sr-Latn settles the script itself, and says nothing about plain sr.
-  settled = key.script else @default_scripts.get_or_insert((key.language, key.region), script)
-  if settled != script { fail refused(:conflict, entry) }
+// What the two sides of an entry mean, once aliases are replaced.
+spec fn Aliases.tag_named(self, name: Str) -> Tag? {
+  @replace_all(parse(name) catch _ { return none })
+}
+
+spec fn Aliases.script_named(self, name: Str) -> Text? {
+  @replace_all(Tag { language: "und", script: title_case(name) }).script
+}
+
+// A tag's script, as it would be found by searching the caller's entries.
+spec fn Aliases.listed_script(self, entries: [(Str, Str)], tag: Tag) -> Text? {
+  settled = @replace_all(tag)
+  settled.script
+    else @listed_default(entries, settled.language, settled.region)
+    else @listed_default(entries, settled.language, none)
+}
+
+spec fn Aliases.listed_default(
+  self,
+  entries: [(Str, Str)],
+  language: Text?,
+  region: Text?,
+) -> Text? {
+  entry = entries.last() else return none
+  if @tag_named(entry.0) is some(key)
+      and key.language == language
+      and key.script is none
+      and key.region == region {
+    return @script_named(entry.1)
+  }
+
+  @listed_default(entries[..entries.size - 1], language, region)
+}
+
+// The map holds just what the entries say, and no entry is overruled.
+spec fn Aliases.agree(self, entries: [(Str, Str)], scripts: DefaultScripts) -> Bool {
+  (every key, script in scripts { key.0 is not none and is_script(script) })
+    and (every key: (Text?, Text?) { scripts.get(key) == @listed_default(entries, key.0, key.1) })
+    and every entry in entries {
+      @tag_named(entry.0) is some(tag)
+        and @script_named(entry.1) is some(script)
+        and (tag.script == script
+          or (tag.script is none and scripts.get((tag.language, tag.region)) == script))
+    }
 }
 
 // How a translation's script compares with the reader's, best first. It's unknown if either is.

@@ -3,6 +3,7 @@
 part of langtag
 
 pub type Tables { aliases: Aliases, default_scripts: DefaultScripts }
+  claim every key, script in @default_scripts { key.0 is not none and is_script(script) }
 
 pub type TableProblem =
   | malformed(ParseError)
@@ -49,9 +50,24 @@ pub fn Tables.new(aliases: [(Str, Str)] = [], default_scripts: [(Str, Str)] = []
     fails TableError {
   claim if succeeds { are_read_from(result.aliases.listed, aliases) }
 
-  var tables = Tables { aliases: Aliases.new(aliases), default_scripts: Map() }
-  for entry in default_scripts { tables.add_default_script(entry) }
-  tables
+  // Each entry of default scripts is kept.
+  claim if succeeds {
+    every entry in default_scripts {
+      result.script_of(parse(entry.0)) is some(script)
+        and result.aliases.script_named(entry.1) == script
+    }
+  }
+
+  // Every tag has the script that it or the entries give it, and no other.
+  claim if succeeds {
+    every tag: Tag {
+      result.script_of(tag) == result.aliases.listed_script(default_scripts, tag)
+    }
+  }
+
+  checked = Aliases.new(aliases)
+  scripts = read_default_scripts(default_scripts, checked)
+  Tables { aliases: checked, default_scripts: scripts }
 }
 
 // Replaces aliases until none applies.
@@ -64,17 +80,7 @@ pub fn Tables.canonical(self, tag: Tag) -> Tag {
   claim every alias in @aliases.listed { not alias.matches(result) }
   claim result == tag or any alias in @aliases.listed { alias.matches(tag) }
 
-  var current = copy tag
-  while @aliases.best_for(current) is some(alias) {
-    decreases current.weight(@aliases.heaviest_first)
-    invariant if tag.is_well_formed() { current.is_well_formed() }
-
-    spec before = current
-    current = alias.applied_to(current)
-    proof alias_lightens(alias, before, current, @aliases.heaviest_first)
-  }
-
-  current
+  @aliases.replace_all(tag)
 }
 
 pub proof fn canonical_is_settled(tables: Tables, tag: Tag) {
@@ -94,7 +100,9 @@ fn refused(problem: TableProblem, entry: (Str, Str)) -> TableError {
 
 // Reads one side of an entry. Tables have no say over extensions or private use.
 fn read_side(side: Str, entry: (Str, Str)) -> Tag fails TableError {
-  claim if succeeds { parse(side) == result and result.has_valid_core() }
+  claim if succeeds {
+    parse(side) == result and result.has_valid_core() and result.is_well_formed()
+  }
 
   tag = parse(side) catch error { fail refused(:malformed(error), entry) }
   if not tag.extensions.is_empty() or not tag.private_use.is_empty() {
