@@ -34,6 +34,15 @@ pub fn Tables.choose(
     every tag in available { not @suits(preferences[passed], tag, allow_other_scripts) }
   }
 
+  // The choice says truly how its script fits, and no translation that suits has a better fit.
+  claim if result is some(choice) {
+    choice.script_fit == @fit_of(preferences[choice.preference], choice.tag)
+      and every tag in available {
+        not @suits(preferences[choice.preference], tag, allow_other_scripts)
+          or Int(choice.script_fit) <= Int(@fit_of(preferences[choice.preference], tag))
+      }
+  }
+
   wanted = preferences.map(tag => @canonical(tag))
   offered = available.map(tag => @canonical(tag))
   preference =

@@ -26,14 +26,35 @@ pub fn Tables.fallbacks(
   }
 
   claim result.first() == @canonical(tag)
+  claim if tag.is_well_formed() {
+    every fallback in result { fallback.is_well_formed() }
+  }
+
+  // A fallback is in the reader's language, and has no private use but the reader's own.
+  claim every fallback in result { @suits(tag, fallback, allow_other_scripts) }
+
+  // A stranger's tag can't make the chain long.
+  claim result.size <= 4 * max_variants + 17
 
   wanted = @canonical(tag)
   other_spelling = if wanted.script is none { @known_script(wanted) } else { none }
   shortened = shortenings(wanted, max_variants)
   var forms = List<Tag>()
-  for region in one_or_both(wanted.region, none) {
-    for form in shortened {
-      for script in one_or_both(wanted.script, other_spelling) {
+  for r, region in one_or_both(wanted.region, none) {
+    invariant every form in forms { form.generalizes(wanted) }
+    invariant forms.size
+      <= if r == 0 { 0 } else if r == 1 { 2 * shortened.size } else { 4 * shortened.size }
+
+    spec start = forms.size
+
+    for f, form in shortened {
+      invariant every made in forms { made.generalizes(wanted) }
+      invariant forms.size <= start + 2 * f
+
+      for s, script in one_or_both(wanted.script, other_spelling) {
+        invariant every made in forms { made.generalizes(wanted) }
+        invariant forms.size <= start + 2 * f + s
+
         forms.push(Tag { ..form, script, region })
       }
     }
@@ -47,6 +68,9 @@ pub fn Tables.fallbacks(
 
 // Returns the tag, and what's left as its private use, extensions and variants are dropped.
 fn shortenings(tag: Tag, max_variants: Size) -> List<Tag> {
+  claim every form in result { form.generalizes(tag) }
+  claim result.size <= max_variants + 4
+
   var forms: List<Tag> = [tag]
 
   // Nothing would be left of a tag that's all private.
@@ -60,6 +84,12 @@ fn shortenings(tag: Tag, max_variants: Size) -> List<Tag> {
   }
 
   forms
+}
+
+spec fn Tag.generalizes(self, tag: Tag) -> Bool {
+  @language == tag.language
+    and (@private_use.is_empty() or @private_use == tag.private_use)
+    and (@is_well_formed() or not tag.is_well_formed())
 }
 
 fn one_or_both(first: Text?, second: Text?) -> List<Text?> {

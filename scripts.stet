@@ -119,3 +119,8 @@ fn Tables.script_fit(self, wanted: Tag, offered: Tag) -> ScriptFit {
 pub spec fn Tables.scripts_differ(self, a: Tag, b: Tag) -> Bool {
   @script_of(a) is some(first) and @script_of(b) is some(second) and first != second
 }
+
+pub spec fn Tables.fit_of(self, a: Tag, b: Tag) -> ScriptFit {
+  if @script_of(a) is none or @script_of(b) is none { return :unknown }
+  if @scripts_differ(a, b) { :different } else { :same }
+}
