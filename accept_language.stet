@@ -21,15 +21,26 @@ HeaderError is Shown {
 }
 
 type Weighted { tag: Tag, weight: Weight }
+  claim @tag.is_well_formed()
 
 // Returns the tags of an Accept-Language header, most wanted first. Equal weights keep their order.
 // The wildcard * is left out, since it asks for the caller's default, and so is any tag with q=0.
 pub fn parse_accept_language(header: Str) -> List<Tag> fails HeaderError {
+  claim never panics
+  claim terminates
+  claim if succeeds {
+    every tag in result { tag.is_well_formed() }
+  }
+
   by_weight(header.split(',').filter_map(entry => read_weighted(entry)))
 }
 
 // The same, but skips an entry that's malformed. It suits a server that has to answer in any case.
 pub fn parse_accept_language_lossy(header: Str) -> List<Tag> {
+  claim never panics
+  claim terminates
+  claim every tag in result { tag.is_well_formed() }
+
   by_weight(header.split(',').filter_map(entry => read_weighted(entry) catch _ { none }))
 }
 

@@ -23,6 +23,8 @@ pub fn Tables.choose(
   available: [Tag],
   allow_other_scripts: Bool = false,
 ) -> Choice? {
+  claim never panics
+  claim terminates
   claim if result is some(choice) {
     available.get(choice.index) == choice.tag
       and choice.preference < preferences.size

@@ -20,6 +20,8 @@ pub fn Tables.fallbacks(
   allow_other_scripts: Bool = false,
   max_variants: Size = 8,
 ) -> List<Tag> {
+  claim never panics
+  claim terminates
   claim allow_other_scripts or every fallback in result { not @scripts_differ(tag, fallback) }
   claim every fallback in result {
     if @canonical(fallback) returns settled { settled == fallback }

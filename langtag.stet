@@ -32,6 +32,8 @@ Tag is Equal
 
 Tag is Shown {
   fn text(self) -> Text {
+    claim never panics
+    claim terminates
     claim result == @written_pieces().join("-")
 
     var pieces = List<Text>()

@@ -8,6 +8,8 @@ type DefaultScripts = Map<(Text?, Text?), Text>
 // Returns the tag's own script, or else the default for its language in its region, or else the
 // default for its language. Aliases are replaced first.
 pub fn Tables.script_of(self, tag: Tag) -> Text? {
+  claim never panics
+  claim terminates
   claim if @canonical(tag).script is some(script) { result == script }
 
   @known_script(@canonical(tag))

@@ -48,6 +48,8 @@ TableError is Shown {
 //     ("zh", "Hans"), ("zh-TW", "Hant")
 pub fn Tables.new(aliases: [(Str, Str)] = [], default_scripts: [(Str, Str)] = []) -> Tables
     fails TableError {
+  claim never panics
+  claim terminates
   claim if succeeds { are_read_from(result.aliases.listed, aliases) }
 
   // Each entry of default scripts is kept.
@@ -72,6 +74,7 @@ pub fn Tables.new(aliases: [(Str, Str)] = [], default_scripts: [(Str, Str)] = []
 
 // Replaces aliases until none applies.
 pub fn Tables.canonical(self, tag: Tag) -> Tag {
+  claim never panics
   claim terminates
   claim if tag.is_well_formed() { result.is_well_formed() }
   claim result.private_use == tag.private_use and result.extensions == tag.extensions
