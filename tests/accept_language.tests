@@ -33,3 +33,33 @@ test "an error names the entry" {
   expect "{HeaderError.bad_tag(ParseError { problem: :empty, piece: "", index: 1 })}"
     == `piece 2 of the language tag, "", is empty`
 }
+
+// Ways to write a weight, with what each means in thousandths.
+table Quality | written: Str | weight: Int {
+  absent      | ""           | 1000
+  one         | ";q=1.0"     | 1000
+  nearly      | "; Q=0.999"  | 999
+  half        | ";q=0.5"     | 500
+  padded      | " ;q=0.500 " | 500
+  twentieth   | ";q=0.05"    | 50
+  least       | ";q=0.001"   | 1
+  zero        | ";q=0"       | 0
+}
+
+test "tags come in order of weight, and then as they were listed" (qualities: List<Quality>) {
+  entries = List.filled_by(qualities.size, at => "en-x-{at}{qualities[at].written}")
+  var expected = List<Text>()
+  for weight in [1000, 999, 500, 50, 1] {
+    for at, quality in qualities {
+      if quality.weight == weight { expected.push("en-x-{at}") }
+    }
+  }
+
+  expect preferences(entries.join(",")) == expected.join(" ")
+  expect parse_accept_language_lossy(entries.join(", ?, de;q=2, ")).map(tag => "{tag}") == expected
+}
+
+test "a malformed entry is reported even if it would be left out" {
+  expect parse_accept_language("e;q=0") fails :bad_tag(_)
+  expect parse_accept_language("*;q=2") fails :bad_weight(_)
+}

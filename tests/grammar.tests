@@ -1,6 +1,6 @@
 // Compares the parser with a plain reading of the grammar in RFC 5646, section 2.1.
 
-import langtag { parse }
+import langtag { ParseError, parse }
 
 fn has_shape(piece: Str, low: Int, high: Int, characters: Str) -> Bool {
   low <= piece.size <= high and piece.lower_ascii().bytes.all(c => characters.has(c))
@@ -75,9 +75,28 @@ fn model_extensions(edit rest: List<Text>) -> List<Text>? {
   extensions.sorted()
 }
 
+// True if the pieces are a tag, or would be with one more.
+fn can_go_on(pieces: [Text]) -> Bool {
+  model(pieces) is not none or model(pieces + ["more"]) is not none
+}
+
+// The reported piece is the first that no tag could have there, or else a key that's left bare.
+fn is_first_fault(pieces: [Text], error: ParseError) -> Bool {
+  if pieces.get(error.index) != error.piece { return false }
+  so_far = pieces[..=error.index]
+  if error.problem is :nothing_follows {
+    model(so_far) is none
+      and can_go_on(so_far)
+      and (pieces.get(so_far.size)?.size else 1) == 1
+      and (so_far.size == pieces.size or error.piece is not "x" | "X")
+  } else {
+    (error.index == 0 or can_go_on(pieces[..error.index])) and not can_go_on(so_far)
+  }
+}
+
 fn agrees(pieces: [Text]) -> Bool {
   tag = parse(pieces.join("-")) catch e {
-    return model(pieces) is none and pieces.get(e.index) == e.piece
+    return model(pieces) is none and is_first_fault(pieces, e)
   }
 
   model(pieces) == "{tag}" and parse("{tag}") == tag
