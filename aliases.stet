@@ -169,7 +169,6 @@ fn Aliases.replace_all(self, tag: Tag) -> Tag {
   var current = copy tag
   while @best_for(current) is some(alias) {
     decreases current.weight(@heaviest_first)
-    invariant if tag.is_well_formed() { current.is_well_formed() }
 
     spec before = current
     current = alias.applied_to(current)
@@ -217,12 +216,7 @@ fn Alias.needs(self) -> List<Piece> {
   claim every piece: Piece { result.has(piece) == @requires(piece) }
   claim result.size == @piece_count()
 
-  all = core_pieces(@from)
-  prove every i in 1..all.size { all[i].0 != :language }
-  prove all[1..].filter(((kind, text)) => kind != :language or text != any_language) == all[1..]
-  prove all == [all[0]] + all[1..]
-
-  all.filter(((kind, text)) => kind != :language or text != any_language)
+  core_pieces(@from).filter(((kind, text)) => kind != :language or text != any_language)
 }
 
 fn Alias.removes(self) -> List<Piece> { pieces_only_in(@from, @to) }

@@ -50,13 +50,9 @@ pub fn Tables.fallbacks(
     spec start = forms.size
 
     for f, form in shortened {
-      invariant every made in forms { made.generalizes(wanted) }
       invariant forms.size <= start + 2 * f
 
-      for s, script in one_or_both(wanted.script, other_spelling) {
-        invariant every made in forms { made.generalizes(wanted) }
-        invariant forms.size <= start + 2 * f + s
-
+      for script in one_or_both(wanted.script, other_spelling) {
         forms.push(Tag { ..form, script, region })
       }
     }

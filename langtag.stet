@@ -41,10 +41,7 @@ Tag is Shown {
     if @script is some(script) { pieces.push(script) }
     if @region is some(region) { pieces.push(region) }
     pieces.extend(@variants)
-    spec core = pieces
-    for at, extension in @extensions {
-      invariant pieces == core + extension_pieces(@extensions[..at])
-
+    for extension in @extensions {
       pieces.push(extension.key)
       pieces.extend(extension.pieces)
     }

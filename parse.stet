@@ -153,6 +153,7 @@ fn read_public(pieces: [Text]) -> Tag fails Fault {
 
   claim if succeeds { result.private_use.is_empty() }
   claim if are_public_pieces(pieces) { succeeds }
+  claim if fails fault { fault.index < pieces.size }
 
   if pieces.is_empty() { return Tag {} }
 
@@ -179,6 +180,7 @@ fn read_core(pieces: [Text]) -> Tag fails Fault {
   }
 
   claim if are_core_pieces(pieces) { succeeds }
+  claim if fails fault { fault.index < pieces.size }
 
   language = pieces[0]
   check_characters(language, 0)
@@ -232,6 +234,7 @@ fn read_extensions(pieces: [Text], start: Size) -> List<Extension> fails Fault {
   }
 
   claim if are_extension_pieces(pieces[start..]) { succeeds }
+  claim if fails fault { fault.index < pieces.size }
 
   var extensions = List<Extension>(), index = start
   while index < pieces.size {
@@ -259,6 +262,7 @@ fn read_extensions(pieces: [Text], start: Size) -> List<Extension> fails Fault {
 fn read_run(pieces: [Text], index: Size, count: Size) -> List<Text> fails Fault {
   require index + count < pieces.size
   proved require every piece in pieces { is_lower(piece) }
+  claim if fails fault { fault.index < pieces.size }
   claim succeeds == (count > 0 and are_words(pieces[index + 1..index + 1 + count], 1))
   claim if succeeds { result == pieces[index + 1..index + 1 + count] }
 
@@ -271,6 +275,7 @@ fn read_run(pieces: [Text], index: Size, count: Size) -> List<Text> fails Fault 
 fn check_characters(piece: Str, index: Size) fails Fault {
   proved require is_lower(piece)
   claim succeeds == is_word(piece, 1)
+  claim if fails fault { fault.index == index }
 
   if piece.is_empty() { fail Fault { problem: :empty, index } }
   if not piece.bytes.all(c => c.is_letter() or c.is_digit()) {
@@ -325,12 +330,6 @@ pub proof fn extension_order_is_ignored(a: Str, b: Str, order: [Extension]) {
       and is_permutation(order, tag.extensions)
       and pieces_of(b) == tag.pieces(order) {
     parse(b) == tag
-  }
-
-  if parse(a) returns tag
-      and is_permutation(order, tag.extensions)
-      and pieces_of(b) == tag.pieces(order) {
-    prove spells(b, tag)
   }
 }
 

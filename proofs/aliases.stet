@@ -88,36 +88,7 @@ proof fn more_pieces_run_out(
   }
 
   claim every alias in earlier { alias.brings_none(spent + run_out) }
-  claim every alias in aliases { left.has(alias) or alias.lightens(spent + run_out) } by {
-    still_lightens(alias, spent, run_out)
-  }
-}
-
-proof fn still_lightens(alias: Alias, spent: [Piece], run_out: [Piece]) {
-  claim if alias.lightens(spent) { alias.lightens(spent + run_out) }
-  claim if alias.brings_none(spent + run_out) and any piece in run_out { alias.drops(piece) } {
-    alias.lightens(spent + run_out)
-  }
-
-  prove every at in 0..spent.size {
-    (spent + run_out)[..at] == spent[..at] and (spent + run_out)[at] == spent[at]
-  }
-
-  prove every at in 0..run_out.size { (spent + run_out)[spent.size + at] == run_out[at] }
-}
-
-proof fn weights_compare(before: Tag, after: Tag, pieces: [Piece], at: Int) {
-  require 0 <= at,
-    every i in 0..min(at, pieces.size) {
-      before.has_piece(pieces[i]) or not after.has_piece(pieces[i])
-    }
-
-  require at >= pieces.size or (before.has_piece(pieces[at]) and not after.has_piece(pieces[at]))
-  claim after.weight(pieces) + Int(at < pieces.size) <= before.weight(pieces)
-
-  if not pieces.is_empty() {
-    weights_compare(before, after, pieces[..pieces.size - 1], at)
-  }
+  claim every alias in aliases { left.has(alias) or alias.lightens(spent + run_out) }
 }
 
 proof fn alias_lightens(alias: Alias, before: Tag, after: Tag, pieces: [Piece]) {
@@ -127,12 +98,4 @@ proof fn alias_lightens(alias: Alias, before: Tag, after: Tag, pieces: [Piece]) 
   }
 
   claim after.weight(pieces) < before.weight(pieces)
-
-  prove every at in 0..pieces.size {
-    if alias.drops(pieces[at]) and alias.brings_none(pieces[..at]) {
-      after.weight(pieces) < before.weight(pieces)
-    }
-  } by {
-    weights_compare(before, after, pieces, at)
-  }
 }

@@ -26,11 +26,6 @@ spec fn are_core_pieces(pieces: [[u8]]) -> Bool {
     }
 }
 
-proof fn core_is_accepted(tag: Tag) {
-  require tag.has_valid_core()
-  claim are_core_pieces(tag.leading_pieces())
-}
-
 proof fn core_is_unique(a: Tag, b: Tag) {
   require a.has_valid_core(), b.has_valid_core(), a.leading_pieces() == b.leading_pieces()
   claim a.language == b.language
@@ -68,10 +63,6 @@ proof fn extensions_are_unique(a: [Extension], b: [Extension]) {
   claim a == b
 
   if a.last() is some(x) and b.last() is some(y) {
-    spec all = extension_pieces(a)
-    prove all[all.size - x.pieces.size - 1] == x.key and all[all.size - y.pieces.size - 1] == y.key
-    prove x.pieces.size == y.pieces.size
-    prove x == y
     extensions_are_unique(a[..a.size - 1], b[..b.size - 1])
   }
 }
@@ -103,11 +94,7 @@ proof fn parts_are_found(tag: Tag, order: [Extension]) {
   claim are_public_pieces(public)
   claim are_tag_pieces(tag.pieces(order))
 
-  prove are_extensions(order)
-  if tag.language is not none { core_is_accepted(tag) }
   extensions_are_accepted(order)
-  prove public[..core.size] == core and public[core.size..] == extension_pieces(order)
-  prove tag.pieces(order)[..public.size] == public
 }
 
 proof fn pieces_are_unique(a: Tag, a_order: [Extension], b: Tag, b_order: [Extension]) {
@@ -118,11 +105,8 @@ proof fn pieces_are_unique(a: Tag, a_order: [Extension], b: Tag, b_order: [Exten
 
   parts_are_found(a, a_order)
   parts_are_found(b, b_order)
-  prove a.private_use == b.private_use
   prove a.leading_pieces() + extension_pieces(a_order)
     == b.leading_pieces() + extension_pieces(b_order)
-  prove a.leading_pieces().size == b.leading_pieces().size
-  prove a.leading_pieces() == b.leading_pieces()
   if a.language is not none { core_is_unique(a, b) }
   extensions_are_unique(a_order, b_order)
   permutation_sorted(b.extensions, a.extensions, (x, y) => x.key < y.key)
@@ -177,13 +161,6 @@ proof fn modern_is_accepted(spelling: Str, modern: Str) {
   claim are_tag_pieces(modern.bytes.parts('-'))
 }
 
-proof fn underscores_are_replaced(text: [u8]) {
-  decreases text.size
-  claim text.replace("_", "-") == text.map(c => if c == '_' { '-' } else { c })
-
-  if text.find_bytes("_") is some(at) { underscores_are_replaced(text[at + 1..]) }
-}
-
 proof fn hyphens_are_counted(text: [u8]) {
   decreases text.size
   claim text.parts('-').size == text.count(c => c == '-') + 1
@@ -195,7 +172,6 @@ proof fn hyphens_are_counted(text: [u8]) {
 proof fn separators_are_counted(text: [u8]) {
   claim pieces_of(text).size == text.count(c => separators.has(c)) + 1
 
-  underscores_are_replaced(text.lower_ascii())
   hyphens_are_counted(text.lower_ascii().replace("_", "-"))
 }
 

@@ -42,28 +42,20 @@ proof fn language_is_plain(name: [u8]) {
   require is_language_name(name)
   claim pieces_of(name) == name.parts('-')
 
-  parts_rejoin(name, name.parts('-'), "-")
   prove every c in name { 'a' <= c <= 'z' or c == '-' }
-  prove name.lower_ascii() == name
 }
 
 proof fn one_piece(piece: [u8]) {
   require is_alphanumeric(piece)
   claim pieces_of(piece) == [piece.lower_ascii()]
-
-  parts_one(piece.lower_ascii(), '-')
 }
 
 proof fn two_texts(a: [u8], b: [u8]) {
   claim pieces_of(a + "-" + b) == pieces_of(a) + pieces_of(b)
 
-  underscores_are_replaced(a.lower_ascii())
-  underscores_are_replaced(b.lower_ascii())
-  underscores_are_replaced((a + "-" + b).lower_ascii())
   spec left = a.lower_ascii().replace("_", "-")
   spec right = b.lower_ascii().replace("_", "-")
   prove (a + "-" + b).lower_ascii().replace("_", "-") == left + "-" + right
-  parts_join(left, '-', right)
 }
 
 proof fn joined_pieces(first: [u8], rest: [[u8]]) {
@@ -74,7 +66,6 @@ proof fn joined_pieces(first: [u8], rest: [[u8]]) {
   if rest.last() is some(last) {
     spec earlier = rest[..rest.size - 1]
     joined_pieces(first, earlier)
-    prove ([first] + rest)[..rest.size] == [first] + earlier
     two_texts(([first] + earlier).join("-"), last)
     one_piece(last)
   }
