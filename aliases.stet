@@ -23,63 +23,6 @@ type Aliases {
   // Each alias makes a tag lighter, so they can't be applied without end.
   claim every alias in @listed { alias.lightens(@heaviest_first) }
 
-spec fn are_read_from(aliases: [Alias], entries: [(Str, Str)]) -> Bool {
-  aliases.size == entries.size and every at, alias in aliases {
-    alias.position == at and alias.from == parse(entries[at].0) and alias.to == parse(entries[at].1)
-  }
-}
-
-spec fn are_filed(aliases: [Alias], by_piece: Map<Piece, List<Alias>>) -> Bool {
-  (every alias in aliases {
-    any piece: Piece {
-      alias.requires(piece) and by_piece.get(piece) is some(filed) and filed.has(alias)
-    }
-  })
-    and every _, filed in by_piece {
-      every alias in filed { aliases.has(alias) }
-    }
-}
-
-spec fn Tag.has_piece(self, piece: Piece) -> Bool {
-  match piece.0 {
-    :language => @language == piece.1
-    :script => @script == piece.1
-    :region => @region == piece.1
-    :variant => @variants.has(piece.1)
-    :extended_language | :extension => false
-  }
-}
-
-spec fn Alias.requires(self, piece: Piece) -> Bool {
-  @from.has_piece(piece) and piece != (:language, "und")
-}
-
-spec fn Alias.piece_count(self) -> Int {
-  Int(@from.language != "und")
-    + Int(@from.script is not none)
-    + Int(@from.region is not none)
-    + @from.variants.size
-}
-
-spec fn Alias.matches(self, tag: Tag) -> Bool {
-  every piece: Piece { not @requires(piece) or tag.has_piece(piece) }
-}
-
-// The tag keeps each piece that the alias doesn't name.
-spec fn Alias.spares(self, tag: Tag, piece: Piece) -> Bool {
-  tag.has_piece(piece) and not @requires(piece)
-}
-
-// It gains each piece of the right side, unless it's left with its own language, script or region.
-spec fn Alias.gives(self, tag: Tag, piece: Piece) -> Bool {
-  @to.has_piece(piece) and match piece.0 {
-    :language => @from.language != "und"
-    :script => tag.script is none or @from.script is not none
-    :region => tag.region is none or @from.region is not none
-    else => true
-  }
-}
-
 fn Aliases.new(entries: [(Str, Str)]) -> Aliases fails TableError {
   claim if succeeds { are_read_from(result.listed, entries) }
 
@@ -165,10 +108,12 @@ fn Aliases.replace_all(self, tag: Tag) -> Tag {
   claim @best_for(result) is none
   claim (result.language is none) == (tag.language is none)
   claim if @best_for(tag) is none { result == tag }
+  claim result == @settled(tag)
 
   var current = copy tag
   while @best_for(current) is some(alias) {
     decreases current.weight(@heaviest_first)
+    invariant @settled(current) == @settled(tag)
 
     spec before = current
     current = alias.applied_to(current)
@@ -180,6 +125,8 @@ fn Aliases.replace_all(self, tag: Tag) -> Tag {
 
 // Of the aliases that apply, returns the one that names the most pieces, and then the earliest.
 fn Aliases.best_for(self, tag: Tag) -> Alias? {
+  claim never panics
+  claim terminates
   claim if result is some(alias) { @listed.has(alias) and alias.matches(tag) }
   claim if result is some(best) {
     every alias in @listed {
@@ -235,6 +182,8 @@ fn Alias.applies_to(self, tag: Tag) -> Bool {
 
 fn Alias.applied_to(self, take tag: Tag) -> Tag {
   proved require @matches(tag)
+  claim never panics
+  claim terminates
   claim if tag.is_well_formed() { result.is_well_formed() }
   claim result.private_use == tag.private_use and result.extensions == tag.extensions
   claim every piece: Piece {

@@ -2,7 +2,16 @@
 
 pub module
 
-part accept_language, aliases, choose, fallbacks, grammar, irregular, parse, scripts, tables
+part accept_language
+part alias_rules
+part aliases
+part choose
+part fallbacks
+part grammar
+part irregular
+part parse
+part scripts
+part tables
 part proofs/aliases, proofs/parse, proofs/text
 
 // Tags come from strangers, so a release has to prove each index and sum.

@@ -1,0 +1,73 @@
+// What the claims mean by an alias that matches a tag, and by what it does to one.
+
+part of langtag
+
+spec fn Tag.has_piece(self, piece: Piece) -> Bool {
+  match piece.0 {
+    :language => @language == piece.1
+    :script => @script == piece.1
+    :region => @region == piece.1
+    :variant => @variants.has(piece.1)
+    :extended_language | :extension => false
+  }
+}
+
+spec fn Alias.requires(self, piece: Piece) -> Bool {
+  @from.has_piece(piece) and piece != (:language, "und")
+}
+
+spec fn Alias.piece_count(self) -> Int {
+  Int(@from.language != "und")
+    + Int(@from.script is not none)
+    + Int(@from.region is not none)
+    + @from.variants.size
+}
+
+spec fn Alias.matches(self, tag: Tag) -> Bool {
+  every piece: Piece { not @requires(piece) or tag.has_piece(piece) }
+}
+
+// The tag keeps each piece that the alias doesn't name.
+spec fn Alias.spares(self, tag: Tag, piece: Piece) -> Bool {
+  tag.has_piece(piece) and not @requires(piece)
+}
+
+// It gains each piece of the right side, unless it's left with its own language, script or region.
+spec fn Alias.gives(self, tag: Tag, piece: Piece) -> Bool {
+  @to.has_piece(piece) and match piece.0 {
+    :language => @from.language != "und"
+    :script => tag.script is none or @from.script is not none
+    :region => tag.region is none or @from.region is not none
+    else => true
+  }
+}
+
+// The tag after the best alias has been applied, again and again until there's none.
+spec fn Aliases.settled(self, tag: Tag) -> Tag {
+  decreases tag.weight(@heaviest_first)
+
+  if @best_for(tag) returns some(alias) and alias.applied_to(tag) returns next {
+    proof alias_lightens(alias, tag, next, @heaviest_first)
+    return @settled(next)
+  }
+
+  tag
+}
+
+spec fn are_read_from(aliases: [Alias], entries: [(Str, Str)]) -> Bool {
+  aliases.size == entries.size and every at, alias in aliases {
+    alias.position == at and alias.from == parse(entries[at].0) and alias.to == parse(entries[at].1)
+  }
+}
+
+// Each alias is filed under a piece that it requires, and nothing else is filed.
+spec fn are_filed(aliases: [Alias], by_piece: Map<Piece, List<Alias>>) -> Bool {
+  (every alias in aliases {
+    any piece: Piece {
+      alias.requires(piece) and by_piece.get(piece) is some(filed) and filed.has(alias)
+    }
+  })
+    and every _, filed in by_piece {
+      every alias in filed { aliases.has(alias) }
+    }
+}
