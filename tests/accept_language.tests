@@ -10,6 +10,7 @@ test preferences {
   "sv;q=1.000, da, nb;q=1., fi;q=1" => "sv da nb fi"
   "en;q=0.09, de;q=0.1, fr;q=0.001" => "de en fr"
   " en ;\tQ=0.5 ,, de,"             => "de en"
+  "en, \t ,de"                      => "en de"
   "en;q=0, de;q=0.000, fr"          => "fr"
   "*"                               => ""
   ""                                => ""
@@ -19,6 +20,10 @@ test "a malformed weight is reported" {
   entry =
     "en;{each("", "q=", "q=2", "q=1.001", "q=0.1234", "q=-1", "q=.5", "q=0.x", "a=1", "q=1;q=1")}"
   expect parse_accept_language("de, {entry}") fails :bad_weight(reported) and reported == entry
+}
+
+test "a weight with too many digits is reported, even if it's small" {
+  expect parse_accept_language("en;q={each("0.0001", "0.1000", "00.5", "01")}") fails :bad_weight(_)
 }
 
 test "a malformed tag is reported, unless the caller asks to skip it" {

@@ -68,6 +68,23 @@ test refusal {
   [("abcde-XX", "en-abcde"), ("en-abcde", "abcde-XX")] => :endless
 }
 
+test "aliases that follow from each other are accepted if they can't loop" {
+  expect refusal([("cc", "dd"), ("aa", "bb"), ("dd", "ee"), ("bb", "cc")]) is none
+
+  // Nothing puts XX back.
+  expect refusal([("aa-XX", "bb"), ("bb", "aa")]) is none
+
+  // The first only keeps aa, and doesn't put it back.
+  expect refusal([("aa-XX", "aa-YY"), ("aa", "bb-XX")]) is none
+}
+
+test "a loop is reported by its first entry" {
+  expect Tables([("iw", "he"), ("no", "nb"), ("nb", "no")]) fails TableError {
+    entry: ("no", "nb"),
+    ..,
+  }
+}
+
 test "an error names the entry" {
   error = TableError { problem: :conflict, entry: ("IW", "yi") }
   expect Tables([("iw", "he"), ("IW", "yi")]) fails TableError { entry: ("IW", "yi"), .. }

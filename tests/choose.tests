@@ -79,6 +79,17 @@ test "a fallback in another script beats a relative in that script" {
     == parse("zh")
 }
 
+test "a later preference's fallback in another script counts only if that's allowed" {
+  allow = each(false, true)
+  choice = sample_tables().choose(tags("zh-HK zh-Hans-TW"), tags("zh-Hant-MO zh-TW"), allow)
+  expect choice?.tag == parse(if allow { "zh-TW" } else { "zh-Hant-MO" })
+}
+
+test "choosing counts fallbacks of up to eight variants" {
+  eight = "de-1901-1902-1903-1904-1905-1906-1907-1908"
+  expect chosen("{eight}-1909-1910", "de {eight}-1909 {eight}") == eight
+}
+
 // What each tag means under the sample tables, written out by hand.
 table Known   | written: Str | language: Str | script: Str | private: Str {
   zh          | "zh"         | "zh"          | "Hans"      | ""

@@ -40,3 +40,8 @@ test "a long run of variants is cut to max_variants at once" {
   expect written(Tables.new().fallbacks(parse("de-1901-1902-1903-1904"), max_variants: 1))
     == "de-1901-1902-1903-1904 de-1901 de"
 }
+
+test "eight variants are kept unless the caller says otherwise" {
+  forms = Tables.new().fallbacks(parse("de-1901-1902-1903-1904-1905-1906-1907-1908-1909-1910"))
+  expect forms.map(tag => tag.variants.size) == [10, 8, 7, 6, 5, 4, 3, 2, 1, 0]
+}

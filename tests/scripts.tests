@@ -20,18 +20,25 @@ test script_of {
 }
 
 fn refusal(default_scripts: [(Str, Str)]) -> TableProblem? {
-  _ = Tables.new([("iw", "he"), ("sh", "sr-Latn"), ("und-Zzzz", "und")], default_scripts) catch e {
-    return e.problem
-  }
-
+  aliases = [
+    ("iw", "he"),
+    ("sh", "sr-Latn"),
+    ("und-Zzzz", "und"),
+    ("art-lojban", "jbo"),
+    ("val", "ca-valencia"),
+  ]
+  _ = Tables.new(aliases, default_scripts) catch e { return e.problem }
   none
 }
 
 test refusal {
   [("zh-Hant", "Hant")]            => :has_extra_pieces
   [("de-1901", "Latf")]            => :has_extra_pieces
+  [("art-lojban", "Latn")]         => :has_extra_pieces
+  [("val", "Latn")]                => :has_extra_pieces
   [("x-pirate", "Latn")]           => :has_extra_pieces
   [("zh", "TW")]                   => :not_a_script
+  [("zh", "Hanst")]                => :not_a_script
   [("zh", "1901")]                 => :not_a_script
   [("zh", "Zzzz")]                 => :not_a_script
   [("zh", "Hans"), ("ZH", "Hant")] => :conflict
