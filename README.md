@@ -48,19 +48,31 @@ demo/main.stet is another program to start from.
 NOTES.md has the finer rules.
 
 ## What's proved
-These hold for every call that returns.
-- Texts that differ only in case are parsed to the same tag, or are both refused. A parsed tag's extensions are sorted by key.
-- Once a text is split into pieces, those after the first `x` are its private use, and the rest of the tag is what it would be without them. No alias changes private use or extensions.
+These hold for every text and every table. grammar.stet and alias_rules.stet define the words that the claims use, and proofs/ has their lemmas.
+
+**Parsing**
+- `parse` accepts exactly the texts that spell a well-formed tag, and the 18 irregular ones such as `i-klingon`. Apart from those, the tag has the text's own pieces, each in the part where the grammar puts it. None is dropped or added, and only the extensions are reordered, by key.
+- Texts that differ only in case, or in the order of their extensions, are parsed to the same tag or are both refused. So they have the same canonical form.
+- The pieces after a text's first `x` are its private use, and the rest of the tag is what it would be without them.
+- Each tag that the package gives you, including a canonical one or a fallback, reads back as itself once it's written out.
+
+**Tables**, if `Tables.new` accepts them
+- Every alias is kept. `canonical` applies the matching one that names the most pieces, or the earliest of those, until none matches. Each step takes away the pieces that the alias names, gives the tag those of its right side except where the tag has a script or a region of its own, and leaves the others. No alias changes private use or extensions.
 - Making a canonical tag canonical again changes nothing.
-- A chain of fallbacks starts with the canonical tag, and has only canonical tags.
+- Every default script is kept. After aliases are replaced, `script_of` gives the tag's own script, or else your entry for its language and region, or else your entry for its language, or else none.
+
+**Fallbacks and choosing**
 - Unless you allow it, neither `fallbacks` nor `choose` gives a tag for which `script_of` names a different script than it does for the reader's tag.
+- A chain of fallbacks starts with the canonical tag, has only canonical tags that suit the reader, and has at most 4 × `max_variants` + 17 of them.
 - `choose` returns a translation that suits its preference, passes over no preference that a translation suits, and returns none only if no translation suits any.
-- No index or sum goes out of range. Four internal assumptions are checked at run time, and would panic.
+- Of those that suit the preference, it takes one in the reader's script before one whose script is unknown, and that before one in another script. `script_fit` says truly which it is.
+
+**Every call** in the table above ends and never panics, and so does writing a tag out. That doesn't limit its time or memory. No rule rests on a check at run time.
 
 ## What's only tested
-- Splitting and classifying pieces, reporting errors and writing a tag out, against a plain reading of RFC 5646's grammar. That includes that the order of extensions makes no difference, and that a tag reads back as itself.
-- What an alias does to a tag, and that replacing aliases always ends.
-- Finding the script that `script_of` returns in your table.
-- The rest of a chain of fallbacks, and which of several suitable translations is closest.
-- Reading Accept-Language.
+- Which piece and which problem a `ParseError` names, and the wording of all errors. The piece is compared with a plain reading of RFC 5646's grammar.
+- Which modern form each irregular tag has.
+- Which tables `Tables.new` accepts, and why it refuses the others. The proofs would allow it to refuse too many.
+- The order of the variants that an alias leaves, which other forms a chain of fallbacks has and in what order, and which translation is closest when several fit the script equally. These are compared with the plain model in tests/model.tests.
+- Which tags are read from Accept-Language, and their order.
 - That megabytes of hostile input take only seconds.
