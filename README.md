@@ -57,7 +57,7 @@ These hold for every text and every table. grammar.stet and alias_rules.stet def
 - Each tag that the package gives you, including a canonical one or a fallback, reads back as itself once it's written out.
 
 **Tables**, if `Tables.new` accepts them
-- Every alias is kept. `canonical` applies the matching one that names the most pieces, or the earliest of those, until none matches. Each step takes away the pieces that the alias names, gives the tag those of its right side except where the tag has a script or a region of its own, and leaves the others. No alias changes private use or extensions.
+- Every alias is kept. `canonical` applies the matching one that names the most pieces, or the earliest of those, until none matches. Each step takes away the pieces that the alias names, leaves the others, and adds those of its right side, except a language, script or region where the tag still has one. No alias changes private use or extensions.
 - Making a canonical tag canonical again changes nothing.
 - Every default script is kept. After aliases are replaced, `script_of` gives the tag's own script, or else your entry for its language and region, or else your entry for its language, or else none.
 
@@ -71,7 +71,7 @@ These hold for every text and every table. grammar.stet and alias_rules.stet def
 
 ## What's only tested
 - Which piece and which problem a `ParseError` names, and the wording of all errors. The piece is compared with a plain reading of RFC 5646's grammar.
-- Which modern form each irregular tag has.
+- Which tags are irregular, and the modern form of each.
 - Which tables `Tables.new` accepts, and why it refuses the others. The proofs would allow it to refuse too many.
 - The order of the variants that an alias leaves, which other forms a chain of fallbacks has and in what order, and which translation is closest when several fit the script equally. These are compared with the plain model in tests/model.tests.
 - Which tags are read from Accept-Language, and their order.

@@ -115,6 +115,9 @@ fn Aliases.replace_all(self, tag: Tag) -> Tag {
     decreases current.weight(@heaviest_first)
     invariant @settled(current) == @settled(tag)
 
+    // An alias replaces a language, but never adds or removes one.
+    invariant (current.language is none) == (tag.language is none)
+
     spec before = current
     current = alias.applied_to(current)
     proof alias_lightens(alias, before, current, @heaviest_first)

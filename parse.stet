@@ -70,6 +70,8 @@ pub fn parse(text: Str) -> Tag fails ParseError {
     if succeeds { spelling_is_unique(text, tag, result) }
   }
 
+  claim if is_irregular(text) { succeeds }
+
   // The private use is exactly what comes after the first x.
   spec given = pieces_of(text)
   claim if succeeds and not is_irregular(text) {
@@ -240,8 +242,9 @@ fn read_extensions(pieces: [Text], start: Size) -> List<Extension> fails Fault {
   while index < pieces.size {
     invariant start <= index <= pieces.size
     invariant index == pieces.size or pieces[index].size == 1
-    invariant are_extensions(extensions)
-    invariant extension_pieces(extensions) == pieces[start..index]
+
+    // The extensions so far are valid, and have exactly the pieces that have been read.
+    invariant are_extensions(extensions) and extension_pieces(extensions) == pieces[start..index]
     invariant every extension in extensions { pieces[start..index].has(extension.key) }
 
     key = pieces[index]

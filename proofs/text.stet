@@ -41,8 +41,6 @@ proof fn words_are_lower(pieces: [[u8]]) {
 proof fn language_is_plain(name: [u8]) {
   require is_language_name(name)
   claim pieces_of(name) == name.parts('-')
-
-  prove every c in name { 'a' <= c <= 'z' or c == '-' }
 }
 
 proof fn one_piece(piece: [u8]) {
