@@ -46,3 +46,24 @@ test refusal {
   [("sh", "Cyrl")]                 => :conflict
   [("he", "Hebr"), ("iw", "HEBR")] => none
 }
+
+const chinese: List<(Str, Str)> = [("zh", "Hans"), ("zh-TW", "Hant")]
+
+test "a reader keeps a script that an alias takes out of their tag" {
+  (aliases, default_scripts, reader, right, wrong) = each(
+    ([("zh-Hant", "zh-TW"), ("zh-Hans", "zh-CN")], chinese, "zh-Hant-US", "zh-Hant", "zh-Hans"),
+    ([("zh-Hant", "zh-TW"), ("zh-Hans", "zh-CN")], [], "zh-Hant", "zh-Hant-HK", "zh-Hans"),
+    ([("zh-Hans", "zh"), ("iw", "he")], chinese, "zh-Hans-TW", "zh-Hans", "zh-Hant"),
+    ([("und-Hans", "und-CN"), ("iw", "he")], [], "zh-Hans-TW", "zh-Hans", "zh-Hant"),
+
+    // Here a second alias fills the gap with the other script.
+    ([("zh-Hans", "zh"), ("zh-TW", "zh-Hant")], chinese, "zh-Hans-TW", "zh-Hans", "zh-Hant"),
+  )
+
+  tables = Tables.new(aliases, default_scripts)
+  expect tables.choose([parse(reader)], [parse(wrong)]) is none
+  expect tables.choose([parse(wrong)], [parse(reader)]) is none
+  expect tables.choose([parse(reader)], [parse(wrong), parse(right)])?.index == 1
+  expect tables.script_of(parse(reader)) == parse(reader).script
+  expect not tables.fallbacks(parse(reader)).has(parse(wrong))
+}
