@@ -42,6 +42,18 @@ spec fn Alias.gives(self, tag: Tag, piece: Piece) -> Bool {
   }
 }
 
+// Some alias puts another script in this one's place, or says that it means nothing in any tag.
+spec fn Aliases.overrules(self, script: Text) -> Bool {
+  any alias in @listed {
+    alias.from.script == script
+      and if alias.to.script is some(other) {
+        other != script
+      } else {
+        alias.piece_count() == 1 and alias.to == Tag { language: "und" }
+      }
+  }
+}
+
 // The tag after the best alias has been applied, again and again until there's none.
 spec fn Aliases.settled(self, tag: Tag) -> Tag {
   decreases tag.weight(@heaviest_first)

@@ -59,6 +59,16 @@ pub fn Tables.choose(
   Choice { tag: available[index], index, preference, script_fit: @script_fit(want, offered[index]) }
 }
 
+// Whatever the tables, a reader who names a script isn't given a translation that names another,
+// unless an alias overrules one of the two.
+pub proof fn named_scripts_never_mix(tables: Tables, preferences: [Tag], available: [Tag]) {
+  claim if tables.choose(preferences, available) returns some(choice)
+      and preferences[choice.preference].script is some(asked)
+      and choice.tag.script is some(given) {
+    asked == given or tables.aliases.overrules(asked) or tables.aliases.overrules(given)
+  }
+}
+
 // A translation suits a preference if it's in the same language, isn't in a script that's known to
 // be different, and isn't marked for some private use other than the reader's.
 pub spec fn Tables.suits(

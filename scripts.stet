@@ -12,6 +12,9 @@ pub fn Tables.script_of(self, tag: Tag) -> Text? {
   claim terminates
   claim if @canonical(tag).script is some(script) { result == script }
 
+  // A tag is in the script that it names, unless the caller has overruled that script.
+  claim if tag.script is some(own) and not @aliases.overrules(own) { result == own }
+
   @known_script(@canonical(tag))
 }
 
