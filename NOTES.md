@@ -29,6 +29,7 @@ SPEC.md is a brief, so these were decided here. Where it's silent, the package f
 - The check for loops is cautious. It refuses aliases that put back each other's pieces, even if no one tag could go round them.
 - Entries of default scripts are made canonical, so one for `iw` applies to `he`, and the two may not disagree.
 - A default script is looked up after aliases are replaced. If `cnr` is an alias of `sr-ME`, then `cnr-BA` has the script of `sr-BA`. An alias to `sr-Latn-ME` would keep it Latin.
+- An alias changes the script that a tag is in only if it names that script and gives another, as `zh-Hani` to `zh-Hans` does, or if it takes it from every tag, as `und-Zzzz` to `und` does. One from `zh-Hani` to `zh` changes just the spelling.
 - Script codes are only compared for equality, so `Hani` differs from `Hans`.
 - In a chain of fallbacks, a tag that has lost a variant keeps at most `max_variants` of them, which is 8 unless the caller says otherwise. `choose` ranks by that default.
 - Among translations that aren't fallbacks, one in the reader's region comes first, then one with no script, variant or extension that wasn't asked for, and then the first listed.

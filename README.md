@@ -43,6 +43,8 @@ demo/main.stet is another program to start from.
 
 **Default scripts.** A script is only known if the tag or your table gives it. Without the two entries above, nothing says that `zh` is wrong for a reader of `zh-TW`, so list each language that you have in more than one script.
 
+A tag stays in its own script even if an alias such as `("zh-Hant", "zh-TW")` takes that out of its spelling. The canonical tag no longer shows it, so give `fallbacks` and `choose` the tag as it was parsed. A chain of fallbacks is empty if every canonical form is in another script.
+
 **Choosing.** A translation *suits* a preference if it's in the same language, isn't known to be in another script, and has either no private use or the preference's own. The earliest preference that any translation suits decides. A translation in its script beats one whose script is unknown. Then come its fallbacks in order, then those of later preferences, and then other forms of the language, such as `en-US` for a reader of `en-GB`.
 
 NOTES.md has the finer rules.
@@ -59,11 +61,13 @@ These hold for every text and every table. grammar.stet and alias_rules.stet def
 **Tables**, if `Tables.new` accepts them
 - Every alias is kept. `canonical` applies the matching one that names the most pieces, or the earliest of those, until none matches. Each step takes away the pieces that the alias names, leaves the others, and adds those of its right side, except a language, script or region where the tag still has one. No alias changes private use or extensions.
 - Making a canonical tag canonical again changes nothing.
-- Every default script is kept. After aliases are replaced, `script_of` gives the tag's own script, or else your entry for its language and region, or else your entry for its language, or else none.
+- `script_of` gives the script that a tag names, unless one of your aliases overrules that script, by putting another in its place or by taking it from every tag.
+- If neither the tag nor an alias gives a script, `script_of` gives your entry for the canonical tag's language and region, or else your entry for its language, or else none. The tag of each entry has that entry's script.
 
 **Fallbacks and choosing**
 - Unless you allow it, neither `fallbacks` nor `choose` gives a tag for which `script_of` names a different script than it does for the reader's tag.
-- A chain of fallbacks starts with the canonical tag, has only canonical tags that suit the reader, and has at most 4 × `max_variants` + 17 of them.
+- So a reader whose tag names one script isn't given a translation that names another, unless you allow it or an alias overrules one of the two.
+- A chain of fallbacks has only canonical tags that suit the reader, and at most 4 × `max_variants` + 17 of them. It starts with the canonical tag, unless an alias has taken the reader's script out of that.
 - `choose` returns a translation that suits its preference, passes over no preference that a translation suits, and returns none only if no translation suits any.
 - Of those that suit the preference, it takes one in the reader's script before one whose script is unknown, and that before one in another script. `script_fit` says truly which it is.
 
@@ -73,6 +77,6 @@ These hold for every text and every table. grammar.stet and alias_rules.stet def
 - Which piece and which problem a `ParseError` names, and the wording of all errors. The piece is compared with a plain reading of RFC 5646's grammar.
 - Which tags are irregular, and the modern form of each.
 - Which tables `Tables.new` accepts, and why it refuses the others. The proofs would allow it to refuse too many.
-- The order of the variants that an alias leaves, which other forms a chain of fallbacks has and in what order, and which translation is closest when several fit the script equally. These are compared with the plain model in tests/model.tests.
+- The script of a tag whose script an alias overrules or fills in, the order of the variants that an alias leaves, which other forms a chain of fallbacks has and in what order, and which translation is closest when several fit the script equally. These are compared with the plain model in tests/model.tests.
 - Which tags are read from Accept-Language, and their order.
 - That megabytes of hostile input take only seconds.

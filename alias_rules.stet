@@ -55,15 +55,15 @@ spec fn Aliases.overrules(self, script: Text) -> Bool {
 }
 
 // The tag after the best alias has been applied, again and again until there's none.
-spec fn Aliases.settled(self, tag: Tag) -> Tag {
+spec fn Aliases.settled(self, tag: Tag, script: Text?) -> Meaning {
   decreases tag.weight(@heaviest_first)
 
   if @best_for(tag) returns some(alias) and alias.applied_to(tag) returns next {
     proof alias_lightens(alias, tag, next, @heaviest_first)
-    return @settled(next)
+    return @settled(next, alias.script_after(script))
   }
 
-  tag
+  Meaning { tag, script }
 }
 
 spec fn are_read_from(aliases: [Alias], entries: [(Str, Str)]) -> Bool {

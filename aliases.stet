@@ -100,30 +100,42 @@ fn endless_aliases(aliases: [Alias]) -> (List<Alias>, ProofOnly<List<Piece>>) {
   }
 }
 
-fn Aliases.replace_all(self, tag: Tag) -> Tag {
+// A canonical tag, and the script that it's known to be in. That's kept beside the tag, because an
+// alias such as zh-Hant to zh-TW changes how a tag is spelled, and not what its reader can read.
+type Meaning { tag: Tag, script: Text? }
+
+// The script is the one that the tag or an alias names. Default scripts are left to the caller.
+fn Aliases.replace_all(self, tag: Tag) -> Meaning {
   claim never panics
   claim terminates
-  claim if tag.is_well_formed() { result.is_well_formed() }
-  claim result.private_use == tag.private_use and result.extensions == tag.extensions
-  claim @best_for(result) is none
-  claim (result.language is none) == (tag.language is none)
-  claim if @best_for(tag) is none { result == tag }
-  claim result == @settled(tag)
+  claim if tag.is_well_formed() { result.tag.is_well_formed() }
+  claim result.tag.private_use == tag.private_use and result.tag.extensions == tag.extensions
+  claim @best_for(result.tag) is none
+  claim (result.tag.language is none) == (tag.language is none)
+  claim if @best_for(tag) is none { result.tag == tag and result.script == tag.script }
+  claim result == @settled(tag, tag.script)
+  claim if tag.script is some(own) and not @overrules(own) { result.script == own }
+  claim if tag.is_well_formed() and result.script is some(script) { is_script(script) }
+  claim result.tag.script is none or result.script is not none
 
-  var current = copy tag
+  var current = copy tag, script = copy tag.script
   while @best_for(current) is some(alias) {
     decreases current.weight(@heaviest_first)
-    invariant @settled(current) == @settled(tag)
+    invariant @settled(current, script) == @settled(tag, tag.script)
+    invariant if tag.script is some(own) and not @overrules(own) { script == own }
+    invariant if tag.is_well_formed() and script is some(known) { is_script(known) }
+    invariant current.script is none or script is not none
 
     // An alias replaces a language, but never adds or removes one.
     invariant (current.language is none) == (tag.language is none)
 
     spec before = current
     current = alias.applied_to(current)
+    script = alias.script_after(script)
     proof alias_lightens(alias, before, current, @heaviest_first)
   }
 
-  current
+  Meaning { tag: current, script }
 }
 
 // Of the aliases that apply, returns the one that names the most pieces, and then the earliest.
@@ -213,6 +225,16 @@ fn Alias.applied_to(self, take tag: Tag) -> Tag {
     region: if @from.region is none { tag.region else @to.region } else { @to.region },
     variants,
   }
+}
+
+// The script that a tag is in once the alias has been applied, given the one that it was in.
+fn Alias.script_after(self, script: Text?) -> Text? {
+  if @from.script != script { return script }
+  if @to.script is some(replacement) { return replacement }
+
+  // An alias such as und-Zzzz to und says that a script means nothing in any tag.
+  anything = Tag { language: any_language }
+  if @from == Tag { ..anything, script } and @to == anything { none } else { script }
 }
 
 // The language, script, region and variants, which are all that an alias sees of a tag.

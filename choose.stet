@@ -45,18 +45,19 @@ pub fn Tables.choose(
       }
   }
 
-  wanted = preferences.map(tag => @canonical(tag))
-  offered = available.map(tag => @canonical(tag))
+  wanted = preferences.map(tag => @meaning_of(tag))
+  offered = available.map(tag => @meaning_of(tag))
   preference =
-    try wanted.find_where(want => offered.any(offer => @can_use(want, offer, allow_other_scripts)))
+    try wanted.find_where(want => offered.any(offer => can_use(want, offer, allow_other_scripts)))
   want = wanted[preference]
-  ranks = @fallback_ranks(wanted[preference..], want.language, allow_other_scripts)
+  ranks = @fallback_ranks(preferences[preference..], want.tag.language, allow_other_scripts)
 
   // The translations that the reader can't use sort last.
   index = offered.find_min_by(
-    offer => (not @can_use(want, offer, allow_other_scripts), @distance(want, offer, ranks))
+    offer => (not can_use(want, offer, allow_other_scripts), distance(want, offer, ranks))
   ) else panic("one translation suits the preference")
-  Choice { tag: available[index], index, preference, script_fit: @script_fit(want, offered[index]) }
+  fit = script_fit(want.script, offered[index].script)
+  Choice { tag: available[index], index, preference, script_fit: fit }
 }
 
 // Whatever the tables, a reader who names a script isn't given a translation that names another,
@@ -82,23 +83,25 @@ pub spec fn Tables.suits(
     and (translation.private_use.is_empty() or translation.private_use == preference.private_use)
 }
 
-fn Tables.can_use(self, want: Tag, offer: Tag, allow_other_scripts: Bool) -> Bool {
-  want.language == offer.language
-    and (allow_other_scripts or @script_fit(want, offer) != :different)
-    and (offer.private_use.is_empty() or offer.private_use == want.private_use)
+fn can_use(want: Meaning, offer: Meaning, allow_other_scripts: Bool) -> Bool {
+  want.tag.language == offer.tag.language
+    and (allow_other_scripts or script_fit(want.script, offer.script) != :different)
+    and (offer.tag.private_use.is_empty() or offer.tag.private_use == want.tag.private_use)
 }
 
-// Numbers the fallbacks of all the preferences for one language, in order.
+// Numbers the fallbacks of all the preferences for one language, in order. Each one's canonical tag
+// comes first, even if it has lost its script, since a translation's may have done the same.
 fn Tables.fallback_ranks(
   self,
-  wanted: [Tag],
+  preferences: [Tag],
   language: Text?,
   allow_other_scripts: Bool,
 ) -> Map<Text, Int> {
   var ranks = Map<Text, Int>()
-  for want in wanted {
+  for preference in preferences {
+    want = @canonical(preference)
     if want.language != language { continue }
-    for fallback in @fallbacks(want, allow_other_scripts) {
+    for fallback in [want] + @fallbacks(preference, allow_other_scripts) {
       _ = ranks.get_or_insert("{fallback}", ranks.size)
     }
   }
@@ -111,13 +114,13 @@ type Distance { script_fit: Int, fallback_rank: Int, lacks_region: Bool, is_spec
 
 Distance is Ordered
 
-fn Tables.distance(self, want: Tag, offer: Tag, ranks: Map<Text, Int>) -> Distance {
+fn distance(want: Meaning, offer: Meaning, ranks: Map<Text, Int>) -> Distance {
   Distance {
-    script_fit: Int(@script_fit(want, offer)),
-    fallback_rank: ranks.get("{offer}") else ranks.size,
-    lacks_region: want.region is none or offer.region != want.region,
-    is_specialized: offer.variants.any(variant => not want.variants.has(variant))
-      or offer.extensions.any(extension => not want.extensions.has(extension))
-      or (offer.script is not none and offer.script != @known_script(want)),
+    script_fit: Int(script_fit(want.script, offer.script)),
+    fallback_rank: ranks.get("{offer.tag}") else ranks.size,
+    lacks_region: want.tag.region is none or offer.tag.region != want.tag.region,
+    is_specialized: offer.tag.variants.any(variant => not want.tag.variants.has(variant))
+      or offer.tag.extensions.any(extension => not want.tag.extensions.has(extension))
+      or (offer.tag.script is not none and offer.tag.script != want.script),
   }
 }

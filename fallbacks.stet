@@ -10,7 +10,8 @@ part of langtag
 //     ca-ES-valencia, ca-ES, ca-valencia, ca     if ca has no default script
 //
 // Forms whose script is unknown come after those in the reader's. Those in another script, such as
-// zh above, come last if they're allowed.
+// zh above, come last if they're allowed. That goes for the canonical tag too, if an alias has
+// taken the reader's script out of it, and then the chain can be empty.
 //
 // Once a variant has been dropped, at most `max_variants` are kept. Real tags have three at most,
 // and a stranger's tag with thousands would otherwise make a chain of millions of pieces.
@@ -27,7 +28,11 @@ pub fn Tables.fallbacks(
     if @canonical(fallback) returns settled { settled == fallback }
   }
 
-  claim result.first() == @canonical(tag)
+  claim if @script_of(@canonical(tag)) == @script_of(tag) { result.first() == @canonical(tag) }
+  claim if allow_other_scripts or not @scripts_differ(tag, @canonical(tag)) {
+    result.has(@canonical(tag))
+  }
+
   claim if tag.is_well_formed() {
     every fallback in result { fallback.is_well_formed() }
   }
@@ -38,11 +43,18 @@ pub fn Tables.fallbacks(
   // A stranger's tag can't make the chain long.
   claim result.size <= 4 * max_variants + 17
 
-  wanted = @canonical(tag)
-  other_spelling = if wanted.script is none { @known_script(wanted) } else { none }
+  Meaning { tag: wanted, script: known } = @meaning_of(tag)
+
+  // The spelling that the canonical tag has comes first.
+  usual = if wanted.script is none { none } else { known }
+  other = if wanted.script is none { known } else { none }
   shortened = shortenings(wanted, max_variants)
   var forms = List<Tag>()
   for r, region in one_or_both(wanted.region, none) {
+    invariant if tag.is_well_formed() {
+      every form in forms { form.is_well_formed() }
+    }
+
     invariant every form in forms { form.generalizes(wanted) }
     invariant forms.size
       <= if r == 0 { 0 } else if r == 1 { 2 * shortened.size } else { 4 * shortened.size }
@@ -52,21 +64,24 @@ pub fn Tables.fallbacks(
     for f, form in shortened {
       invariant forms.size <= start + 2 * f
 
-      for script in one_or_both(wanted.script, other_spelling) {
-        forms.push(Tag { ..form, script, region })
-      }
+      for script in one_or_both(usual, other) { forms.push(Tag { ..form, script, region }) }
     }
   }
 
   // Spelling out a script can make a form that an alias says not to use.
   forms.retain(form => form != wanted and @aliases.best_for(form) is none)
-  forms.retain(form => allow_other_scripts or @script_fit(wanted, form) != :different)
-  [wanted] + forms.sorted_by(form => Int(@script_fit(wanted, form)))
+  ([wanted] + forms)
+    .filter(form => allow_other_scripts or script_fit(known, @known_script(form)) != :different)
+    .sorted_by(form => Int(script_fit(known, @known_script(form))))
 }
 
 // Returns the tag, and what's left as its private use, extensions and variants are dropped.
 fn shortenings(tag: Tag, max_variants: Size) -> List<Tag> {
   claim every form in result { form.generalizes(tag) }
+  claim if tag.is_well_formed() {
+    every form in result { form.is_well_formed() }
+  }
+
   claim result.size <= max_variants + 4
 
   var forms: List<Tag> = [tag]
@@ -85,9 +100,7 @@ fn shortenings(tag: Tag, max_variants: Size) -> List<Tag> {
 }
 
 spec fn Tag.generalizes(self, tag: Tag) -> Bool {
-  @language == tag.language
-    and (@private_use.is_empty() or @private_use == tag.private_use)
-    and (@is_well_formed() or not tag.is_well_formed())
+  @language == tag.language and (@private_use.is_empty() or @private_use == tag.private_use)
 }
 
 fn one_or_both(first: Text?, second: Text?) -> List<Text?> {

@@ -6,16 +6,26 @@ part of langtag
 type DefaultScripts = Map<(Text?, Text?), Text>
 
 // Returns the tag's own script, or else the default for its language in its region, or else the
-// default for its language. Aliases are replaced first.
+// default for its language. Aliases are replaced first, but a script that one of them merely takes
+// out of the tag is still the tag's own.
 pub fn Tables.script_of(self, tag: Tag) -> Text? {
   claim never panics
   claim terminates
-  claim if @canonical(tag).script is some(script) { result == script }
+  claim if @canonical(tag) == tag and tag.script is some(script) { result == script }
 
   // A tag is in the script that it names, unless the caller has overruled that script.
   claim if tag.script is some(own) and not @aliases.overrules(own) { result == own }
 
-  @known_script(@canonical(tag))
+  @meaning_of(tag).script
+}
+
+fn Tables.meaning_of(self, tag: Tag) -> Meaning {
+  claim if tag.is_well_formed() and result.script is some(script) {
+    result.tag.language is not none and is_script(script)
+  }
+
+  Meaning { tag: settled, script } = @aliases.replace_all(tag)
+  Meaning { script: script else @known_script(settled), tag: settled }
 }
 
 // The tag has to be canonical already.
@@ -37,24 +47,29 @@ fn read_default_scripts(entries: [(Str, Str)], aliases: Aliases) -> DefaultScrip
     (key, script) = read_default_script(entry, aliases)
 
     // An alias such as sh to sr-Latn settles the script itself, and says nothing about plain sr.
-    settled = key.script else scripts.get_or_insert((key.language, key.region), script)
-    if settled != script { fail refused(:conflict, entry) }
+    if key.script is some(settled) and settled != script { fail refused(:conflict, entry) }
+    if key.tag.script is none
+        and scripts.get_or_insert((key.tag.language, key.tag.region), script) != script {
+      fail refused(:conflict, entry)
+    }
   }
 
   scripts
 }
 
-fn read_default_script(entry: (Str, Str), aliases: Aliases) -> (Tag, Text) fails TableError {
+fn read_default_script(entry: (Str, Str), aliases: Aliases) -> (Meaning, Text) fails TableError {
   claim if succeeds {
-    aliases.tag_named(entry.0) == result.0
+    aliases.meaning_named(entry.0) == result.0
       and aliases.script_named(entry.1) == result.1
-      and result.0.language is not none
+      and result.0.tag.language is not none
       and is_script(result.1)
   }
 
   written = read_side(entry.0, entry)
   key = aliases.replace_all(written)
-  if written.script is not none or not written.variants.is_empty() or not key.variants.is_empty() {
+  if written.script is not none
+      or not written.variants.is_empty()
+      or not key.tag.variants.is_empty() {
     fail refused(:has_extra_pieces, entry)
   }
 
@@ -65,7 +80,7 @@ fn read_default_script(entry: (Str, Str), aliases: Aliases) -> (Tag, Text) fails
 }
 
 // What the two sides of an entry mean, once aliases are replaced.
-spec fn Aliases.tag_named(self, name: Str) -> Tag? {
+spec fn Aliases.meaning_named(self, name: Str) -> Meaning? {
   @replace_all(parse(name) catch _ { return none })
 }
 
@@ -77,8 +92,8 @@ spec fn Aliases.script_named(self, name: Str) -> Text? {
 spec fn Aliases.listed_script(self, entries: [(Str, Str)], tag: Tag) -> Text? {
   settled = @replace_all(tag)
   settled.script
-    else @listed_default(entries, settled.language, settled.region)
-    else @listed_default(entries, settled.language, none)
+    else @listed_default(entries, settled.tag.language, settled.tag.region)
+    else @listed_default(entries, settled.tag.language, none)
 }
 
 spec fn Aliases.listed_default(
@@ -88,7 +103,7 @@ spec fn Aliases.listed_default(
   region: Text?,
 ) -> Text? {
   entry = entries.last() else return none
-  if @tag_named(entry.0) is some(key)
+  if @meaning_named(entry.0)?.tag is some(key)
       and key.language == language
       and key.script is none
       and key.region == region {
@@ -103,21 +118,21 @@ spec fn Aliases.agree(self, entries: [(Str, Str)], scripts: DefaultScripts) -> B
   (every key, script in scripts { key.0 is not none and is_script(script) })
     and (every key: (Text?, Text?) { scripts.get(key) == @listed_default(entries, key.0, key.1) })
     and every entry in entries {
-      @tag_named(entry.0) is some(tag)
+      @meaning_named(entry.0) is some(key)
         and @script_named(entry.1) is some(script)
-        and (tag.script == script
-          or (tag.script is none and scripts.get((tag.language, tag.region)) == script))
+        and (key.script == script
+          or (key.script is none
+            and key.tag.script is none
+            and scripts.get((key.tag.language, key.tag.region)) == script))
     }
 }
 
 // How a translation's script compares with the reader's, best first. It's unknown if either is.
 pub type ScriptFit = same | unknown | different
 
-// Both tags have to be canonical already.
-fn Tables.script_fit(self, wanted: Tag, offered: Tag) -> ScriptFit {
-  wanted_script = @known_script(wanted) else return :unknown
-  offered_script = @known_script(offered) else return :unknown
-  if wanted_script == offered_script { :same } else { :different }
+fn script_fit(wanted: Text?, offered: Text?) -> ScriptFit {
+  if wanted is none or offered is none { return :unknown }
+  if wanted == offered { :same } else { :different }
 }
 
 // The harm that the claims on `fallbacks` and `choose` rule out.

@@ -80,11 +80,11 @@ pub fn Tables.canonical(self, tag: Tag) -> Tag {
   claim result.private_use == tag.private_use and result.extensions == tag.extensions
   claim @aliases.best_for(result) is none
   claim if @aliases.best_for(tag) is none { result == tag }
-  claim result == @aliases.settled(tag)
+  claim result == @aliases.settled(tag, tag.script).tag
   claim every alias in @aliases.listed { not alias.matches(result) }
   claim result == tag or any alias in @aliases.listed { alias.matches(tag) }
 
-  @aliases.replace_all(tag)
+  @aliases.replace_all(tag).tag
 }
 
 pub proof fn canonical_is_settled(tables: Tables, tag: Tag) {

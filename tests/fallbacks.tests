@@ -45,3 +45,11 @@ test "eight variants are kept unless the caller says otherwise" {
   forms = Tables.new().fallbacks(parse("de-1901-1902-1903-1904-1905-1906-1907-1908-1909-1910"))
   expect forms.map(tag => tag.variants.size) == [10, 8, 7, 6, 5, 4, 3, 2, 1, 0]
 }
+
+test "a canonical tag that an alias has put in another script is treated like any such form" {
+  tables = Tables.new([("zh-Hans", "zh")], [("zh", "Hans"), ("zh-TW", "Hant")])
+  expect written(tables.fallbacks(parse("zh-Hans-CN"))) == "zh-CN zh"
+  expect written(tables.fallbacks(parse("zh-Hans-TW"))) == "zh"
+  expect written(tables.fallbacks(parse("zh-Hans-TW"), allow_other_scripts: true)) == "zh zh-TW"
+  expect Tables.new([("zh-Hant", "zh-TW")], [("zh", "Hans")]).fallbacks(parse("zh-Hant-US")) == []
+}

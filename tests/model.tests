@@ -82,13 +82,26 @@ fn Model.canonical(self, form: Form) -> Form {
   panic("a table that loops was accepted")
 }
 
+// The script that the form or an alias names, whether or not it's still there at the end.
+fn Model.own_script(self, form: Form) -> Text {
+  var current = copy form, script = copy form.script
+  while @next_alias(current) is some((from, to)) {
+    is_meaningless = from.named() == [script] and to.named().is_empty()
+    is_replaced = from.script == script and to.script != ""
+    if is_meaningless or is_replaced { script = to.script }
+    current = replaced(current, from, to)
+  }
+
+  script
+}
+
 fn Model.script_of(self, form: Form) -> Text {
   settled = @canonical(form)
-  if settled.script != "" { return settled.script }
+  if @own_script(form) != "" { return @own_script(form) }
   for region in [settled.region, ""] {
     for (listed, script) in @scripts {
       if @canonical(listed) == Form { language: settled.language, region } {
-        return @canonical(Form { language: "und", script }).script
+        return @own_script(Form { language: "und", script })
       }
     }
   }
@@ -111,13 +124,16 @@ fn Model.fallbacks(self, form: Form, allow: Bool, max_variants: Size = 8) -> Lis
     }
   }
 
-  var chain: List<Form> = [full]
+  var chain = List<Form>()
   for fit in 0..=(if allow { 2 } else { 1 }) {
     for region in [full.region, ""] {
       for short in shorter {
-        for script in [full.script, @script_of(full), ""] {
+        for script in [full.script, @script_of(form), ""] {
           next = Form { ..short, script, region }
-          if @next_alias(next) is none and @fit(full, next) == fit { chain.push_unique(next) }
+
+          // A script that an alias filled in against the reader's own isn't carried further.
+          if next != full and script != "" and script != @script_of(form) { continue }
+          if @next_alias(next) is none and @fit(form, next) == fit { chain.push_unique(next) }
         }
       }
     }
@@ -133,30 +149,31 @@ fn narrow(edit left: List<Form>, is_better: fn(Form) -> Bool) {
 
 // Returns the positions of the preference and of the translation.
 fn Model.choose(self, preferences: [Form], available: [Form], allow: Bool) -> (Int, Int)? {
-  offered = available.map(form => @canonical(form))
   for at, preference in preferences {
     want = @canonical(preference)
-    var left = offered.filter(
-      offer => offer.language == want.language
-        and (allow or @fit(want, offer) != 2)
+    var left = available.filter(
+      offer => @canonical(offer).language == want.language
+        and (allow or @fit(preference, offer) != 2)
         and (offer.private == "" or offer.private == want.private)
     )
 
     if left.is_empty() { continue }
-    for fit in [0, 1] { narrow(edit left, offer => @fit(want, offer) == fit) }
-    for fallback in preferences[at..].flat_map(later => @fallbacks(later, allow)) {
-      narrow(edit left, offer => offer == fallback)
+    for fit in [0, 1] { narrow(edit left, offer => @fit(preference, offer) == fit) }
+    for later in preferences[at..] {
+      for fallback in [@canonical(later)] + @fallbacks(later, allow) {
+        narrow(edit left, offer => @canonical(offer) == fallback)
+      }
     }
 
-    narrow(edit left, offer => want.region != "" and offer.region == want.region)
-    narrow(
-      edit left,
-      offer => offer.variants.all(variant => want.variants.has(variant))
+    narrow(edit left, offer => want.region != "" and @canonical(offer).region == want.region)
+    narrow(edit left, listed => {
+      offer = @canonical(listed)
+      offer.variants.all(variant => want.variants.has(variant))
         and (offer.extension == "" or offer.extension == want.extension)
-        and (offer.script == "" or offer.script == @script_of(want)),
-    )
+        and (offer.script == "" or offer.script == @script_of(preference))
+    })
 
-    return (at, try offered.find(left[0]))
+    return (at, try available.find(left[0]))
   }
 
   none

@@ -1,4 +1,4 @@
-import langtag { TableProblem, Tables, parse }
+import langtag { TableError, TableProblem, Tables, parse }
 import ./sample { sample_tables }
 
 fn script_of(text: Str) -> Text? { sample_tables().script_of(parse(text)) }
@@ -66,4 +66,23 @@ test "a reader keeps a script that an alias takes out of their tag" {
   expect tables.choose([parse(reader)], [parse(wrong), parse(right)])?.index == 1
   expect tables.script_of(parse(reader)) == parse(reader).script
   expect not tables.fallbacks(parse(reader)).has(parse(wrong))
+}
+
+test "a script is overruled by an alias that replaces it, or that takes it from every tag" {
+  tables = Tables.new([("zh-Hani", "zh-Hans"), ("und-Zzzz", "und")], chinese)
+  expect tables.script_of(parse("zh-Hani-TW")) == "Hans"
+  expect tables.script_of(parse("zh-Zzzz-TW")) == "Hant"
+}
+
+test "a script that one alias gives isn't lost to the next" {
+  aliases = [("sh", "sr-Latn"), ("sr-Latn", "sr-ME")]
+  expect Tables.new(aliases, [("sr", "Cyrl")]).script_of(parse("sh-BA")) == "Latn"
+  expect Tables.new(aliases, [("sh", "Latn")]).script_of(parse("sr-ME")) == "Latn"
+  expect Tables.new(aliases, [("sh", "Cyrl")]) fails TableError { problem: :conflict, .. }
+}
+
+test "a tag that has lost its script is still its reader's closest translation" {
+  tables = Tables.new([("zh-Hant", "zh-TW")], chinese)
+  both = [parse("zh-Hant-US"), parse("zh-Hant")]
+  expect tables.choose(both, both.reversed())?.tag == parse("zh-Hant-US")
 }
