@@ -86,3 +86,15 @@ test "a tag that has lost its script is still its reader's closest translation" 
   both = [parse("zh-Hant-US"), parse("zh-Hant")]
   expect tables.choose(both, both.reversed())?.tag == parse("zh-Hant-US")
 }
+
+test "a default script follows an alias that's only for its language" {
+  (from, to) = each(("ur-Aran", "ur-Arab"), ("und-Aran", "und-Arab"))
+  tables = Tables.new([(from, to)], [("ur", "Aran")])
+  expect tables.choose([parse("ur")], [parse("ur-Aran")])?.script_fit == :same
+  expect tables.fallbacks(parse("ur")) == [parse("ur"), parse("ur-Arab")]
+}
+
+test "a default script doesn't follow an alias into another language" {
+  tables = Tables.new([("aa-Latn", "bb-Cyrl")], [("aa", "Latn")])
+  expect tables.script_of(parse("aa")) == "Latn"
+}
