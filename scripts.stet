@@ -140,6 +140,12 @@ pub spec fn Tables.scripts_differ(self, a: Tag, b: Tag) -> Bool {
   @script_of(a) is some(first) and @script_of(b) is some(second) and first != second
 }
 
+// Writing the script into the tag leaves it in the same script, if it leaves it in its language.
+spec fn Tables.may_spell_out(self, tag: Tag, script: Text) -> Bool {
+  spelled = Tag { ..tag, script }
+  @canonical(spelled).language != @canonical(tag).language or @script_of(spelled) == @script_of(tag)
+}
+
 pub spec fn Tables.fit_of(self, a: Tag, b: Tag) -> ScriptFit {
   if @script_of(a) is none or @script_of(b) is none { return :unknown }
   if @scripts_differ(a, b) { :different } else { :same }

@@ -60,6 +60,11 @@ pub fn Tables.new(aliases: [(Str, Str)] = [], default_scripts: [(Str, Str)] = []
     }
   }
 
+  // An entry's tag is in the same script whether or not the entry's script is spelled out in it.
+  claim if succeeds {
+    every entry in default_scripts { result.may_spell_out(parse(entry.0), title_case(entry.1)) }
+  }
+
   // Every tag has the script that it or the entries give it, and no other.
   claim if succeeds {
     every tag: Tag {
