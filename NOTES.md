@@ -27,7 +27,7 @@ SPEC.md is a brief, so these were decided here. Where it's silent, the package f
 - An alias's new variants go where the first of those that it names was, or else at the front.
 - An alias has to replace some piece, so `zh-TW` to `zh-Hant-TW` is refused. That's what a default script is for.
 - The check for loops is cautious. It refuses aliases that put back each other's pieces, even if no one tag could go round them.
-- Entries of default scripts are made canonical, so one for `iw` applies to `he`, and the two may not disagree.
+- Entries of default scripts are made canonical, so one for `iw` applies to `he`, and the two may not disagree. The script is made canonical as it would be in the entry's own tag, so an alias from `ur-Aran` to `ur-Arab` applies to an entry for `ur`, but one from `ur-Aran-PK` doesn't.
 - A default script is looked up after aliases are replaced. If `cnr` is an alias of `sr-ME`, then `cnr-BA` has the script of `sr-BA`. An alias to `sr-Latn-ME` would keep it Latin.
 - An alias changes the script that a tag is in only if it names that script and gives another, as `zh-Hani` to `zh-Hans` does, or if it takes it from every tag, as `und-Zzzz` to `und` does. One from `zh-Hani` to `zh` changes just the spelling.
 - Script codes are only compared for equality, so `Hani` differs from `Hans`.

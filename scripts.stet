@@ -60,7 +60,7 @@ fn read_default_scripts(entries: [(Str, Str)], aliases: Aliases) -> DefaultScrip
 fn read_default_script(entry: (Str, Str), aliases: Aliases) -> (Meaning, Text) fails TableError {
   claim if succeeds {
     aliases.meaning_named(entry.0) == result.0
-      and aliases.script_named(entry.1) == result.1
+      and aliases.script_named(entry) == result.1
       and result.0.tag.language is not none
       and is_script(result.1)
   }
@@ -74,9 +74,17 @@ fn read_default_script(entry: (Str, Str), aliases: Aliases) -> (Meaning, Text) f
   }
 
   if entry.1.size != 4 or not is_letters(entry.1) { fail refused(:not_a_script, entry) }
-  script = aliases.replace_all(Tag { language: any_language, script: title_case(entry.1) }).script
-    else fail refused(:not_a_script, entry)
+  script =
+    aliases.current_script(written, title_case(entry.1)) else fail refused(:not_a_script, entry)
   (key, script)
+}
+
+// What aliases make of a script that's written into the tag. One that takes the tag to another
+// language says nothing about this one, so then only the aliases for any language count.
+fn Aliases.current_script(self, tag: Tag, script: Text) -> Text? {
+  spelled = @replace_all(Tag { ..tag, script })
+  if spelled.tag.language == @replace_all(tag).tag.language { return spelled.script }
+  @replace_all(Tag { language: any_language, script }).script
 }
 
 // What the two sides of an entry mean, once aliases are replaced.
@@ -84,8 +92,8 @@ spec fn Aliases.meaning_named(self, name: Str) -> Meaning? {
   @replace_all(parse(name) catch _ { return none })
 }
 
-spec fn Aliases.script_named(self, name: Str) -> Text? {
-  @replace_all(Tag { language: "und", script: title_case(name) }).script
+spec fn Aliases.script_named(self, entry: (Str, Str)) -> Text? {
+  @current_script(parse(entry.0) catch _ { return none }, title_case(entry.1))
 }
 
 // A tag's script, as it would be found by searching the caller's entries.
@@ -107,7 +115,7 @@ spec fn Aliases.listed_default(
       and key.language == language
       and key.script is none
       and key.region == region {
-    return @script_named(entry.1)
+    return @script_named(entry)
   }
 
   @listed_default(entries[..entries.size - 1], language, region)
@@ -119,7 +127,7 @@ spec fn Aliases.agree(self, entries: [(Str, Str)], scripts: DefaultScripts) -> B
     and (every key: (Text?, Text?) { scripts.get(key) == @listed_default(entries, key.0, key.1) })
     and every entry in entries {
       @meaning_named(entry.0) is some(key)
-        and @script_named(entry.1) is some(script)
+        and @script_named(entry) is some(script)
         and (key.script == script
           or (key.script is none
             and key.tag.script is none

@@ -56,7 +56,7 @@ pub fn Tables.new(aliases: [(Str, Str)] = [], default_scripts: [(Str, Str)] = []
   claim if succeeds {
     every entry in default_scripts {
       result.script_of(parse(entry.0)) is some(script)
-        and result.aliases.script_named(entry.1) == script
+        and result.aliases.script_named(entry) == script
     }
   }
 

@@ -101,7 +101,11 @@ fn Model.script_of(self, form: Form) -> Text {
   for region in [settled.region, ""] {
     for (listed, script) in @scripts {
       if @canonical(listed) == Form { language: settled.language, region } {
-        return @own_script(Form { language: "und", script })
+        spelled = Form { ..listed, script }
+        is_same_language = @canonical(spelled).language == settled.language
+        return @own_script(
+          if is_same_language { spelled } else { Form { language: "und", script } }
+        )
       }
     }
   }
