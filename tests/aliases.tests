@@ -68,6 +68,11 @@ test refusal {
   [("abcde-XX", "en-abcde"), ("en-abcde", "abcde-XX")] => :endless
 }
 
+test "left sides that differ only in the order of their variants are the same alias" {
+  expect refusal([("sl-rozaj-biske", "aa"), ("sl-biske-rozaj", "bb")]) == :conflict
+  expect refusal([("sl-rozaj-biske", "aa"), ("sl-biske-rozaj", "aa")]) is none
+}
+
 test "aliases that follow from each other are accepted if they can't loop" {
   expect refusal([("cc", "dd"), ("aa", "bb"), ("dd", "ee"), ("bb", "cc")]) is none
 
