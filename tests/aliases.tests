@@ -119,6 +119,28 @@ fn small_tags() -> List<Text> {
   tags
 }
 
+test "two aliases are both obeyed, and are refused only if they name the same pieces" {
+  var sides = List<Text>()
+  for start in ["und", "und-XX", "aa", "aa-Latn"] {
+    for variants in ["1901", "1996", "1901-1996", "1996-1901", "1996-1606-1901", "1606-1901-1996"] {
+      sides.push("{start}-{variants}")
+    }
+  }
+
+  for first in sides {
+    for second in sides {
+      entries = [(first[..], "und-YY"), (second[..], "und-ZZ")]
+      if refusal(entries) is some(problem) {
+        expect problem == :conflict
+          and Set.of(first.split('-').list()) == Set.of(second.split('-').list())
+      } else {
+        tables = Tables.new(entries)
+        for (from, to) in entries { expect tables.canonical(parse(from)) == parse(to) }
+      }
+    }
+  }
+}
+
 test "any table that's accepted takes every tag to a settled form" (picks: List<(u8, u8)>) {
   tags = small_tags()
   var entries = List<(Str, Str)>()
@@ -128,6 +150,10 @@ test "any table that's accepted takes every tag to a settled form" (picks: List<
   }
 
   tables = Tables.new(entries)
+  for (from, to) in entries {
+    expect tables.canonical(parse(from)) == tables.canonical(parse(to))
+  }
+
   for text in tags {
     settled = tables.canonical(parse(text))
     expect tables.canonical(parse("{settled}")) == settled
