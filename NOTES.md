@@ -24,6 +24,7 @@ SPEC.md is a brief, so these were decided here. Where it's silent, the package f
 - An extended language is part of the language. So `zh-yue` never falls back to `zh`, and only an alias makes it `yue`.
 - Private use is put in lower case like the rest. It's dropped or compared as a whole.
 - If several aliases apply, the one that names the most pieces goes first, and then the one listed first.
+- The order of the variants on an alias's left side makes no difference, so two that differ only in that have to agree.
 - An alias's new variants go where the first of those that it names was, or else at the front.
 - An alias has to replace some piece, so `zh-TW` to `zh-Hant-TW` is refused. That's what a default script is for.
 - The check for loops is cautious. It refuses aliases that put back each other's pieces, even if no one tag could go round them.

@@ -37,7 +37,10 @@ fn Aliases.new(entries: [(Str, Str)]) -> Aliases fails TableError {
     }
 
     if pieces_only_in(from, to).is_empty() { fail refused(:replaces_nothing, entry) }
-    if replacements.get_or_insert("{from}", to) != to { fail refused(:conflict, entry) }
+
+    // An alias applies whatever the order of a tag's variants.
+    named = Tag { ..from, variants: from.variants.sorted() }
+    if replacements.get_or_insert("{named}", to) != to { fail refused(:conflict, entry) }
     aliases.push(Alias { from, to, position })
   }
 
