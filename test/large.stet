@@ -2,6 +2,7 @@
 // would take many minutes here, where all of it should take a few seconds.
 
 import langtag { Tables, parse }
+import tasks
 
 const count = 200_000
 
@@ -26,6 +27,12 @@ fn main() {
   check("many variants", tables.canonical(variants).variants.last() == "newer")
   check("their fallbacks", tables.fallbacks(variants).size == 40)
   check("a choice for them", tables.choose([variants], available)?.index == 2)
+
+  chosen = tasks.isolated(limits: tasks.Limits { cpu: :total(10s) }, () => {
+    tables.choose([variants], [variants])?.index
+  })
+
+  check("a translation with as many", chosen == 0)
 
   long = "he-u-{pieces}-x-{pieces}"
   check("a long extension and private use", "{parse(long)}" == long)
