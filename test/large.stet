@@ -1,7 +1,7 @@
 // Gives each call a few megabytes from a stranger. Work that grew with the square of the input
-// would take many minutes here, where all of it should take a few seconds.
+// would take minutes here, where each check should take under a second.
 
-import langtag { Tables, parse }
+import langtag { Tables, parse, parse_accept_language }
 import tasks
 
 const count = 200_000
@@ -10,8 +10,11 @@ fn numbered(prefix: Str, separator: Str) -> Text {
   List.filled_by(count, n => "{prefix}{n.zero_pad(6)}").join(separator)
 }
 
-fn check(what: Str, holds: Bool) {
-  if not holds { panic("wrong answer for {what}") }
+fn check<E: Copy>(what: Str, holds: fn() -> Bool fails E) {
+  if not tasks.isolated(limits: tasks.Limits { cpu: :total(10s) }, holds) {
+    panic("wrong answer for {what}")
+  }
+
   Console.print("ok: {what}")
 }
 
@@ -23,28 +26,41 @@ fn main() {
   available = ["en", "he-1901", "he"].map(text => parse(text))
   pieces = numbered("v", "-")
 
-  variants = parse("iw-IL-{pieces}")
-  check("many variants", tables.canonical(variants).variants.last() == "newer")
-  check("their fallbacks", tables.fallbacks(variants).size == 40)
-  check("a choice for them", tables.choose([variants], available)?.index == 2)
-
-  chosen = tasks.isolated(limits: tasks.Limits { cpu: :total(10s) }, () => {
-    tables.choose([variants], [variants])?.index
+  variants = "iw-IL-{pieces}"
+  check("many variants", () => tables.canonical(parse(variants)).variants.last() == "newer")
+  check("their fallbacks", () => tables.fallbacks(parse(variants)).size == 40)
+  check("a choice for them", () => tables.choose([parse(variants)], available)?.index == 2)
+  check("a translation with as many", () => {
+    tables.choose([parse(variants)], [parse(variants)])?.index == 0
   })
 
-  check("a translation with as many", chosen == 0)
-
   long = "he-u-{pieces}-x-{pieces}"
-  check("a long extension and private use", "{parse(long)}" == long)
-  check("a choice for those", tables.choose([parse(long)], available)?.index == 2)
+  check("a long extension and private use", () => "{parse(long)}" == long)
+  check("a choice for those", () => tables.choose([parse(long)], available)?.index == 2)
 
-  check("a late repeat", reported_index("en-{pieces}-v000000") == count + 1)
-  check("nothing but hyphens", reported_index("-".repeat(10 * count)) == 0)
+  // A stranger may name the translations too, and any part of a tag can be the long one.
+  offered = ["he-{pieces}", "he-u-{pieces}", "he-x-{pieces}"].map(text => parse(text))
+  for index, reader in offered {
+    check("long translations", () => tables.choose([reader], offered)?.index == index)
+  }
 
-  strangers = langtag.parse_accept_language("{numbered("fr-v", ",")},iw;q=0.1")
-  check("many preferences", tables.choose(strangers, available)?.preference == count)
-  relatives = langtag.parse_accept_language(numbered("iw-v", ";q=0.5,"))
-  check("many preferences for one language", tables.choose(relatives, available)?.index == 2)
+  check("a late repeat", () => reported_index("en-{pieces}-v000000") == count + 1)
+  check("nothing but hyphens", () => reported_index("-".repeat(10 * count)) == 0)
+
+  check("many preferences", () => {
+    strangers = parse_accept_language("{numbered("fr-v", ",")},iw;q=0.1")
+    tables.choose(strangers, available)?.preference == count
+  })
+
+  check("as many translations, which suit only the last", () => {
+    readers = parse_accept_language("{numbered("he-Latn-v", ",")},iw;q=0.1")
+    tables.choose(readers, parse_accept_language(numbered("he-v", ",")))?.preference == count
+  })
+
+  check("many preferences for one language", () => {
+    relatives = parse_accept_language(numbered("iw-v", ";q=0.5,"))
+    tables.choose(relatives, available)?.index == 2
+  })
 }
 
 fn reported_index(text: Str) -> Int? {
