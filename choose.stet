@@ -47,14 +47,14 @@ pub fn Tables.choose(
 
   wanted = preferences.map(tag => @meaning_of(tag))
   offered = available.map(tag => @meaning_of(tag))
-  preference =
-    try wanted.find_where(want => offered.any(offer => can_use(want, offer, allow_other_scripts)))
+  preference = try first_served(wanted, offered, allow_other_scripts)
   want = wanted[preference]
   ranks = @fallback_ranks(preferences[preference..], want.tag.language, allow_other_scripts)
+  variants = Set.of(want.tag.variants)
 
   // The translations that the reader can't use sort last.
   index = offered.find_min_by(
-    offer => (not can_use(want, offer, allow_other_scripts), distance(want, offer, ranks))
+    offer => (not can_use(want, offer, allow_other_scripts), distance(want, offer, ranks, variants))
   ) else panic("one translation suits the preference")
   fit = script_fit(want.script, offered[index].script)
   Choice { tag: available[index], index, preference, script_fit: fit }
@@ -89,6 +89,33 @@ fn can_use(want: Meaning, offer: Meaning, allow_other_scripts: Bool) -> Bool {
     and (offer.tag.private_use.is_empty() or offer.tag.private_use == want.tag.private_use)
 }
 
+// Finds the earliest preference that can use a translation. Both lists may be long, so it looks the
+// translations up instead of trying each pair.
+fn first_served(wanted: [Meaning], offered: [Meaning], allow_other_scripts: Bool) -> Size? {
+  claim if result is some(at) {
+    at < wanted.size and any offer in offered { can_use(wanted[at], offer, allow_other_scripts) }
+  }
+
+  claim every at in 0..(result else wanted.size) {
+    every offer in offered { not can_use(wanted[at], offer, allow_other_scripts) }
+  }
+
+  in_any_script = Set.of(offered.map(offer => (offer.tag.language, offer.tag.private_use)))
+  by_script =
+    Set.of(offered.map(offer => (offer.tag.language, offer.tag.private_use, offer.script)))
+  wanted.find_where(want => {
+    language = want.tag.language
+    [List<Text>(), want.tag.private_use].any(private_use => {
+      if allow_other_scripts or want.script is none {
+        in_any_script.has((language, private_use))
+      } else {
+        by_script.has((language, private_use, want.script))
+          or by_script.has((language, private_use, none))
+      }
+    })
+  })
+}
+
 // Numbers the fallbacks of all the preferences for one language, in order. Each one's canonical tag
 // comes first, even if it has lost its script, since a translation's may have done the same.
 fn Tables.fallback_ranks(
@@ -114,12 +141,13 @@ type Distance { script_fit: Int, fallback_rank: Int, lacks_region: Bool, is_spec
 
 Distance is Ordered
 
-fn distance(want: Meaning, offer: Meaning, ranks: Map<Text, Int>) -> Distance {
+// `variants` are the reader's.
+fn distance(want: Meaning, offer: Meaning, ranks: Map<Text, Int>, variants: Set<Text>) -> Distance {
   Distance {
     script_fit: Int(script_fit(want.script, offer.script)),
     fallback_rank: ranks.get("{offer.tag}") else ranks.size,
     lacks_region: want.tag.region is none or offer.tag.region != want.tag.region,
-    is_specialized: offer.tag.variants.any(variant => not want.tag.variants.has(variant))
+    is_specialized: offer.tag.variants.any(variant => not variants.has(variant))
       or offer.tag.extensions.any(extension => not want.tag.extensions.has(extension))
       or (offer.tag.script is not none and offer.tag.script != want.script),
   }
