@@ -49,7 +49,7 @@ pub fn Tables.choose(
   offered = available.map(tag => @meaning_of(tag))
   preference = try first_served(wanted, offered, allow_other_scripts)
   want = wanted[preference]
-  ranks = @fallback_ranks(preferences[preference..], want.tag.language, allow_other_scripts)
+  ranks = @fallback_ranks(wanted[preference..], want.tag.language, allow_other_scripts)
   variants = Set.of(want.tag.variants)
 
   // The translations that the reader can't use sort last.
@@ -120,15 +120,14 @@ fn first_served(wanted: [Meaning], offered: [Meaning], allow_other_scripts: Bool
 // comes first, even if it has lost its script, since a translation's may have done the same.
 fn Tables.fallback_ranks(
   self,
-  preferences: [Tag],
+  wanted: [Meaning],
   language: Text?,
   allow_other_scripts: Bool,
 ) -> Map<Text, Int> {
   var ranks = Map<Text, Int>()
-  for preference in preferences {
-    want = @canonical(preference)
-    if want.language != language { continue }
-    for fallback in [want] + @fallbacks(preference, allow_other_scripts) {
+  for want in wanted {
+    if want.tag.language != language { continue }
+    for fallback in [want.tag] + @chain_for(want, allow_other_scripts, default_max_variants) {
       _ = ranks.get_or_insert("{fallback}", ranks.size)
     }
   }

@@ -2,6 +2,8 @@
 
 part of langtag
 
+const default_max_variants = 8
+
 // Returns the canonical tag and then its more general forms, each of them once. The private use is
 // dropped, then the extensions, and then the variants from the last. That's done first with the
 // region and then without it, and each form is spelled both with its script and without:
@@ -19,7 +21,7 @@ pub fn Tables.fallbacks(
   self,
   tag: Tag,
   allow_other_scripts: Bool = false,
-  max_variants: Size = 8,
+  max_variants: Size = default_max_variants,
 ) -> List<Tag> {
   claim never panics
   claim terminates
@@ -43,7 +45,16 @@ pub fn Tables.fallbacks(
   // A stranger's tag can't make the chain long.
   claim result.size <= 4 * max_variants + 17
 
-  Meaning { tag: wanted, script: known } = @meaning_of(tag)
+  @chain_for(@meaning_of(tag), allow_other_scripts, max_variants)
+}
+
+fn Tables.chain_for(
+  self,
+  reader: Meaning,
+  allow_other_scripts: Bool,
+  max_variants: Size,
+) -> List<Tag> {
+  Meaning { tag: wanted, script: known } = reader
 
   // The spelling that the canonical tag has comes first.
   usual = if wanted.script is none { none } else { known }
@@ -51,7 +62,7 @@ pub fn Tables.fallbacks(
   shortened = shortenings(wanted, max_variants)
   var forms = List<Tag>()
   for r, region in one_or_both(wanted.region, none) {
-    invariant if tag.is_well_formed() {
+    invariant if reader.is_well_formed() {
       every form in forms { form.is_well_formed() }
     }
 

@@ -20,12 +20,16 @@ pub fn Tables.script_of(self, tag: Tag) -> Text? {
 }
 
 fn Tables.meaning_of(self, tag: Tag) -> Meaning {
-  claim if tag.is_well_formed() and result.script is some(script) {
-    result.tag.language is not none and is_script(script)
-  }
+  claim if tag.is_well_formed() { result.is_well_formed() }
 
   Meaning { tag: settled, script } = @aliases.replace_all(tag)
   Meaning { script: script else @known_script(settled), tag: settled }
+}
+
+// Its script could be written into its tag.
+spec fn Meaning.is_well_formed(self) -> Bool {
+  @tag.is_well_formed()
+    and if @script is some(script) { @tag.language is not none and is_script(script) } else { true }
 }
 
 // The tag has to be canonical already.
