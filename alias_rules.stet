@@ -54,6 +54,11 @@ spec fn Aliases.overrules(self, script: Text) -> Bool {
   }
 }
 
+// No alias takes a script out of a tag without putting another in its place.
+spec fn Aliases.drop_no_script(self) -> Bool {
+  every alias in @listed { alias.from.script is none or alias.to.script is not none }
+}
+
 // The tag after the best alias has been applied, again and again until there's none.
 spec fn Aliases.settled(self, tag: Tag, script: Text?) -> Meaning {
   decreases tag.weight(@heaviest_first)

@@ -120,6 +120,7 @@ fn Aliases.replace_all(self, tag: Tag) -> Meaning {
   claim if tag.script is some(own) and not @overrules(own) { result.script == own }
   claim if tag.is_well_formed() and result.script is some(script) { is_script(script) }
   claim result.tag.script is none or result.script is not none
+  claim if @drop_no_script() { result.script == result.tag.script }
 
   var current = copy tag, script = copy tag.script
   while @best_for(current) is some(alias) {
@@ -128,6 +129,7 @@ fn Aliases.replace_all(self, tag: Tag) -> Meaning {
     invariant if tag.script is some(own) and not @overrules(own) { script == own }
     invariant if tag.is_well_formed() and script is some(known) { is_script(known) }
     invariant current.script is none or script is not none
+    invariant if @drop_no_script() { script == current.script }
 
     // An alias replaces a language, but never adds or removes one.
     invariant (current.language is none) == (tag.language is none)
@@ -232,6 +234,8 @@ fn Alias.applied_to(self, take tag: Tag) -> Tag {
 
 // The script that a tag is in once the alias has been applied, given the one that it was in.
 fn Alias.script_after(self, script: Text?) -> Text? {
+  claim result is none or result == script or result == @to.script
+
   if @from.script != script { return script }
   if @to.script is some(replacement) { return replacement }
 

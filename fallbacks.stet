@@ -30,7 +30,10 @@ pub fn Tables.fallbacks(
     if @canonical(fallback) returns settled { settled == fallback }
   }
 
-  claim if @script_of(@canonical(tag)) == @script_of(tag) { result.first() == @canonical(tag) }
+  claim if @aliases.drop_no_script() or @script_of(@canonical(tag)) == @script_of(tag) {
+    result.first() == @canonical(tag)
+  }
+
   claim if allow_other_scripts or not @scripts_differ(tag, @canonical(tag)) {
     result.has(@canonical(tag))
   }

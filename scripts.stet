@@ -11,7 +11,10 @@ type DefaultScripts = Map<(Text?, Text?), Text>
 pub fn Tables.script_of(self, tag: Tag) -> Text? {
   claim never panics
   claim terminates
-  claim if @canonical(tag) == tag and tag.script is some(script) { result == script }
+  claim if @canonical(tag).script is some(script)
+      and (@canonical(tag) == tag or @aliases.drop_no_script()) {
+    result == script
+  }
 
   // A tag is in the script that it names, unless the caller has overruled that script.
   claim if tag.script is some(own) and not @aliases.overrules(own) { result == own }

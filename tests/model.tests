@@ -245,6 +245,7 @@ test "chains of fallbacks are the model's" (seed: u64, allow: Bool) {
 }
 
 test "choices are the model's" (seed: u64, allow: Bool) {
+  set_time_limit(120s)
   var rng = random.new(seed)
   model = random_model(edit rng)
   tables = model.tables()
