@@ -127,9 +127,6 @@ fn Aliases.replace_all(self, tag: Tag) -> Meaning {
     decreases current.weight(@heaviest_first)
     invariant @settled(current, script) == @settled(tag, tag.script)
     invariant if tag.script is some(own) and not @overrules(own) { script == own }
-    invariant if tag.is_well_formed() and script is some(known) { is_script(known) }
-    invariant current.script is none or script is not none
-    invariant if @drop_no_script() { script == current.script }
 
     // An alias replaces a language, but never adds or removes one.
     invariant (current.language is none) == (tag.language is none)

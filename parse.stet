@@ -240,6 +240,7 @@ fn read_extensions(pieces: [Text], start: Size) -> List<Extension> fails Fault {
 
   var extensions = List<Extension>(), index = start
   while index < pieces.size {
+    // The next piece, if there is one, is a key.
     invariant start <= index <= pieces.size
     invariant index == pieces.size or pieces[index].size == 1
 
