@@ -31,7 +31,7 @@ demo/main.stet is another program to start from.
 |-|-|
 | `parse(text)` | Returns a `Tag` with `language`, `script`, `region`, `variants`, `extensions` and `private_use`, in canonical case and with the extensions sorted. `"{tag}"` writes it out. A `ParseError` names the first piece that's malformed, repeated or out of order. |
 | `parse_accept_language(header)` | Returns a browser's tags, most wanted first. It fails on a malformed entry, which `parse_accept_language_lossy` skips. |
-| `Tables.new(aliases, default_scripts)` | Checks your tables, and fails if they contradict themselves or could loop. Both are optional. Make them once. |
+| `Tables.new(aliases, default_scripts)` | Checks your tables, and fails if they contradict themselves or might loop. The check for loops is cautious, and refuses some that wouldn't. Both are optional. Make them once. |
 | `tables.canonical(tag)` | Replaces aliases. |
 | `tables.script_of(tag)` | Returns the tag's own script, or its default, or none. |
 | `tables.fallbacks(tag)` | Returns the canonical tag and its more general forms, closest first. |
@@ -62,12 +62,13 @@ These hold for every text and every table. grammar.stet and alias_rules.stet def
 - Every alias is kept. `canonical` applies the matching one that names the most pieces, or the earliest of those, until none matches. Each step takes away the pieces that the alias names, leaves the others, and adds those of its right side, except a language, script or region where the tag still has one. No alias changes private use or extensions.
 - Making a canonical tag canonical again changes nothing.
 - `script_of` gives the script that a tag names, unless one of your aliases overrules that script, by putting another in its place or by taking it from every tag.
-- If neither the tag nor an alias gives a script, `script_of` gives your entry for the canonical tag's language and region, or else your entry for its language, or else none. The tag of each entry has that entry's script, as aliases rename it. Writing that script into the tag changes nothing, unless an alias then makes it another language.
+- If neither the tag nor an alias gives a script, `script_of` gives your entry for the canonical tag's language and region, or else your entry for its language, or else none. So if an alias turns `cnr` into `sr-ME`, your entry for `cnr` doesn't cover `cnr-BA`, which becomes `sr-BA`.
+- The tag of each entry is in the same script with the entry's script written into it as without, unless an alias then makes it another language.
 
 **Fallbacks and choosing**
 - Unless you allow it, neither `fallbacks` nor `choose` gives a tag for which `script_of` names a different script than it does for the reader's tag.
 - So a reader whose tag names one script isn't given a translation that names another, unless you allow it or an alias overrules one of the two.
-- A chain of fallbacks has only canonical tags that suit the reader, and at most 4 × `max_variants` + 17 of them. It starts with the canonical tag, unless an alias has taken the reader's script out of that.
+- A chain of fallbacks has only canonical tags that suit the reader, and at most 4 × `max_variants` + 17 of them. It starts with the canonical tag if that's still in the reader's script, as it always is unless an alias takes a script away and gives none.
 - `choose` returns a translation that suits its preference, passes over no preference that a translation suits, and returns none only if no translation suits any.
 - Of those that suit the preference, it takes one in the reader's script before one whose script is unknown, and that before one in another script. `script_fit` says truly which it is.
 
@@ -77,6 +78,6 @@ These hold for every text and every table. grammar.stet and alias_rules.stet def
 - Which piece and which problem a `ParseError` names, and the wording of all errors. The piece is compared with a plain reading of RFC 5646's grammar.
 - Which tags are irregular, and the modern form of each.
 - Which tables `Tables.new` accepts, and why it refuses the others. The proofs would allow it to refuse too many.
-- The script of a tag whose script an alias overrules or fills in, the order of the variants that an alias leaves, which other forms a chain of fallbacks has and in what order, and which translation is closest when several fit the script equally. These are compared with the plain model in tests/model.tests.
+- Which script results when an alias overrules one, or gives one that another alias takes away. Also the order of the variants that an alias leaves, which other forms a chain of fallbacks has and in what order, and which translation is closest when several fit the script equally. These are compared with the plain model in tests/model.tests.
 - Which tags are read from Accept-Language, and their order.
-- That megabytes of hostile input take only seconds.
+- That megabytes of hostile input take only seconds, as preferences or as the tags of translations. The tables are taken to be your own.
