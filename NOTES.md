@@ -3,13 +3,8 @@
 ## Open questions
 SPEC.md is a brief, so these were decided here. Where it's silent, the package follows RFC 5646.
 
-- **Does a canonical tag gain or lose its default script?** Here it does neither, so `zh-Hant-TW` and `zh-TW` both stay as they are. Default scripts only steer fallback, where those two match each other.
-- **Does "the order of their extensions" reach inside an extension?** Here it doesn't. Extensions are sorted by their one-character key, and the pieces within one, such as the keywords of `-u-`, keep their order. So do variants.
-- **When other scripts are allowed, do they come before the reader's next language?** Here they do: a reader of `zh-TW` and then `en` gets `zh-Hans` rather than `en`.
 - **Should an entry for a language follow it into every region, when an alias narrows it to one?** Here it doesn't. With `cnr` as an alias of `sr-ME`, and the default scripts `Latn` for `cnr` and `Cyrl` for `sr`, a reader of `cnr-BA` is a reader of `sr-BA` and gets Cyrillic. An alias to `sr-Latn-ME` keeps it Latin. The alternative is to refuse such tables.
-- **Should `q=0` forbid a translation?** Here it only leaves the tag out of the preferences, so `fr-CA, fr;q=0, en;q=0.5` still gets `fr` rather than `en`. RFC 9110 calls it "not acceptable". To honor that, `choose` would need a list of refused tags.
 - **Should the check for loops tell languages apart?** Here it doesn't. It refuses aliases that put back each other's pieces even if no one tag could go round them, such as `en-CA` to `en-US` with `fr-US` to `fr-CA`, and its error says that they're in a loop. A finer check needs a new proof that replacing ends.
-- **Should `und` stand for any language in default scripts, as it does in aliases?** Here it doesn't, so an entry for `und-TW` is accepted and says nothing about `zh-TW`.
 - **Should a weight that's nearly right be read?** Here `q=.8` and `q=0.8999999` are malformed, as RFC 9110 has it, so the lossy call drops that language.
 
 ## Rules that must always hold
@@ -27,15 +22,19 @@ SPEC.md is a brief, so these were decided here. Where it's silent, the package f
 - A language of four letters and a second extended language are refused. RFC 5646 reserves both, and no valid tag has them.
 - The 18 old tags that don't fit that grammar are read as their modern forms, so `i-klingon` is `tlh` and `zh-min-nan` is `nan`. Those that fit, such as `art-lojban`, are left to the caller's aliases.
 - An extended language is part of the language. So `zh-yue` never falls back to `zh`, and only an alias makes it `yue`.
+- Extensions are sorted by their one-character key. The pieces inside one, such as the keywords of `-u-`, keep their order, and so do variants.
+- A canonical tag neither gains nor loses its default script, so `zh-Hant-TW` and `zh-TW` both stay as they are. Default scripts only steer fallback, where those two match each other.
 - Private use is put in lower case like the rest. It's dropped or compared as a whole.
 - If several aliases apply, the one that names the most pieces goes first, and then the one listed first.
 - The order of the variants on an alias's left side makes no difference, so two that differ only in that have to agree.
 - An alias's new variants go where the first of those that it names was, or else at the front.
 - An alias has to replace some piece, so `zh-TW` to `zh-Hant-TW` is refused. That's what a default script is for.
 - Entries of default scripts are made canonical, so one for `iw` applies to `he`, and the two may not disagree. The script is made canonical as it would be in the entry's own tag, so an alias from `ur-Aran` to `ur-Arab` applies to an entry for `ur`, but one from `ur-Aran-PK` doesn't.
+- In default scripts, `und` means only `und`.
 - An alias changes the script that a tag is in only if it names that script and gives another, as `zh-Hani` to `zh-Hans` does, or if it takes it from every tag, as `und-Zzzz` to `und` does. One from `zh-Hani` to `zh` changes just the spelling.
 - Script codes are only compared for equality, so `Hani` differs from `Hans`.
 - In a chain of fallbacks, a tag that has lost a variant keeps at most `max_variants` of them, which is 8 unless the caller says otherwise. `choose` ranks by that default.
+- An allowed other script comes before the reader's next language, so a reader of `zh-TW` and then `en` gets `zh-Hans` rather than `en`.
 - Among translations that aren't fallbacks, one in the reader's region comes first, then one with no script, variant or extension that wasn't asked for, and then the first listed.
-- In Accept-Language, `*` and tags with `q=0` are left out.
+- In Accept-Language, `*` is left out. `q=0` only leaves a tag out of the preferences, so `fr-CA, fr;q=0, en;q=0.5` can still get `fr`.
 - `und` matches only `und` when choosing.

@@ -41,7 +41,7 @@ demo/main.stet is another program to start from.
 
 **Aliases.** One applies to each tag that has all the pieces of its left side, and `und` stands for any language. It replaces those pieces, and fills in others that the tag lacks. So `("sh", "sr-Latn")` turns `sh-BA` into `sr-Latn-BA`, and `sh-Cyrl` into `sr-Cyrl`.
 
-**Default scripts.** A script is only known if the tag or your table gives it. Without the two entries above, nothing says that `zh` is wrong for a reader of `zh-TW`, so list each language that you have in more than one script.
+**Default scripts.** A script is only known if the tag or your table gives it. Without the two entries above, nothing says that `zh` is wrong for a reader of `zh-TW`, so list each language that you have in more than one script. Here `und` means only `und`, unlike in aliases, so an entry for `und-TW` says nothing about `zh-TW`.
 
 A tag stays in its own script even if an alias such as `("zh-Hant", "zh-TW")` takes that out of its spelling. The canonical tag no longer shows it, so give `fallbacks` and `choose` the tag as it was parsed. A chain of fallbacks is empty if every canonical form is in another script.
 

@@ -98,3 +98,9 @@ test "a default script doesn't follow an alias into another language" {
   tables = Tables.new([("aa-Latn", "bb-Cyrl")], [("aa", "Latn")])
   expect tables.script_of(parse("aa")) == "Latn"
 }
+
+test "in default scripts, und means only und" {
+  tables = Tables.new(default_scripts: [("und", "Latn"), ("und-TW", "Hant")])
+  expect tables.script_of(parse("und-TW")) == "Hant" and tables.script_of(parse("und")) == "Latn"
+  expect tables.script_of(parse(each("zh", "zh-TW"))) is none
+}
