@@ -104,3 +104,36 @@ test "in default scripts, und means only und" {
   expect tables.script_of(parse("und-TW")) == "Hant" and tables.script_of(parse("und")) == "Latn"
   expect tables.script_of(parse(each("zh", "zh-TW"))) is none
 }
+
+test "an entry for a language is refused if it doesn't hold in every region" {
+  (aliases, default_scripts) = each(
+    ([("cnr", "sr-ME")], [("cnr", "Latn"), ("sr", "Cyrl")]),
+    ([("cnr", "sr-ME")], [("sr", "Cyrl"), ("cnr", "Latn")]),
+    ([("cnr", "sr-ME")], [("cnr", "Latn")]),
+  )
+
+  expect Tables.new(aliases, default_scripts) fails TableError(error)
+    and "{error}" == `the entry from "cnr" to "Latn" doesn't hold in every region`
+}
+
+test "an entry for a language is refused even if aliases take its new region away again" {
+  // aa becomes cc, but aa-YY becomes bb-YY.
+  aliases = [("aa", "bb-XX"), ("bb-XX", each("cc", "cc-Latn"))]
+  expect Tables.new(aliases, [("aa", "Latn")]) fails TableError { entry: ("aa", "Latn"), .. }
+}
+
+test "an alias that gives the script makes a language's entry hold" {
+  tables = Tables.new([("cnr", "sr-Latn-ME")], [("cnr", "Latn"), ("sr", "Cyrl")])
+  choice = tables.choose([parse("cnr-BA")], [parse("sr-Cyrl"), parse("sr-Latn")])
+  expect choice?.tag == parse("sr-Latn") and choice?.script_fit == :same
+}
+
+test "an entry holds if its new language has the same script, whichever is listed first" {
+  entries = each([("prs", "Arab"), ("fa", "Arab")], [("fa", "Arab"), ("prs", "Arab")])
+  expect Tables.new([("prs", "fa-AF")], entries).script_of(parse("prs-IR")) == "Arab"
+}
+
+test "an entry for one region needn't hold in others" {
+  tables = Tables.new([("cnr", "sr-ME")], [("sr-ME", "Latn"), ("sr", "Cyrl")])
+  expect tables.script_of(parse("cnr-BA")) == "Cyrl"
+}
