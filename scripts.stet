@@ -165,3 +165,13 @@ pub spec fn Tables.fit_of(self, a: Tag, b: Tag) -> ScriptFit {
   if @script_of(a) is none or @script_of(b) is none { return :unknown }
   if @scripts_differ(a, b) { :different } else { :same }
 }
+
+spec fn names_region(aliases: [(Str, Str)], default_scripts: [(Str, Str)], region: Text) -> Bool {
+  (any entry in aliases {
+    region_named(entry.0) == region or region_named(entry.1) == region
+  }) or any entry in default_scripts { region_named(entry.0) == region }
+}
+
+spec fn region_named(side: Str) -> Text? {
+  (parse(side) catch _ { return none }).region
+}

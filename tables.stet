@@ -60,6 +60,19 @@ pub fn Tables.new(aliases: [(Str, Str)] = [], default_scripts: [(Str, Str)] = []
     }
   }
 
+  // An entry for a language alone holds in each region that the tables never name.
+  claim if succeeds {
+    every entry in default_scripts {
+      every region: Text {
+        if parse(entry.0).region is none
+            and is_region(region)
+            and not names_region(aliases, default_scripts, region) {
+          result.script_of(Tag { ..parse(entry.0), region }) == result.script_of(parse(entry.0))
+        }
+      }
+    }
+  }
+
   // An entry's tag is in the same script whether or not the entry's script is spelled out in it.
   claim if succeeds {
     every entry in default_scripts { result.may_spell_out(parse(entry.0), title_case(entry.1)) }
