@@ -3,7 +3,6 @@
 ## Open questions
 SPEC.md is a brief, so these were decided here. Where it's silent, the package follows RFC 5646.
 
-- **Should an entry for a language follow it into every region, when an alias narrows it to one?** Here it doesn't. With `cnr` as an alias of `sr-ME`, and the default scripts `Latn` for `cnr` and `Cyrl` for `sr`, a reader of `cnr-BA` is a reader of `sr-BA` and gets Cyrillic. An alias to `sr-Latn-ME` keeps it Latin. The alternative is to refuse such tables.
 - **Should the check for loops tell languages apart?** Here it doesn't. It refuses aliases that put back each other's pieces even if no one tag could go round them, such as `en-CA` to `en-US` with `fr-US` to `fr-CA`, and its error says that they're in a loop. A finer check needs a new proof that replacing ends.
 - **Should a weight that's nearly right be read?** Here `q=.8` and `q=0.8999999` are malformed, as RFC 9110 has it, so the lossy call drops that language.
 
@@ -15,6 +14,7 @@ SPEC.md is a brief, so these were decided here. Where it's silent, the package f
 5. A piece that's repeated, out of order or malformed is reported, and never dropped or guessed at.
 6. A canonical tag is settled: it reads back as itself, and making it canonical again changes nothing.
 7. No text that a stranger sends can crash or hang my program.
+8. If my tables are accepted, the script that I list for a language holds in every region that they don't name.
 
 ## Other rules
 - An underscore counts as a hyphen. Nothing else is forgiven, so spaces and the rest of a POSIX locale name, as in `en_US.UTF-8` or `sr@latin`, are refused.
@@ -30,6 +30,7 @@ SPEC.md is a brief, so these were decided here. Where it's silent, the package f
 - An alias's new variants go where the first of those that it names was, or else at the front.
 - An alias has to replace some piece, so `zh-TW` to `zh-Hant-TW` is refused. That's what a default script is for.
 - Entries of default scripts are made canonical, so one for `iw` applies to `he`, and the two may not disagree. The script is made canonical as it would be in the entry's own tag, so an alias from `ur-Aran` to `ur-Arab` applies to an entry for `ur`, but one from `ur-Aran-PK` doesn't.
+- An entry for a language alone is checked last, once both tables are otherwise in order, and the first that doesn't hold in every region is reported. What has to hold is its script as made canonical. A region is named if it's on either side of an alias, or in the tag of a default script.
 - In default scripts, `und` means only `und`.
 - An alias changes the script that a tag is in only if it names that script and gives another, as `zh-Hani` to `zh-Hans` does, or if it takes it from every tag, as `und-Zzzz` to `und` does. One from `zh-Hani` to `zh` changes just the spelling.
 - Script codes are only compared for equality, so `Hani` differs from `Hans`.

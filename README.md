@@ -31,7 +31,7 @@ demo/main.stet is another program to start from.
 |-|-|
 | `parse(text)` | Returns a `Tag` with `language`, `script`, `region`, `variants`, `extensions` and `private_use`, in canonical case and with the extensions sorted. `"{tag}"` writes it out. A `ParseError` names the first piece that's malformed, repeated or out of order. |
 | `parse_accept_language(header)` | Returns a browser's tags, most wanted first. It fails on a malformed entry, which `parse_accept_language_lossy` skips. |
-| `Tables.new(aliases, default_scripts)` | Checks your tables, and fails if they contradict themselves or might loop. The check for loops is cautious, and refuses some that wouldn't. Both are optional. Make them once. |
+| `Tables.new(aliases, default_scripts)` | Checks your tables, and fails if they contradict themselves, might loop or can't keep a language's default script. The check for loops is cautious, and refuses some that wouldn't. Both are optional. Make them once. |
 | `tables.canonical(tag)` | Replaces aliases. |
 | `tables.script_of(tag)` | Returns the tag's own script, or its default, or none. |
 | `tables.fallbacks(tag)` | Returns the canonical tag and its more general forms, closest first. |
@@ -42,6 +42,11 @@ demo/main.stet is another program to start from.
 **Aliases.** One applies to each tag that has all the pieces of its left side, and `und` stands for any language. It replaces those pieces, and fills in others that the tag lacks. So `("sh", "sr-Latn")` turns `sh-BA` into `sr-Latn-BA`, and `sh-Cyrl` into `sr-Cyrl`.
 
 **Default scripts.** A script is only known if the tag or your table gives it. Without the two entries above, nothing says that `zh` is wrong for a reader of `zh-TW`, so list each language that you have in more than one script. Here `und` means only `und`, unlike in aliases, so an entry for `und-TW` says nothing about `zh-TW`.
+
+An entry for a language alone has to hold in each region that your tables never name, or they're refused with "doesn't hold in every region". That happens when an alias narrows the language to one region: `("cnr", "sr-ME")` turns `cnr-BA` into `sr-BA`, which the entry `("cnr", "Latn")` doesn't reach. To put it right, do one of these:
+- Put the script in the alias, as in `("cnr", "sr-Latn-ME")`.
+- List the same script for the language that it becomes, as `("fa", "Arab")` does for `("prs", "Arab")` with the alias `("prs", "fa-AF")`.
+- If you meant just that region, write the entry for it, as in `("sr-ME", "Latn")`.
 
 A tag stays in its own script even if an alias such as `("zh-Hant", "zh-TW")` takes that out of its spelling. The canonical tag no longer shows it, so give `fallbacks` and `choose` the tag as it was parsed. A chain of fallbacks is empty if every canonical form is in another script.
 
@@ -62,7 +67,8 @@ These hold for every text and every table. grammar.stet and alias_rules.stet def
 - Every alias is kept. `canonical` applies the matching one that names the most pieces, or the earliest of those, until none matches. Each step takes away the pieces that the alias names, leaves the others, and adds those of its right side, except a language, script or region where the tag still has one. No alias changes private use or extensions.
 - Making a canonical tag canonical again changes nothing.
 - `script_of` gives the script that a tag names, unless one of your aliases overrules that script, by putting another in its place or by taking it from every tag.
-- If neither the tag nor an alias gives a script, `script_of` gives your entry for the canonical tag's language and region, or else your entry for its language, or else none. So if an alias turns `cnr` into `sr-ME`, your entry for `cnr` doesn't cover `cnr-BA`, which becomes `sr-BA`.
+- If neither the tag nor an alias gives a script, `script_of` gives your entry for the canonical tag's language and region, or else your entry for its language, or else none.
+- A language that has an entry of its own is in the same script in each region that your tables never name, if it's written with that region and nothing else.
 - The tag of each entry is in the same script with the entry's script written into it as without, unless an alias then makes it another language.
 
 **Fallbacks and choosing**

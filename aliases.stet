@@ -114,6 +114,7 @@ fn Aliases.replace_all(self, tag: Tag) -> Meaning {
   claim if tag.is_well_formed() { result.tag.is_well_formed() }
   claim result.tag.private_use == tag.private_use and result.tag.extensions == tag.extensions
   claim @best_for(result.tag) is none
+  claim @is_canonical(result.tag)
   claim (result.tag.language is none) == (tag.language is none)
   claim if @best_for(tag) is none { result.tag == tag and result.script == tag.script }
   claim result == @settled(tag, tag.script)
@@ -121,6 +122,7 @@ fn Aliases.replace_all(self, tag: Tag) -> Meaning {
   claim if tag.is_well_formed() and result.script is some(script) { is_script(script) }
   claim result.tag.script is none or result.script is not none
   claim if @drop_no_script() { result.script == result.tag.script }
+  claim if result.tag.region is some(region) { tag.region == region or @name_region(region) }
 
   var current = copy tag, script = copy tag.script
   while @best_for(current) is some(alias) {

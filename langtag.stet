@@ -12,7 +12,7 @@ part irregular
 part parse
 part scripts
 part tables
-part proofs/aliases, proofs/parse, proofs/text
+part proofs/aliases, proofs/parse, proofs/regions, proofs/text
 
 // Tags come from strangers, so a release has to prove each index and sum.
 must only panic explicitly

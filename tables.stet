@@ -8,11 +8,12 @@ pub type Tables { aliases: Aliases, default_scripts: DefaultScripts }
 pub type TableProblem =
   | malformed(ParseError)
   | has_extra_pieces  // It has a kind of piece that its table doesn't take.
-  | not_a_script      // It's a default script that isn't four letters, or that an alias removes.
-  | adds_language     // It's an alias from und to a particular language.
+  | not_a_script  // It's a default script that isn't four letters, or that an alias removes.
+  | adds_language  // It's an alias from und to a particular language.
   | replaces_nothing  // It's an alias that would still apply to its own result.
-  | conflict          // Another entry gives the same tag another answer.
-  | endless           // It's an alias that may be applied forever, because some replace each other.
+  | conflict  // Another entry gives the same tag another answer.
+  | endless  // It's an alias that may be applied forever, because some replace each other.
+  | not_in_every_region  // It's a language's default script, which aliases undo in some regions.
 
 // The entry that was refused, as it was written.
 pub data TableError { problem: TableProblem, entry: (Text, Text) }
@@ -27,6 +28,7 @@ TableError is Shown {
       :replaces_nothing => "doesn't replace any piece"
       :conflict => "contradicts another"
       :endless => "is in a loop of aliases, or follows from one"
+      :not_in_every_region => "doesn't hold in every region"
     }
 
     "the entry from \"{@entry.0}\" to \"{@entry.1}\" {complaint}"
@@ -46,6 +48,8 @@ TableError is Shown {
 // A default script is for a language, or for a language in one region:
 //
 //     ("zh", "Hans"), ("zh-TW", "Hant")
+//
+// One for a language alone has to hold in each region that the tables never name.
 pub fn Tables.new(aliases: [(Str, Str)] = [], default_scripts: [(Str, Str)] = []) -> Tables
     fails TableError {
   claim never panics
@@ -87,7 +91,15 @@ pub fn Tables.new(aliases: [(Str, Str)] = [], default_scripts: [(Str, Str)] = []
 
   checked = Aliases.new(aliases)
   scripts = read_default_scripts(default_scripts, checked)
-  Tables { aliases: checked, default_scripts: scripts }
+  tables = Tables { aliases: checked, default_scripts: scripts }
+
+  // The regions that no entry names are all treated alike, so one of them stands for the rest.
+  if unnamed_region(aliases, default_scripts) is some(region) {
+    tables.check_in_region(default_scripts, region)
+    proof one_region_stands_for_all(tables, aliases, default_scripts, region)
+  }
+
+  tables
 }
 
 // Replaces aliases until none applies.

@@ -102,11 +102,12 @@ fn complaint(problem: TableProblem) -> Text {
 
 test complaint {
   :malformed(ParseError { problem: :empty, piece: "", index: 0 }) => `is malformed: piece 1 of the language tag, "", is empty`
-  :has_extra_pieces => "has a kind of piece that its table doesn't take"
-  :not_a_script     => "doesn't name a script"
-  :adds_language    => "can't give every language the same replacement"
-  :replaces_nothing => "doesn't replace any piece"
-  :endless          => "is in a loop of aliases, or follows from one"
+  :has_extra_pieces    => "has a kind of piece that its table doesn't take"
+  :not_a_script        => "doesn't name a script"
+  :adds_language       => "can't give every language the same replacement"
+  :replaces_nothing    => "doesn't replace any piece"
+  :endless             => "is in a loop of aliases, or follows from one"
+  :not_in_every_region => "doesn't hold in every region"
 }
 
 // With so few pieces, aliases often overlap, follow each other and loop.

@@ -137,3 +137,28 @@ test "an entry for one region needn't hold in others" {
   tables = Tables.new([("cnr", "sr-ME")], [("sr-ME", "Latn"), ("sr", "Cyrl")])
   expect tables.script_of(parse("cnr-BA")) == "Cyrl"
 }
+
+test "an entry has to hold in the last region that isn't named, and in none if they all are" {
+  letters = "ABCDEFGHIJKLMNOPQRSTUVWXYZ".char_list()
+  regions = List.filled_by(1000, number => number.zero_pad(3))
+    + letters.flat_map(first => letters.map(second => "{first}{second}"))
+  unnamed = each("000", "999", "AA", "ZZ", "")
+  names =
+    regions.filter(region => region != unnamed and region != "ME").map(region => "en-{region}")
+  entries = [("cnr", "Latn")] + names.map(name => (name[..], "Latn"))
+  if unnamed == "" {
+    expect Tables.new([("cnr", "sr-ME")], entries).script_of(parse("cnr")) == "Latn"
+  } else {
+    expect Tables.new([("cnr", "sr-ME")], entries) fails TableError {
+      problem: :not_in_every_region,
+      entry: ("cnr", "Latn"),
+    }
+  }
+}
+
+test "an entry that's wrong in itself is reported before one that doesn't hold in every region" {
+  expect Tables.new([("cnr", "sr-ME")], [("cnr", "Latn"), ("sr", "RS")]) fails TableError {
+    problem: :not_a_script,
+    ..,
+  }
+}
