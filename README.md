@@ -68,7 +68,7 @@ These hold for every text and every table. grammar.stet and alias_rules.stet def
 - Making a canonical tag canonical again changes nothing.
 - `script_of` gives the script that a tag names, unless one of your aliases overrules that script, by putting another in its place or by taking it from every tag.
 - If neither the tag nor an alias gives a script, `script_of` gives your entry for the canonical tag's language and region, or else your entry for its language, or else none.
-- A language that has an entry of its own is in the same script in each region that your tables never name, if it's written with that region and nothing else.
+- The tag of each entry is in the script that you listed, unless an alias overrules that script. If it's a language alone, it stays in its script when you add a region that your tables never name.
 - The tag of each entry is in the same script with the entry's script written into it as without, unless an alias then makes it another language.
 
 **Fallbacks and choosing**
@@ -83,7 +83,7 @@ These hold for every text and every table. grammar.stet and alias_rules.stet def
 ## What's only tested
 - Which piece and which problem a `ParseError` names, and the wording of all errors. The piece is compared with a plain reading of RFC 5646's grammar.
 - Which tags are irregular, and the modern form of each.
-- Which tables `Tables.new` accepts, and why it refuses the others. The proofs would allow it to refuse too many.
+- Which tables `Tables.new` accepts, and why it refuses the others. The proofs would allow it to refuse too many. Refusals over regions are compared with the plain model in tests/model.tests.
 - Which script results when an alias overrules one, or gives one that another alias takes away. Also the order of the variants that an alias leaves, which other forms a chain of fallbacks has and in what order, and which translation is closest when several fit the script equally. These are compared with the plain model in tests/model.tests.
 - Which tags are read from Accept-Language, and their order.
 - That megabytes of hostile input take only seconds, as preferences or as the tags of translations. The tables are taken to be your own.

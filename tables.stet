@@ -64,6 +64,14 @@ pub fn Tables.new(aliases: [(Str, Str)] = [], default_scripts: [(Str, Str)] = []
     }
   }
 
+  // Its script is the very one that was listed, unless an alias overrules that.
+  claim if succeeds {
+    every entry in default_scripts {
+      result.aliases.overrules(title_case(entry.1))
+        or result.script_of(parse(entry.0)) == title_case(entry.1)
+    }
+  }
+
   // An entry for a language alone holds in each region that the tables never name.
   claim if succeeds {
     every entry in default_scripts {

@@ -1,7 +1,7 @@
 // Compares aliases, default scripts, fallbacks and choosing with a plain reading of README.md and
 // NOTES.md. The model shares no code with the package, and never parses a tag.
 
-import langtag { Tables, Tag, parse }
+import langtag { TableError, Tables, Tag, parse }
 import random
 
 // A tag, where "" stands for a part that's missing.
@@ -233,6 +233,46 @@ test "canonical forms and scripts are the model's" (seed: u64) {
     expect "{tables.canonical(form.tag())}" == model.canonical(form).written()
     expect (tables.script_of(form.tag()) else "") == model.script_of(form)
   }
+}
+
+// The first entry for a language alone that doesn't hold in QQ, which no table here names.
+fn Model.first_unkept(self) -> (Text, Text)? {
+  (form, script) = try @scripts.first_where(
+    ((form, _)) => form.region == ""
+      and @script_of(Form { ..form, region: "QQ" }) != @script_of(form)
+  )
+  (form.written(), script)
+}
+
+test "tables are refused over regions just when the model can't keep an entry" (seed: u64) {
+  var rng = random.new(seed)
+  var model = Model {}
+  for _ in 0..1 + rng.below(4) {
+    from = Form {
+      language: pick(edit rng, ["aa", "aa", "bb"]),
+      script: pick(edit rng, ["", "", "", "Latn"]),
+      region: pick(edit rng, ["", "", "XX"]),
+    }
+
+    model.aliases.push((from, Form { ..random_core(edit rng, ["bb", "cc"]), variants: [] }))
+    if not model.is_accepted() { _ = model.aliases.pop() }
+  }
+
+  for _ in 0..1 + rng.below(4) {
+    form = Form {
+      language: pick(edit rng, ["aa", "bb", "cc"]),
+      region: pick(edit rng, ["", "", "XX"]),
+    }
+
+    model.scripts.push((form, pick(edit rng, ["Latn", "Latn", "Cyrl"])))
+  }
+
+  _ = model.tables() catch TableError(error) {
+    if error.problem is :not_in_every_region { expect model.first_unkept() == error.entry }
+    return
+  }
+
+  expect model.first_unkept() is none
 }
 
 test "chains of fallbacks are the model's" (seed: u64, allow: Bool) {
