@@ -32,6 +32,40 @@ test "a malformed tag is reported, unless the caller asks to skip it" {
   expect parse_accept_language_lossy(header) == [parse("fr"), parse("en")]
 }
 
+fn lossy_preferences(header: Str) -> Text {
+  parse_accept_language_lossy(header).map(tag => "{tag}").join(" ")
+}
+
+test lossy_preferences {
+  "en;q=0.5, fr;q=.8, de;q=0.8999999, it;q=0.0001"                                   => "de fr en it"
+  "da;q=0.7, sv;q=0.7000000000000001, nb;q=1.0000, fi;q=1.0001, is;q=., et;q=0.0000" => "nb da sv"
+  "en;q=.0000001, de;q=0.0019, fr;q=0.002, it;q=.0"                                  => "fr en de"
+}
+
+test "a weight that's further from right is still skipped" {
+  weight = each(
+    "",
+    ".",
+    "2",
+    "1.1",
+    "00.5",
+    "01",
+    "-.5",
+    "+.5",
+    ". 5",
+    "..5",
+    ".5.",
+    "0.1234x",
+    "0.123é",
+    "1e-05",
+  )
+  expect lossy_preferences("en;q={weight}, de;q=0.001") == "de"
+}
+
+test "the strict call still reports a weight that's nearly right" {
+  expect parse_accept_language("fr;q={each(".8", "0.8999999", "1.0000")}") fails :bad_weight(_)
+}
+
 test "an error names the entry" {
   expect "{HeaderError.bad_weight("en;q=2")}"
     == `the weight in "en;q=2" isn't from q=0 to q=1, with three decimals at most`
