@@ -98,6 +98,37 @@ test "tags come in order of weight, and then as they were listed" (qualities: Li
   expect parse_accept_language_lossy(entries.join(", ?, de;q=2, ")).map(tag => "{tag}") == expected
 }
 
+// Returns each string of up to five decimals that's made of 0, 1 and 9, with its value in
+// millionths.
+fn small_decimals() -> List<(Text, Int)> {
+  var all: List<(Text, Int)> = [("", 0)], latest = copy all
+  for place in [100_000, 10_000, 1000, 100, 10] {
+    latest = latest.flat_map(
+      ((text, value)) => [0, 1, 9].map(digit => ("{text}{digit}", value + digit * place))
+    )
+    all.extend(latest)
+  }
+
+  all
+}
+
+test "the lossy call ranks any number from 0 to 1 by its thousandths" {
+  (whole, units) = each(("", 0), ("0", 0), ("1", 1), ("2", 2))
+  for (decimals, fraction) in small_decimals() {
+    millionths = units * 1_000_000 + fraction
+    entry = "en;q={whole}.{decimals}"
+    if 0 < millionths <= 1_000_000 {
+      // It ties with the same weight in RFC 9110's own form, so the first listed comes first.
+      thousandths = max(millionths / 1000, 1)
+      peer = "de;q={thousandths / 1000}.{(thousandths % 1000).zero_pad(3)}"
+      expect lossy_preferences("{entry}, {peer}") == "en de"
+      expect lossy_preferences("{peer}, {entry}") == "de en"
+    } else {
+      expect lossy_preferences(entry) == ""
+    }
+  }
+}
+
 test "a malformed entry is reported even if it would be left out" {
   expect parse_accept_language("e;q=0") fails :bad_tag(_)
   expect parse_accept_language("*;q=2") fails :bad_weight(_)
