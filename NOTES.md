@@ -4,7 +4,6 @@
 SPEC.md is a brief, so these were decided here. Where it's silent, the package follows RFC 5646.
 
 - **Should the check for loops tell languages apart?** Here it doesn't. It refuses aliases that put back each other's pieces even if no one tag could go round them, such as `en-CA` to `en-US` with `fr-US` to `fr-CA`, and its error says that they're in a loop. A finer check needs a new proof that replacing ends.
-- **Should a weight that's nearly right be read?** Here `q=.8` and `q=0.8999999` are malformed, as RFC 9110 has it, so the lossy call drops that language.
 
 ## Rules that must always hold
 1. Tags that differ only in case, or in the order of their extensions, have the same canonical form.
@@ -15,6 +14,7 @@ SPEC.md is a brief, so these were decided here. Where it's silent, the package f
 6. A canonical tag is settled: it reads back as itself, and making it canonical again changes nothing.
 7. No text that a stranger sends can crash or hang my program.
 8. If my tables are accepted, the script that I list for a language holds in every region that they don't name.
+9. A header that the strict call accepts gives the same tags, in the same order, from the lossy call.
 
 ## Other rules
 - An underscore counts as a hyphen. Nothing else is forgiven, so spaces and the rest of a POSIX locale name, as in `en_US.UTF-8` or `sr@latin`, are refused.
@@ -38,4 +38,5 @@ SPEC.md is a brief, so these were decided here. Where it's silent, the package f
 - An allowed other script comes before the reader's next language, so a reader of `zh-TW` and then `en` gets `zh-Hans` rather than `en`.
 - Among translations that aren't fallbacks, one in the reader's region comes first, then one with no script, variant or extension that wasn't asked for, and then the first listed.
 - In Accept-Language, `*` is left out. `q=0` only leaves a tag out of the preferences, so `fr-CA, fr;q=0, en;q=0.5` can still get `fr`.
+- The lossy call ignores a weight's decimals past the third, except that one above zero counts as at least 0.001, and `q=1.0001` is above 1. A weight with no digit, a sign, an exponent or two digits before its point is malformed in both calls.
 - `und` matches only `und` when choosing.

@@ -30,7 +30,7 @@ demo/main.stet is another program to start from.
 | Call | What it does |
 |-|-|
 | `parse(text)` | Returns a `Tag` with `language`, `script`, `region`, `variants`, `extensions` and `private_use`, in canonical case and with the extensions sorted. `"{tag}"` writes it out. A `ParseError` names the first piece that's malformed, repeated or out of order. |
-| `parse_accept_language(header)` | Returns a browser's tags, most wanted first. It fails on a malformed entry, which `parse_accept_language_lossy` skips. |
+| `parse_accept_language(header)` | Returns a browser's tags, most wanted first. It fails on a malformed entry, which `parse_accept_language_lossy` skips. The lossy call also reads a weight from 0 to 1 that's nearly right, such as `q=.8` or `q=0.8999999`. |
 | `Tables.new(aliases, default_scripts)` | Checks your tables, and fails if they contradict themselves, might loop or can't keep a language's default script. The check for loops is cautious, and refuses some that wouldn't. Both are optional. Make them once. |
 | `tables.canonical(tag)` | Replaces aliases. |
 | `tables.script_of(tag)` | Returns the tag's own script, or its default, or none. |
@@ -62,6 +62,7 @@ These hold for every text and every table. grammar.stet and alias_rules.stet def
 - Texts that differ only in case, or in the order of their extensions, are parsed to the same tag or are both refused. So they have the same canonical form.
 - The pieces after a text's first `x` are its private use, and the rest of the tag is what it would be without them.
 - Each tag that the package gives you, including a canonical one or a fallback, reads back as itself once it's written out.
+- A header that `parse_accept_language` accepts gives the same tags, in the same order, from `parse_accept_language_lossy`.
 
 **Tables**, if `Tables.new` accepts them
 - Every alias is kept. `canonical` applies the matching one that names the most pieces, or the earliest of those, until none matches. Each step takes away the pieces that the alias names, leaves the others, and adds those of its right side, except a language, script or region where the tag still has one. No alias changes private use or extensions.

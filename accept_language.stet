@@ -32,16 +32,27 @@ pub fn parse_accept_language(header: Str) -> List<Tag> fails HeaderError {
     every tag in result { tag.is_well_formed() }
   }
 
-  by_weight(header.split(',').filter_map(entry => read_weighted(entry)))
+  // The lossy call makes the same of any header that this one accepts.
+  claim if succeeds { result == parse_accept_language_lossy(header) }
+
+  entries = header.split(',').list()
+  weighted = entries.filter_map(entry => read_weighted(entry, is_strict: true))
+  prove weighted == entries.filter_map(read_or_skip)
+  by_weight(weighted)
 }
 
 // The same, but skips an entry that's malformed. It suits a server that has to answer in any case.
+// It also reads a weight that lacks its leading zero or has more than three decimals.
 pub fn parse_accept_language_lossy(header: Str) -> List<Tag> {
   claim never panics
   claim terminates
   claim every tag in result { tag.is_well_formed() }
 
-  by_weight(header.split(',').filter_map(entry => read_weighted(entry) catch _ { none }))
+  by_weight(header.split(',').list().filter_map(read_or_skip))
+}
+
+fn read_or_skip(entry: Str) -> Weighted? {
+  read_weighted(entry, is_strict: false) catch _ { none }
 }
 
 fn by_weight(entries: [Weighted]) -> List<Tag> {
@@ -49,19 +60,28 @@ fn by_weight(entries: [Weighted]) -> List<Tag> {
 }
 
 // Returns none for an entry that asks for no particular language.
-fn read_weighted(entry: Str) -> Weighted? fails HeaderError {
+fn read_weighted(entry: Str, is_strict: Bool) -> Weighted? fails HeaderError {
   if entry.is_blank() { return none }
   (range, parameter) = entry.cut(';')
-  weight = read_weight(parameter else "q=1") else fail HeaderError.bad_weight(entry.trim())
+  weight =
+    read_weight(parameter else "q=1", is_strict) else fail HeaderError.bad_weight(entry.trim())
   if range.trim() == "*" { return none }
   tag = parse(range.trim()) catch error { fail HeaderError.bad_tag(error) }
   if weight == 0 { none } else { Weighted { tag, weight } }
 }
 
-fn read_weight(parameter: Str) -> Weight? {
+fn read_weight(parameter: Str, is_strict: Bool) -> Weight? {
   number = try (parameter.trim().strip_prefix("q=") else parameter.trim().strip_prefix("Q="))
   (whole, fraction) = number.cut('.')
   decimals = fraction else ""
-  if whole.size != 1 or decimals.size > 3 { return none }
-  Weight.of(try "{whole}{decimals.pad_end(3, '0')}".to_u64())
+  if whole.size > 1 or (whole.is_empty() and decimals.is_empty()) { return none }
+  if is_strict and (whole.is_empty() or decimals.size > 3) { return none }
+  kept = decimals.first_bytes(3)
+  weight = try Weight.of(try "{whole}{kept.pad_end(3, '0')}".to_u64())
+
+  // Further decimals only matter if they lift a weight above 0, or above 1.
+  further = decimals.bytes[kept.size..]
+  if further.all(c => c == '0') { return weight }
+  if weight == full_weight or not further.all(c => c.is_digit()) { return none }
+  max(weight, 1)
 }

@@ -1,7 +1,7 @@
 // Gives each call a few megabytes from a stranger. Work that grew with the square of the input
 // would take minutes here, where each check should take under a second.
 
-import langtag { Tables, parse, parse_accept_language }
+import langtag { Tables, parse, parse_accept_language, parse_accept_language_lossy }
 import tasks
 
 const count = 200_000
@@ -46,6 +46,10 @@ fn main() {
 
   check("a late repeat", () => reported_index("en-{pieces}-v000000") == count + 1)
   check("nothing but hyphens", () => reported_index("-".repeat(10 * count)) == 0)
+
+  check("a weight with many decimals", () => {
+    parse_accept_language_lossy("he;q=.{"0".repeat(10 * count)}1") == [parse("he")]
+  })
 
   check("many preferences", () => {
     strangers = parse_accept_language("{numbered("fr-v", ",")},iw;q=0.1")
