@@ -77,6 +77,10 @@ test refusal {
   "en-x"                => (:nothing_follows, "x", 1)
   "x"                   => (:nothing_follows, "x", 0)
   "en-*-cc"             => (:bad_character, "*", 1)
+  "en-u-?"              => (:bad_character, "?", 2)
+  "en-u-é"              => (:bad_character, "é", 2)
+  "en-a-?-bb"           => (:bad_character, "?", 2)
+  "en-u-a-bb"           => (:nothing_follows, "u", 1)
   "en-u-ca-"            => (:empty, "", 3)
   "en-x-abcdefghi"      => (:too_long, "abcdefghi", 2)
   "zh-TW-Hant-?"        => (:out_of_order(:script), "Hant", 2)
