@@ -80,14 +80,17 @@ fn can_go_on(pieces: [Text]) -> Bool {
   model(pieces) is not none or model(pieces + ["more"]) is not none
 }
 
-// The reported piece is the first that no tag could have there, or else a key that's left bare.
+// The reported piece is the first that no tag could have there, or else a key that's left bare by
+// the end or by another key. It's said to have a bad character just when it has one.
 fn is_first_fault(pieces: [Text], error: ParseError) -> Bool {
   if pieces.get(error.index) != error.piece { return false }
+  is_clean = has_shape(error.piece, 0, error.piece.size, both)
+  if (error.problem is :bad_character) == is_clean { return false }
   so_far = pieces[..=error.index]
   if error.problem is :nothing_follows {
     model(so_far) is none
       and can_go_on(so_far)
-      and (pieces.get(so_far.size)?.size else 1) == 1
+      and (so_far.size == pieces.size or has_shape(pieces[so_far.size], 1, 1, both))
       and (so_far.size == pieces.size or error.piece is not "x" | "X")
   } else {
     (error.index == 0 or can_go_on(pieces[..error.index])) and not can_go_on(so_far)
@@ -104,7 +107,7 @@ fn agrees(pieces: [Text]) -> Bool {
 
 const shapes: List<Text> = [
   "", "u", "A", "X", "en", "a1", "Yue", "419", "hANT", "1901", "a1b2", "Rozaj", "abcdefg8",
-  "abcdefghi", "é",
+  "abcdefghi", "é", "?",
 ]
 
 test "every sequence of up to four shapes is read as the grammar says" {
