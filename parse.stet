@@ -166,7 +166,12 @@ fn read_public(pieces: [Text]) -> Tag fails Fault {
 }
 
 fn count_until_key(pieces: [Text]) -> Size {
-  pieces.find_where(piece => piece.size == 1) else pieces.size
+  pieces.find_where(piece => is_key(piece)) else pieces.size
+}
+
+// Any other character is a fault in its own piece, and doesn't start an extension.
+fn is_key(piece: Str) -> Bool {
+  piece.size == 1 and (piece[0].is_letter() or piece[0].is_digit())
 }
 
 // Reads the language, script, region and variants.
@@ -226,11 +231,11 @@ fn read_core(pieces: [Text]) -> Tag fails Fault {
   Tag { ..tag, variants: variants.keys() }
 }
 
-// Reads the extensions from `start` on. Each piece of one character is the key of a new one.
+// Reads the extensions from `start` on. Each lone letter or digit is the key of a new one.
 fn read_extensions(pieces: [Text], start: Size) -> List<Extension> fails Fault {
   proved require every piece in pieces { is_lower(piece) }
   proved require not pieces.has("x") and start <= pieces.size
-  proved require start == pieces.size or pieces[start].size == 1
+  proved require start == pieces.size or is_key(pieces[start])
   claim if succeeds {
     are_extensions(result) and extension_pieces(result) == pieces[start..]
   }
@@ -242,14 +247,13 @@ fn read_extensions(pieces: [Text], start: Size) -> List<Extension> fails Fault {
   while index < pieces.size {
     // The next piece, if there is one, is a key.
     invariant start <= index <= pieces.size
-    invariant index == pieces.size or pieces[index].size == 1
+    invariant index == pieces.size or is_key(pieces[index])
 
     // The extensions so far are valid, and have exactly the pieces that have been read.
     invariant are_extensions(extensions) and extension_pieces(extensions) == pieces[start..index]
     invariant every extension in extensions { pieces[start..index].has(extension.key) }
 
     key = pieces[index]
-    check_characters(key, index)
     if extensions.any(earlier => earlier.key == key) {
       fail Fault { problem: :repeated(:extension), index }
     }
