@@ -90,6 +90,12 @@ test "a loop is reported by its first entry" {
   }
 }
 
+test "aliases that no tag can go round are refused, but aren't said to loop" {
+  expect Tables([("en-CA", "en-US"), ("fr-US", "fr-CA")]) fails TableError(error)
+    and error.problem == :endless
+    and "{error}".starts_with(`the entry from "en-CA" to "en-US" might be in a loop`)
+}
+
 test "an error names the entry" {
   error = TableError { problem: :conflict, entry: ("IW", "yi") }
   expect Tables([("iw", "he"), ("IW", "yi")]) fails TableError { entry: ("IW", "yi"), .. }
@@ -106,7 +112,7 @@ test complaint {
   :not_a_script        => "doesn't name a script"
   :adds_language       => "can't give every language the same replacement"
   :replaces_nothing    => "doesn't replace any piece"
-  :endless             => "is in a loop of aliases, or follows from one"
+  :endless             => "might be in a loop, since aliases put back each other's pieces"
   :not_in_every_region => "doesn't hold in every region"
 }
 
