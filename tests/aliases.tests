@@ -168,3 +168,25 @@ test "any table that's accepted takes every tag to a settled form" (picks: List<
     expect "{tables.canonical(parse("{text}-x-aa-latn-xx"))}" == "{settled}-x-aa-latn-xx"
   }
 }
+
+fn pieces_only_in(text: Str, other: Str) -> List<Text> {
+  text.split('-').map(piece => Text(piece)).filter(piece => not other.split('-').has(piece))
+}
+
+// The check doesn't follow any tag round, so all that it knows is that pieces are put back.
+test "a refusal over loops gives a true reason, and says no more" (picks: List<(u8, u8)>) {
+  tags = small_tags()
+  var entries = List<(Str, Str)>()
+  for (from, to) in picks {
+    entries.push((tags[Int(from) % tags.size], tags[Int(to) % tags.size]))
+    _ = Tables.new(entries) catch TableError(error) {
+      if error.problem is :endless {
+        put_back = entries.flat_map(entry => pieces_only_in(entry.1, entry.0))
+        expect pieces_only_in(error.entry.0, error.entry.1).all(piece => put_back.has(piece))
+        expect "{error}".contains("might be") and "{error}".contains("put back")
+      }
+
+      _ = entries.pop()
+    }
+  }
+}
