@@ -1,9 +1,7 @@
 # Notes
 
 ## Open questions
-SPEC.md is a brief, so these were decided here. Where it's silent, the package follows RFC 5646.
-
-- **Should the check for loops tell languages apart?** Here it doesn't. It refuses aliases that put back each other's pieces even if no one tag could go round them, such as `en-CA` to `en-US` with `fr-US` to `fr-CA`, and its error says that they're in a loop. A finer check needs a new proof that replacing ends.
+None.
 
 ## Rules that must always hold
 1. Tags that differ only in case, or in the order of their extensions, have the same canonical form.
@@ -17,6 +15,7 @@ SPEC.md is a brief, so these were decided here. Where it's silent, the package f
 9. A header that the strict call accepts gives the same tags, in the same order, from the lossy call.
 
 ## Other rules
+- Where SPEC.md is silent, the package follows RFC 5646.
 - An underscore counts as a hyphen. Nothing else is forgiven, so spaces and the rest of a POSIX locale name, as in `en_US.UTF-8` or `sr@latin`, are refused.
 - Pieces are checked for shape, and not against the registry, so `qq-Abcd-ZZ` is a tag.
 - A language of four letters and a second extended language are refused. RFC 5646 reserves both, and no valid tag has them.
@@ -29,6 +28,7 @@ SPEC.md is a brief, so these were decided here. Where it's silent, the package f
 - The order of the variants on an alias's left side makes no difference, so two that differ only in that have to agree.
 - An alias's new variants go where the first of those that it names was, or else at the front.
 - An alias has to replace some piece, so `zh-TW` to `zh-Hant-TW` is refused. That's what a default script is for.
+- Aliases that put back each other's pieces are refused even if no one tag could go round them, such as `en-CA` to `en-US` with `fr-US` to `fr-CA`. The error says only that the entry might be in a loop.
 - Entries of default scripts are made canonical, so one for `iw` applies to `he`, and the two may not disagree. The script is made canonical as it would be in the entry's own tag, so an alias from `ur-Aran` to `ur-Arab` applies to an entry for `ur`, but one from `ur-Aran-PK` doesn't.
 - An entry for a language alone is checked last, once both tables are otherwise in order, and the first that doesn't hold in every region is reported. What has to hold is its script as made canonical. A region is named if it's on either side of an alias, or in the tag of a default script.
 - In default scripts, `und` means only `und`.

@@ -27,7 +27,7 @@ TableError is Shown {
       :adds_language => "can't give every language the same replacement"
       :replaces_nothing => "doesn't replace any piece"
       :conflict => "contradicts another"
-      :endless => "is in a loop of aliases, or follows from one"
+      :endless => "might be in a loop, since aliases put back each other's pieces"
       :not_in_every_region => "doesn't hold in every region"
     }
 
