@@ -75,7 +75,7 @@ These hold for every text and every table. grammar.stet and alias_rules.stet def
 **Fallbacks and choosing**
 - Unless you allow it, neither `fallbacks` nor `choose` gives a tag for which `script_of` names a different script than it does for the reader's tag.
 - So a reader whose tag names one script isn't given a translation that names another, unless you allow it or an alias overrules one of the two.
-- A chain of fallbacks has only canonical tags that suit the reader, and at most 4 × `max_variants` + 17 of them. It starts with the canonical tag if that's still in the reader's script, as it always is unless an alias takes a script away and gives none.
+- A chain of fallbacks has only canonical tags that suit the reader, and at most 4 × `max_variants` + 17 of them. It starts with the canonical tag if that's still in the reader's script, as it always is unless an alias takes a script away and gives none. No other tag in it is spelled with a script that isn't the reader's.
 - `choose` returns a translation that suits its preference, passes over no preference that a translation suits, and returns none only if no translation suits any.
 - Of those that suit the preference, it takes one in the reader's script before one whose script is unknown, and that before one in another script. `script_fit` says truly which it is.
 

@@ -45,6 +45,11 @@ pub fn Tables.fallbacks(
   // A fallback is in the reader's language, and has no private use but the reader's own.
   claim every fallback in result { @suits(tag, fallback, allow_other_scripts) }
 
+  // Only the canonical tag can be spelled with a script that isn't the reader's.
+  claim every fallback in result {
+    fallback.script is none or fallback.script == @script_of(tag) or fallback == @canonical(tag)
+  }
+
   // A stranger's tag can't make the chain long.
   claim result.size <= 4 * max_variants + 17
 
@@ -70,6 +75,7 @@ fn Tables.chain_for(
     }
 
     invariant every form in forms { form.generalizes(wanted) }
+    invariant every form in forms { form.script is none or form.script == known }
     invariant forms.size
       <= if r == 0 { 0 } else if r == 1 { 2 * shortened.size } else { 4 * shortened.size }
 

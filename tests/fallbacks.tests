@@ -53,3 +53,10 @@ test "a canonical tag that an alias has put in another script is treated like an
   expect written(tables.fallbacks(parse("zh-Hans-TW"), allow_other_scripts: true)) == "zh zh-TW"
   expect Tables.new([("zh-Hant", "zh-TW")], [("zh", "Hans")]).fallbacks(parse("zh-Hant-US")) == []
 }
+
+test "forms are spelled in the reader's script, even if aliases gave the canonical tag another" {
+  tables = Tables.new([("sr-Cyrl-CS", "sr-YU"), ("sr-YU", "sr-Latn-RS")])
+  expect written(tables.fallbacks(parse("sr-Cyrl-CS"))) == "sr-Cyrl-RS sr-Cyrl sr-RS sr"
+  expect written(tables.fallbacks(parse("sr-Cyrl-CS"), allow_other_scripts: true))
+    == "sr-Cyrl-RS sr-Cyrl sr-RS sr sr-Latn-RS"
+}
