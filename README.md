@@ -70,7 +70,7 @@ These hold for every text and every table. grammar.stet and alias_rules.stet def
 - `script_of` gives the script that a tag names, unless one of your aliases overrules that script, by putting another in its place or by taking it from every tag.
 - If neither the tag nor an alias gives a script, `script_of` gives your entry for the canonical tag's language and region, or else your entry for its language, or else none.
 - The tag of each entry is in the script that you listed, unless an alias overrules that script. If it's a language alone, it stays in its script when you add a region that your tables never name.
-- The tag of each entry is in the same script with the entry's script written into it as without, unless an alias then makes it another language.
+- The tag of each entry is in the same script with the entry's script written into it as without, unless an alias then makes it another language. In that case it's in the same script as `und` with the entry's script written into it.
 
 **Fallbacks and choosing**
 - Unless you allow it, neither `fallbacks` nor `choose` gives a tag for which `script_of` names a different script than it does for the reader's tag.

@@ -90,6 +90,16 @@ pub fn Tables.new(aliases: [(Str, Str)] = [], default_scripts: [(Str, Str)] = []
     every entry in default_scripts { result.may_spell_out(parse(entry.0), title_case(entry.1)) }
   }
 
+  // If spelling it out makes another language, the aliases for any language still apply to it.
+  claim if succeeds {
+    every entry in default_scripts {
+      result.canonical(Tag { ..parse(entry.0), script: title_case(entry.1) }).language
+          == result.canonical(parse(entry.0)).language
+        or result.script_of(parse(entry.0))
+          == result.script_of(Tag { language: "und", script: title_case(entry.1) })
+    }
+  }
+
   // Every tag has the script that it or the entries give it, and no other.
   claim if succeeds {
     every tag: Tag {

@@ -99,6 +99,12 @@ test "a default script doesn't follow an alias into another language" {
   expect tables.script_of(parse("aa")) == "Latn"
 }
 
+test "a default script follows an alias for any language, even if another would change its language" {
+  tables = Tables.new([("und-Aran", "und-Arab"), ("pa-Aran", "pnb")], [("pa", "Aran")])
+  expect tables.script_of(parse("pa")) == "Arab"
+  expect tables.choose([parse("pa")], [parse("pa-Arab")])?.script_fit == :same
+}
+
 test "in default scripts, und means only und" {
   tables = Tables.new(default_scripts: [("und", "Latn"), ("und-TW", "Hant")])
   expect tables.script_of(parse("und-TW")) == "Hant" and tables.script_of(parse("und")) == "Latn"
