@@ -101,9 +101,7 @@ fn Tables.check_in_region(self, entries: [(Str, Str)], region: Text) fails Table
     every entry in entries { @holds_in(entry, region) }
   }
 
-  for at, entry in entries {
-    invariant every done in entries[..at] { @holds_in(done, region) }
-
+  for entry in entries {
     tag = read_side(entry.0, entry)
     if tag.region is none and @meaning_of(tag).script != @meaning_of(Tag { ..tag, region }).script {
       fail refused(:not_in_every_region, entry)

@@ -40,11 +40,8 @@ proof fn applied_alike(aliases: Aliases, alias: Alias, a: Tag, b: Tag, next_a: T
   claim aliases.cannot_tell_apart(next_a, next_b)
   claim next_a.region == a.region and next_b.region == b.region
 
-  matching_parts(alias, a)
-  prove alias.from.region is none
-  prove every piece: Piece {
-    piece.0 == :region or next_a.has_piece(piece) == next_b.has_piece(piece)
-  }
+  // An alias that names a region would have to name one of theirs to match them.
+  prove alias.from.region is none by { matching_parts(alias, a) }
 
   prove if next_a.language is some(text) { next_b.has_piece((:language, text)) }
   prove if next_b.language is some(text) { next_a.has_piece((:language, text)) }
@@ -68,10 +65,7 @@ proof fn settle_alike(aliases: Aliases, a: Tag, b: Tag, script: Text?) {
   claim aliases.settled(a, script).tag.region == a.region
   claim aliases.settled(b, script).tag.region == b.region
 
-  prove every alias in aliases.listed { alias.matches(a) == alias.matches(b) } by {
-    matching_parts(alias, a)
-    matching_parts(alias, b)
-  }
+  prove every alias in aliases.listed { alias.matches(a) == alias.matches(b) }
 
   prove if aliases.best_for(a) returns first and aliases.best_for(b) returns second {
     first == second
