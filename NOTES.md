@@ -1,7 +1,7 @@
 # Notes
 
 ## Open questions
-None.
+- **Which script has to hold in every region, if an alias replaces the listed one in just one region?** Here it's the entry's script as made canonical. With the aliases `cnr` to `sr-ME` and `sr-Latn-ME` to `sr-Cyrl-ME`, the entry `Latn` for `cnr` means `Cyrl`. So it's accepted beside `Cyrl` for `sr`, and refused beside `Latn`.
 
 ## Rules that must always hold
 1. Tags that differ only in case, or in the order of their extensions, have the same canonical form.

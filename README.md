@@ -45,7 +45,7 @@ demo/main.stet is another program to start from.
 
 An entry for a language alone has to hold in each region that your tables never name, or they're refused with "doesn't hold in every region". That happens when an alias narrows the language to one region: `("cnr", "sr-ME")` turns `cnr-BA` into `sr-BA`, which the entry `("cnr", "Latn")` doesn't reach. To put it right, do one of these:
 - Put the script in the alias, as in `("cnr", "sr-Latn-ME")`.
-- List the same script for the language that it becomes, as `("fa", "Arab")` does for `("prs", "Arab")` with the alias `("prs", "fa-AF")`.
+- List the same script for the language that it becomes in other regions, as `("fa", "Arab")` does for `("prs", "Arab")` with the alias `("prs", "fa-AF")`.
 - If you meant just that region, write the entry for it, as in `("sr-ME", "Latn")`.
 
 A tag stays in its own script even if an alias such as `("zh-Hant", "zh-TW")` takes that out of its spelling. The canonical tag no longer shows it, so give `fallbacks` and `choose` the tag as it was parsed. A chain of fallbacks is empty if every canonical form is in another script.

@@ -139,6 +139,15 @@ test "an entry holds if its new language has the same script, whichever is liste
   expect Tables.new([("prs", "fa-AF")], entries).script_of(parse("prs-IR")) == "Arab"
 }
 
+test "what has to hold in every region is the entry's script as made canonical" {
+  aliases = [("cnr", "sr-ME"), ("sr-Latn-ME", "sr-Cyrl-ME")]
+  expect Tables.new(aliases, [("cnr", "Latn"), ("sr", "Cyrl")]).script_of(parse("cnr-BA")) == "Cyrl"
+  expect Tables.new(aliases, [("cnr", "Latn"), ("sr", "Latn")]) fails TableError {
+    problem: :not_in_every_region,
+    ..,
+  }
+}
+
 test "an entry for one region needn't hold in others" {
   tables = Tables.new([("cnr", "sr-ME")], [("sr-ME", "Latn"), ("sr", "Cyrl")])
   expect tables.script_of(parse("cnr-BA")) == "Cyrl"
