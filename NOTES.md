@@ -1,18 +1,21 @@
 # Notes
 
 ## Open questions
-- **Which script has to hold in every region, if an alias replaces the listed one in just one region?** Here it's the entry's script as made canonical. With the aliases `cnr` to `sr-ME` and `sr-Latn-ME` to `sr-Cyrl-ME`, the entry `Latn` for `cnr` means `Cyrl`. So it's accepted beside `Cyrl` for `sr`, and refused beside `Latn`.
+- **Is a reader's own canonical tag one of their fallbacks, if an alias has taken their script out of it?** `fallbacks` leaves it out when it's then in another script. Here `choose` still counts it as the first, so a relative never replaces the very tag that was asked for. With the alias `zh-Hant` to `zh-TW`, `Hans` for `zh` and the parent `zh-US` to `zh-CA`, a reader of `zh-Hant-US` gets that and not `zh-Hant-CA`.
 
 ## Rules that must always hold
 1. Tags that differ only in case, or in the order of their extensions, have the same canonical form.
 2. Everything after the private-use marker stays private. It's never read as a script, a region, a variant or an extension, and no alias changes it.
 3. I'm never given a translation that's known to use a different script, unless the caller allows it.
-4. If there's a translation that I can use, I get one, and it's for the earliest of my preferences that has one.
+4. If there's a translation that I can use in a language that I asked for, I get one, and it's for the earliest of my preferences that has one. Failing that, the same goes for the other languages in their lines.
 5. A piece that's repeated, out of order or malformed is reported, and never dropped or guessed at.
 6. A canonical tag is settled: it reads back as itself, and making it canonical again changes nothing.
 7. No text that a stranger sends can crash or hang my program.
 8. If my tables are accepted, the script that I list for a language holds in every region that they don't name.
 9. A header that the strict call accepts gives the same tags, in the same order, from the lossy call.
+10. Parents never move me out of a language that I asked for. If I'd get a translation without them, I get one for the same preference, in the same language, whose script fits as well.
+11. Parents only add to a chain. The tags that it had without them are all still there, in the same order.
+12. Parents change no tag's canonical form or script, and with no parents, every answer is what the aliases and default scripts alone give.
 
 ## Other rules
 - Where SPEC.md is silent, the package follows RFC 5646.
@@ -30,13 +33,22 @@
 - An alias has to replace some piece, so `zh-TW` to `zh-Hant-TW` is refused. That's what a default script is for.
 - Aliases that put back each other's pieces are refused even if no one tag could go round them, such as `en-CA` to `en-US` with `fr-US` to `fr-CA`. The error says only that the entry might be in a loop.
 - Entries of default scripts are made canonical, so one for `iw` applies to `he`, and the two may not disagree. The script is made canonical as it would be in the entry's own tag, so an alias from `ur-Aran` to `ur-Arab` applies to an entry for `ur`, but one from `ur-Aran-PK` doesn't.
-- An entry for a language alone is checked last, once both tables are otherwise in order, and the first that doesn't hold in every region is reported. What has to hold is its script as made canonical. A region is named if it's on either side of an alias, or in the tag of a default script.
+- An entry for a language alone is checked once the aliases and default scripts are otherwise in order, and the first that doesn't hold in every region is reported. A region is named if it's on either side of an alias, or in the tag of a default script, but not by being in the parents.
+- What has to hold in every region is a default script as made canonical. With the aliases `cnr` to `sr-ME` and `sr-Latn-ME` to `sr-Cyrl-ME`, the entry `Latn` for `cnr` means `Cyrl`. So it's accepted beside `Cyrl` for `sr`, and refused beside `Latn`.
 - In default scripts, `und` means only `und`.
 - An alias changes the script that a tag is in only if it names that script and gives another, as `zh-Hani` to `zh-Hans` does, or if it takes it from every tag, as `und-Zzzz` to `und` does. One from `zh-Hani` to `zh` changes just the spelling.
 - Script codes are only compared for equality, so `Hani` differs from `Hans`.
+- Parents are checked after the other tables, and the first bad entry is reported as it was written. Both sides are made canonical. As written and once canonical, each has to be a language other than `und`, with or without a region. No tag may be its own parent or have two different ones, but an entry may be repeated, and loops are allowed.
+- An old tag such as `i-klingon` counts as its modern form in the parents too.
+- A tag's line starts with its canonical language and region, and goes from each step to its parent. If there's none, or it's in the line already, it goes to the step's language alone, or ends if that's in the line too. Before it moves to another language, it adds the language alone that it's leaving, without following that one's parent.
+- A chain has the reader's forms for each step of their line, apart from those that aren't canonical. Steps in another language keep the reader's extensions and private use, but none of their variants. Each language's forms stay together, even if the line comes back to it, and are ordered by script among themselves.
 - In a chain of fallbacks, a tag that has lost a variant keeps at most `max_variants` of them, which is 8 unless the caller says otherwise. `choose` ranks by that default.
 - An allowed other script comes before the reader's next language, so a reader of `zh-TW` and then `en` gets `zh-Hans` rather than `en`.
 - Among translations that aren't fallbacks, one in the reader's region comes first, then one with no script, variant or extension that wasn't asked for, and then the first listed.
+- A later preference's fallbacks help to pick within a language even if that preference is for another one. With the parent `nn` to `nb-NO`, a reader of `nb-DK` and then `nn` gets `nb-NO` rather than `nb-SJ`.
+- A relative whose script fits as well replaces the pick, unless that's one of the deciding preference's own fallbacks from a step before its language alone. A relative suits the reader, is in another region, has no script, variant or extension that wasn't asked for, and shares a step with the reader's line before either line reaches its language alone. The one that shares the reader's earliest step wins, and then the usual order.
+- Only if no translation suits any preference are the other languages in their lines tried, the first preference's in order and then the next one's. The first language with a translation that passes the rules on script and private use decides, even if a later one's script would fit better. The usual order picks within it, and relatives play no part.
+- A choice is in another language if its canonical language isn't its preference's, so an alias alone never makes it one.
 - In Accept-Language, `*` is left out. `q=0` only leaves a tag out of the preferences, so `fr-CA, fr;q=0, en;q=0.5` can still get `fr`.
 - The lossy call ignores a weight's decimals past the third, except that one above zero counts as at least 0.001, and `q=1.0001` is above 1. A weight with no digit, a sign, an exponent or two digits before its point is malformed in both calls.
 - `und` matches only `und` when choosing.
