@@ -2,7 +2,7 @@
 
 part of langtag
 
-pub type Tables { aliases: Aliases, default_scripts: DefaultScripts }
+pub type Tables { aliases: Aliases, default_scripts: DefaultScripts, parents: Parents }
   claim every key, script in @default_scripts { key.0 is not none and is_script(script) }
 
 pub type TableProblem =
@@ -14,6 +14,8 @@ pub type TableProblem =
   | conflict  // Another entry gives the same tag another answer.
   | endless  // It's an alias that may be applied forever, because some replace each other.
   | not_in_every_region  // It's a language's default script, which aliases undo in some regions.
+  | needs_language  // It's an entry of the parents that has und on one side.
+  | own_parent  // It's an entry of the parents whose sides are the same, once they're canonical.
 
 // The entry that was refused, as it was written.
 pub data TableError { problem: TableProblem, entry: (Text, Text) }
@@ -29,6 +31,8 @@ TableError is Shown {
       :conflict => "contradicts another"
       :endless => "might be in a loop, since aliases put back each other's pieces"
       :not_in_every_region => "doesn't hold in every region"
+      :needs_language => "needs a language other than und on each side"
+      :own_parent => "makes a tag its own parent"
     }
 
     "the entry from \"{@entry.0}\" to \"{@entry.1}\" {complaint}"
@@ -49,9 +53,16 @@ TableError is Shown {
 //
 //     ("zh", "Hans"), ("zh-TW", "Hant")
 //
-// One for a language alone has to hold in each region that the tables never name.
-pub fn Tables.new(aliases: [(Str, Str)] = [], default_scripts: [(Str, Str)] = []) -> Tables
-    fails TableError {
+// One for a language alone has to hold in each region that those two tables never name.
+//
+// A parent is where a reader falls back to next. Each side is a language, with or without a region:
+//
+//     ("es-MX", "es-419"), ("nn", "nb")
+pub fn Tables.new(
+  aliases: [(Str, Str)] = [],
+  default_scripts: [(Str, Str)] = [],
+  parents: [(Str, Str)] = [],
+) -> Tables fails TableError {
   claim never panics
   claim terminates
   claim if succeeds { are_read_from(result.aliases.listed, aliases) }
@@ -109,7 +120,7 @@ pub fn Tables.new(aliases: [(Str, Str)] = [], default_scripts: [(Str, Str)] = []
 
   checked = Aliases.new(aliases)
   scripts = read_default_scripts(default_scripts, checked)
-  tables = Tables { aliases: checked, default_scripts: scripts }
+  var tables = Tables { aliases: checked, default_scripts: scripts, parents: Map() }
 
   // The regions that no entry names are all treated alike, so one of them stands for the rest.
   if unnamed_region(aliases, default_scripts) is some(region) {
@@ -117,6 +128,7 @@ pub fn Tables.new(aliases: [(Str, Str)] = [], default_scripts: [(Str, Str)] = []
     proof one_region_stands_for_all(tables, aliases, default_scripts, region)
   }
 
+  tables.parents = read_parents(parents, tables.aliases)
   tables
 }
 

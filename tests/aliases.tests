@@ -114,6 +114,8 @@ test complaint {
   :replaces_nothing    => "doesn't replace any piece"
   :endless             => "might be in a loop, since aliases put back each other's pieces"
   :not_in_every_region => "doesn't hold in every region"
+  :needs_language      => "needs a language other than und on each side"
+  :own_parent          => "makes a tag its own parent"
 }
 
 // With so few pieces, aliases often overlap, follow each other and loop.
