@@ -116,8 +116,9 @@ fn first_served(wanted: [Meaning], offered: [Meaning], allow_other_scripts: Bool
   })
 }
 
-// Numbers the fallbacks of all the preferences for one language, in order. Each one's canonical tag
-// comes first, even if it has lost its script, since a translation's may have done the same.
+// Numbers the fallbacks that all the preferences have in one language, in order. Each one's
+// canonical tag comes first, even if it has lost its script, since a translation's may have done
+// the same.
 fn Tables.fallback_ranks(
   self,
   wanted: [Meaning],
@@ -126,10 +127,10 @@ fn Tables.fallback_ranks(
 ) -> Map<Text, Int> {
   var ranks = Map<Text, Int>()
   for want in wanted {
-    if want.tag.language != language { continue }
-    for fallback in [want.tag] + @chain_for(want, allow_other_scripts, default_max_variants) {
-      _ = ranks.get_or_insert("{fallback}", ranks.size)
-    }
+    steps = @line_of(want.tag).into_filtered(step => step.language == language)
+    if steps.is_empty() { continue }
+    chain = @chain_for(want, language, steps, allow_other_scripts, default_max_variants)
+    for fallback in [want.tag] + chain { _ = ranks.get_or_insert("{fallback}", ranks.size) }
   }
 
   ranks

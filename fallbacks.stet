@@ -5,15 +5,19 @@ part of langtag
 const default_max_variants = 8
 
 // Returns the canonical tag and then its more general forms, each of them once. The private use is
-// dropped, then the extensions, and then the variants from the last. That's done first with the
-// region and then without it, and each form is spelled both with its script and without:
+// dropped, then the extensions, and then the variants from the last. That's done for each step of
+// the tag's line, which with no parents is its language with the region and then without it. Each
+// form is spelled both with its script and without:
 //
 //     zh-TW, zh-Hant-TW, zh-Hant                 if zh is Hans and zh-TW is Hant
 //     ca-ES-valencia, ca-ES, ca-valencia, ca     if ca has no default script
+//     es-MX, es-419, es                          if es-MX's parent is es-419
 //
-// Forms whose script is unknown come after those in the reader's. Those in another script, such as
-// zh above, come last if they're allowed. That goes for the canonical tag too, if an alias has
-// taken the reader's script out of it, and then the chain can be empty.
+// Parents can lead to other languages, whose forms have none of the reader's variants. Each
+// language's forms stay together. Among them, those whose script is unknown come after those in the
+// reader's, and those in another script, such as zh above, come last if they're allowed. That goes
+// for the canonical tag too, if an alias has taken the reader's script out of it, and then the
+// chain can be empty.
 //
 // Once a variant has been dropped, at most `max_variants` are kept. Real tags have three at most,
 // and a stranger's tag with thousands would otherwise make a chain of millions of pieces.
@@ -53,44 +57,49 @@ pub fn Tables.fallbacks(
   // A stranger's tag can't make the chain long.
   claim result.size <= 4 * max_variants + 17
 
-  @chain_for(@meaning_of(tag), allow_other_scripts, max_variants)
+  reader = @meaning_of(tag)
+  var chain = List<Tag>()
+  for language, steps in @line_of(reader.tag).group_by(step => step.language) {
+    chain.append(@chain_for(reader, language, steps, allow_other_scripts, max_variants))
+  }
+
+  chain
 }
 
+// Returns the reader's fallbacks in one language, for some of their line's steps in it.
 fn Tables.chain_for(
   self,
   reader: Meaning,
+  language: Text?,
+  steps: [Step],
   allow_other_scripts: Bool,
   max_variants: Size,
 ) -> List<Tag> {
   Meaning { tag: wanted, script: known } = reader
+  is_own = language == wanted.language
 
   // The spelling that the canonical tag has comes first.
   usual = if wanted.script is none { none } else { known }
   other = if wanted.script is none { known } else { none }
-  shortened = shortenings(wanted, max_variants)
+  shortened = if is_own {
+    shortenings(wanted, max_variants)
+  } else {
+    shortenings(Tag { ..wanted, language, variants: [] }, max_variants)
+  }
+
   var forms = List<Tag>()
-  for r, region in one_or_both(wanted.region, none) {
-    invariant if reader.is_well_formed() {
-      every form in forms { form.is_well_formed() }
-    }
-
-    invariant every form in forms { form.generalizes(wanted) }
-    invariant every form in forms { form.script is none or form.script == known }
-    invariant forms.size
-      <= if r == 0 { 0 } else if r == 1 { 2 * shortened.size } else { 4 * shortened.size }
-
-    spec start = forms.size
-
-    for f, form in shortened {
-      invariant forms.size <= start + 2 * f
-
-      for script in one_or_both(usual, other) { forms.push(Tag { ..form, script, region }) }
+  for step in steps {
+    for form in shortened {
+      for script in one_or_both(usual, other) {
+        forms.push(Tag { ..form, script, region: step.region })
+      }
     }
   }
 
-  // Spelling out a script can make a form that an alias says not to use.
+  // Spelling out a script or changing the region can make a form that an alias says not to use.
   forms.retain(form => form != wanted and @aliases.best_for(form) is none)
-  ([wanted] + forms)
+  if is_own { forms.insert(0, wanted) }
+  forms
     .filter(form => allow_other_scripts or script_fit(known, @known_script(form)) != :different)
     .sorted_by(form => Int(script_fit(known, @known_script(form))))
 }

@@ -9,6 +9,26 @@ type Parents = Map<Step, Step>
 
 fn Tag.step(self) -> Step { Step { language: @language, region: @region } }
 
+// Returns the steps that a reader of the canonical tag falls back through, each of them once:
+//
+//     en-AT, en-150, en, en-US     if en-AT's parent is en-150, and en's is en-US
+//     ca-FR, ca, fr                if ca-FR's parent is fr, whatever ca's is
+fn Tables.line_of(self, tag: Tag) -> List<Step> {
+  var step = tag.step(), line = Set<Step>()
+  loop {
+    line.add(step)
+    alone = Step { language: step.language }
+    if @parents.get(step) is some(parent) and not line.has(parent) {
+      if parent.language != step.language { line.add(alone) }
+      step = parent
+    } else if line.has(alone) {
+      return line.into_list()
+    } else {
+      step = alone
+    }
+  }
+}
+
 // Entries are made canonical, so that one written with an old name still applies.
 fn read_parents(entries: [(Str, Str)], aliases: Aliases) -> Parents fails TableError {
   var parents: Parents = Map()

@@ -1,5 +1,5 @@
-// Compares aliases, default scripts, fallbacks and choosing with a plain reading of README.md and
-// NOTES.md. The model shares no code with the package, and never parses a tag.
+// Compares aliases, default scripts, parents, fallbacks and choosing with a plain reading of
+// README.md and NOTES.md. The model shares no code with the package, and never parses a tag.
 
 import langtag { TableError, Tables, Tag, parse }
 import random
@@ -27,14 +27,20 @@ fn Form.named(self) -> List<Text> {
   ([@language, @script, @region] + @variants).filter(piece => piece != "" and piece != "und")
 }
 
-data Model { aliases: List<(Form, Form)> = [], scripts: List<(Form, Text)> = [] }
+data Model {
+  aliases: List<(Form, Form)> = [],
+  scripts: List<(Form, Text)> = [],
+  parents: List<(Form, Form)> = [],
+}
 
 fn Model.tables(self) -> Tables {
   aliases = @aliases.map(((from, to)) => (from.written(), to.written()))
   scripts = @scripts.map(((form, script)) => (form.written(), script))
+  parents = @parents.map(((child, parent)) => (child.written(), parent.written()))
   Tables.new(
     aliases.map(entry => (entry.0[..], entry.1[..])),
     scripts.map(entry => (entry.0[..], entry.1[..])),
+    parents.map(entry => (entry.0[..], entry.1[..])),
   )
 }
 
@@ -119,6 +125,30 @@ fn Model.fit(self, a: Form, b: Form) -> Int {
   if scripts.has("") { 1 } else if scripts[0] == scripts[1] { 0 } else { 2 }
 }
 
+fn Model.parent_of(self, step: Form) -> Form? {
+  (_, parent) = try @parents.first_where(((child, _)) => @canonical(child) == step)
+  @canonical(parent)
+}
+
+fn Model.line(self, form: Form) -> List<Form> {
+  full = @canonical(form)
+  var line: List<Form> = [Form { language: full.language, region: full.region }]
+  loop {
+    step = copy line[line.size - 1]
+    alone = Form { language: step.language }
+    next =
+      [@parent_of(step) else alone, alone].first_where(next => not line.has(next)) else return line
+    if next.language != step.language { line.push_unique(alone) }
+    line.push(next)
+  }
+}
+
+fn Model.languages(self, form: Form) -> List<Text> {
+  var languages = List<Text>()
+  for step in @line(form) { languages.push_unique(step.language) }
+  languages
+}
+
 fn Model.fallbacks(self, form: Form, allow: Bool, max_variants: Size = 8) -> List<Form> {
   full = @canonical(form)
   var shorter: List<Form> = [full, Form { ..full, private: "" }]
@@ -129,15 +159,18 @@ fn Model.fallbacks(self, form: Form, allow: Bool, max_variants: Size = 8) -> Lis
   }
 
   var chain = List<Form>()
-  for fit in 0..=(if allow { 2 } else { 1 }) {
-    for region in [full.region, ""] {
-      for short in shorter {
-        for script in [full.script, @script_of(form), ""] {
-          next = Form { ..short, script, region }
+  for language in @languages(form) {
+    for fit in 0..=(if allow { 2 } else { 1 }) {
+      for step in @line(form).filter(step => step.language == language) {
+        for short in shorter {
+          for script in [full.script, @script_of(form), ""] {
+            var next = Form { ..short, language, script, region: step.region }
+            if language != full.language { next.variants = [] }
 
-          // A script that an alias filled in against the reader's own isn't carried further.
-          if next != full and script != "" and script != @script_of(form) { continue }
-          if @next_alias(next) is none and @fit(form, next) == fit { chain.push_unique(next) }
+            // A script that an alias filled in against the reader's own isn't carried further.
+            if next != full and script != "" and script != @script_of(form) { continue }
+            if @next_alias(next) is none and @fit(form, next) == fit { chain.push_unique(next) }
+          }
         }
       }
     }
@@ -224,6 +257,23 @@ fn random_model(edit rng: random.Rng) -> Model {
   model
 }
 
+fn random_step(edit rng: random.Rng) -> Form {
+  Form {
+    language: pick(edit rng, ["aa", "aa", "aa", "bb", "bb", "cc"]),
+    region: pick(edit rng, ["", "XX", "YY", "ZZ"]),
+  }
+}
+
+fn Model.with_random_parents(take self, edit rng: random.Rng) -> Model {
+  var model = self
+  for _ in 0..rng.below(16) {
+    model.parents.push((random_step(edit rng), random_step(edit rng)))
+    if not model.is_accepted() { _ = model.parents.pop() }
+  }
+
+  model
+}
+
 test "canonical forms and scripts are the model's" (seed: u64) {
   var rng = random.new(seed)
   model = random_model(edit rng)
@@ -275,19 +325,69 @@ test "tables are refused over regions just when the model can't keep an entry" (
   expect model.first_unkept() is none
 }
 
+fn Model.first_bad_parent(self) -> (Text, Text)? {
+  for at, (child, parent) in @parents {
+    is_plain = [child, parent, @canonical(child), @canonical(parent)].all(
+      side => side.language != "und"
+        and side == Form { language: side.language, region: side.region }
+    )
+
+    has_another = @parents[..at].any(
+      earlier => @canonical(earlier.0) == @canonical(child)
+        and @canonical(earlier.1) != @canonical(parent)
+    )
+
+    if not is_plain or @canonical(child) == @canonical(parent) or has_another {
+      return (child.written(), parent.written())
+    }
+  }
+
+  none
+}
+
+test "parents are refused just when the model finds a bad entry" (seed: u64) {
+  var rng = random.new(seed)
+  var model = random_model(edit rng).with_random_parents(edit rng)
+  for _ in 0..rng.below(3) {
+    sides = List.filled_by(2, _ => {
+      if rng.below(4) == 0 { random_form(edit rng) } else { random_step(edit rng) }
+    })
+
+    model.parents.insert(rng.below(model.parents.size + 1), (sides[0], sides[1]))
+  }
+
+  _ = model.tables() catch TableError(error) {
+    expect model.first_bad_parent() == error.entry
+    return
+  }
+
+  expect model.first_bad_parent() is none
+}
+
 test "chains of fallbacks are the model's" (seed: u64, allow: Bool) {
   var rng = random.new(seed)
-  model = random_model(edit rng)
+  var model = random_model(edit rng)
+  if each(false, true) { model = model.with_random_parents(edit rng) }
   form = random_form(edit rng)
   max_variants = rng.below(4)
   expect model.tables().fallbacks(form.tag(), allow, max_variants).map(tag => "{tag}")
     == model.fallbacks(form, allow, max_variants).map(fallback => fallback.written())
 }
 
+test "parents only add to a chain" (seed: u64, allow: Bool) {
+  var rng = random.new(seed)
+  model = random_model(edit rng)
+  tag = random_form(edit rng).tag()
+  before = model.tables().fallbacks(tag, allow)
+  after = model.with_random_parents(edit rng).tables().fallbacks(tag, allow)
+  expect after.filter(fallback => before.has(fallback)) == before
+}
+
 test "choices are the model's" (seed: u64, allow: Bool) {
   set_time_limit(120s)
   var rng = random.new(seed)
-  model = random_model(edit rng)
+  var model = random_model(edit rng)
+  if each(false, true) { model = model.with_random_parents(edit rng) }
   tables = model.tables()
   preferences = List.filled_by(1 + rng.below(3), _ => random_form(edit rng))
   var available = List.filled_by(8, _ => random_form(edit rng))

@@ -1,4 +1,4 @@
-import langtag { TableError, TableProblem, Tables, parse }
+import langtag { TableError, TableProblem, Tables, Tag, parse }
 
 fn refusal(parents: [(Str, Str)]) -> TableProblem? {
   aliases = [
@@ -68,4 +68,75 @@ test "parents change no tag's canonical form or script" {
   tag = parse(each("zh-MO", "kk"))
   expect tables.canonical(tag) == tag
   expect tables.script_of(tag) is none
+}
+
+// The tables that the tests below share. Each has only what it needs.
+type Sample = spanish | english | chinese | norwegian | catalan | kazakh | serbian | round_trip
+
+fn Sample.tables(self) -> Tables {
+  match self {
+    :spanish => Tables.new(parents: [("es-MX", "es-419"), ("es-AR", "es-419")])
+    :english => Tables.new(parents: [
+      ("en-AT", "en-150"),
+      ("en-DE", "en-150"),
+      ("en-150", "en-001"),
+      ("en-GB", "en-001"),
+      ("en", "en-US"),
+    ])
+    :chinese => Tables.new(
+      default_scripts: [("zh", "Hans"), ("zh-TW", "Hant"), ("zh-HK", "Hant"), ("zh-MO", "Hant")],
+      parents: [("zh-MO", "zh-HK")],
+    )
+    :norwegian => Tables.new(aliases: [("no", "nb")], parents: [("nn", "no"), ("nb", "nn")])
+    :catalan => Tables.new(parents: [("ca-FR", "fr"), ("ca", "es")])
+    :kazakh => Tables.new(default_scripts: [("kk", "Cyrl"), ("ru", "Cyrl")], parents: [
+      ("kk", "ru"),
+      ("nn", "nb"),
+    ])
+    :serbian => Tables.new(parents: [("sr", "hr")])
+    :round_trip => Tables.new(parents: [("aa-XX", "bb-XX"), ("bb-XX", "aa-YY"), ("aa-YY", "cc")])
+  }
+}
+
+fn tags(list: Str) -> List<Tag> { list.words().map(word => parse(word)) }
+
+fn chain(sample: Sample, reader: Str) -> Text {
+  sample.tables().fallbacks(parse(reader)).map(tag => "{tag}").join(" ")
+}
+
+test chain {
+  :spanish, "es-MX"          => "es-MX es-419 es"
+  :english, "en-AT"          => "en-AT en-150 en-001 en en-US"
+  :english, "en-US"          => "en-US en"
+  :chinese, "zh-MO"          => "zh-MO zh-Hant-MO zh-HK zh-Hant-HK zh-Hant"
+  :chinese, "zh-Hans-MO"     => "zh-Hans-MO zh-Hans-HK zh-Hans zh"
+  :norwegian, "nn-NO"        => "nn-NO nn nb"
+  :norwegian, "no"           => "nb nn"
+  :catalan, "ca-ES-valencia" => "ca-ES-valencia ca-ES ca-valencia ca es"
+  :catalan, "ca-FR"          => "ca-FR ca fr"
+  :kazakh, "kk-Latn"         => "kk-Latn ru-Latn"
+  :serbian, "sr-Latn"        => "sr-Latn sr hr-Latn hr"
+  :serbian, "sr-x-a"         => "sr-x-a sr hr-x-a hr"
+  :serbian, "sr-1901-u-aa"   => "sr-1901-u-aa sr-1901 sr hr-u-aa hr"
+  :serbian, "x-sr"           => "x-sr"
+
+  // A language's forms stay together, with the reader's variants, when the line comes back to it.
+  :round_trip, "aa-XX-1901"  => "aa-XX-1901 aa-XX aa-1901 aa aa-YY-1901 aa-YY bb-XX bb cc"
+}
+
+test "other scripts come last within each language, if they're allowed" {
+  expect Sample.kazakh.tables().fallbacks(parse("kk-Latn"), allow_other_scripts: true)
+    == tags("kk-Latn kk ru-Latn ru")
+}
+
+test "a parent's form that an alias would replace is left out" {
+  tables =
+    Tables.new([("aa-YY-1901", "bb"), ("cc-Latn", "dd")], [], [("aa-XX", "aa-YY"), ("aa", "cc")])
+  expect tables.fallbacks(parse("aa-XX-1901")) == tags("aa-XX-1901 aa-XX aa-YY aa-1901 aa cc")
+  expect tables.fallbacks(parse("aa-Latn")) == tags("aa-Latn aa cc")
+}
+
+test "a later preference's fallbacks count even if it's for another language" {
+  tables = Tables.new(parents: [("nn", "nb-NO")])
+  expect tables.choose(tags("nb-DK nn"), tags("nb-SJ nb-NO"))?.tag == parse("nb-NO")
 }
