@@ -17,6 +17,9 @@ pub data Choice {
 // Of those that suit it, one in the reader's script beats one whose script is unknown. Then the
 // order is that of the preference's fallbacks, then of later preferences' fallbacks, and last come
 // other forms of the language, such as en-US for a reader of en-GB. Ties go to the first listed.
+//
+// A relative, such as es-AR for a reader of es-MX if both have the parent es-419, then replaces any
+// pick but a fallback from a step before the reader's language alone.
 pub fn Tables.choose(
   self,
   preferences: [Tag],
@@ -51,11 +54,20 @@ pub fn Tables.choose(
   want = wanted[preference]
   ranks = @fallback_ranks(wanted[preference..], want.tag.language, allow_other_scripts)
   variants = Set.of(want.tag.variants)
+  var candidates = List<Candidate>()
+  for index, offer in offered {
+    if can_use(want, offer, allow_other_scripts) {
+      candidates.push(Candidate {
+        index,
+        meaning: offer,
+        distance: distance(want, offer, ranks, variants),
+      })
+    }
+  }
 
-  // The translations that the reader can't use sort last.
-  index = offered.find_min_by(
-    offer => (not can_use(want, offer, allow_other_scripts), distance(want, offer, ranks, variants))
-  ) else panic("one translation suits the preference")
+  pick = candidates.min_by(candidate => candidate.distance)
+    else panic("one translation suits the preference")
+  index = @relative_instead(pick, candidates, want, allow_other_scripts) else pick.index
   fit = script_fit(want.script, offered[index].script)
   Choice { tag: available[index], index, preference, script_fit: fit }
 }
@@ -116,9 +128,37 @@ fn first_served(wanted: [Meaning], offered: [Meaning], allow_other_scripts: Bool
   })
 }
 
-// Numbers the fallbacks that all the preferences have in one language, in order. Each one's
-// canonical tag comes first, even if it has lost its script, since a translation's may have done
-// the same.
+// A translation that the reader can use, and its position in the caller's list.
+type Candidate { index: Size, meaning: read Meaning, distance: Distance }
+
+// Returns the position of the relative that replaces the pick, if one does.
+fn Tables.relative_instead(
+  self,
+  pick: Candidate,
+  candidates: [Candidate],
+  want: Meaning,
+  allow_other_scripts: Bool,
+) -> Size? {
+  steps = @regional_steps(want.tag)
+  near = Set.of(steps)
+  relatives = candidates.filter_map(candidate => {
+    if candidate.meaning.tag.region == want.tag.region
+        or candidate.distance.is_specialized
+        or candidate.distance.script_fit > pick.distance.script_fit {
+      return none
+    }
+
+    earliest_shared =
+      try @regional_steps(candidate.meaning.tag).filter_map(step => near.position(step)).min()
+    (earliest_shared, candidate.distance, candidate.index)
+  })
+
+  (_, _, index) = try relatives.min()
+  closer = @ranked_forms(want, want.tag.language, steps, allow_other_scripts)
+  if closer.has(pick.meaning.tag) { none } else { index }
+}
+
+// Numbers the fallbacks that all the preferences have in one language, in order.
 fn Tables.fallback_ranks(
   self,
   wanted: [Meaning],
@@ -129,11 +169,24 @@ fn Tables.fallback_ranks(
   for want in wanted {
     steps = @line_of(want.tag).into_filtered(step => step.language == language)
     if steps.is_empty() { continue }
-    chain = @chain_for(want, language, steps, allow_other_scripts, default_max_variants)
-    for fallback in [want.tag] + chain { _ = ranks.get_or_insert("{fallback}", ranks.size) }
+    for form in @ranked_forms(want, language, steps, allow_other_scripts) {
+      _ = ranks.get_or_insert("{form}", ranks.size)
+    }
   }
 
   ranks
+}
+
+// The fallbacks for some steps, as choosing counts them. The canonical tag comes first, even if it
+// has lost its script, since a translation's may have done the same.
+fn Tables.ranked_forms(
+  self,
+  want: Meaning,
+  language: Text?,
+  steps: [Step],
+  allow_other_scripts: Bool,
+) -> List<Tag> {
+  [want.tag] + @chain_for(want, language, steps, allow_other_scripts, default_max_variants)
 }
 
 // Distances compare field by field, and the smaller is the closer.

@@ -184,33 +184,73 @@ fn narrow(edit left: List<Form>, is_better: fn(Form) -> Bool) {
   if left.any(is_better) { left.retain(is_better) }
 }
 
+fn Model.is_plain_for(self, preference: Form, listed: Form) -> Bool {
+  want = @canonical(preference)
+  offer = @canonical(listed)
+  offer.variants.all(variant => want.variants.has(variant))
+    and (offer.extension == "" or offer.extension == want.extension)
+    and (offer.script == "" or offer.script == @script_of(preference))
+}
+
+// The usual order, for the first of the preferences.
+fn Model.closest(self, preferences: [Form], offers: [Form], allow: Bool) -> Form {
+  preference = preferences[0]
+  region = @canonical(preference).region
+  var left = copy offers
+  for fit in [0, 1] { narrow(edit left, offer => @fit(preference, offer) == fit) }
+  for later in preferences {
+    for fallback in [@canonical(later)] + @fallbacks(later, allow) {
+      narrow(edit left, offer => @canonical(offer) == fallback)
+    }
+  }
+
+  narrow(edit left, offer => region != "" and @canonical(offer).region == region)
+  narrow(edit left, offer => @is_plain_for(preference, offer))
+  left[0]
+}
+
+fn Model.before_language_alone(self, form: Form) -> List<Form> {
+  line = @line(form)
+  line[..line.find(Form { language: @canonical(form).language }) else panic("no language alone")]
+}
+
+fn Model.closest_or_relative(self, preferences: [Form], suiting: [Form], allow: Bool) -> Form {
+  preference = preferences[0]
+  want = @canonical(preference)
+  picked = @closest(preferences, suiting, allow)
+  settled = @canonical(picked)
+  early = @before_language_alone(preference)
+  if (settled == want or @fallbacks(preference, allow).has(settled))
+      and early.has(Form { language: settled.language, region: settled.region }) {
+    return picked
+  }
+
+  for step in early {
+    relatives = suiting.filter(
+      offer => @fit(preference, offer) <= @fit(preference, picked)
+        and @canonical(offer).region != want.region
+        and @is_plain_for(preference, offer)
+        and @before_language_alone(offer).has(step)
+    )
+
+    if not relatives.is_empty() { return @closest(preferences, relatives, allow) }
+  }
+
+  picked
+}
+
 // Returns the positions of the preference and of the translation.
 fn Model.choose(self, preferences: [Form], available: [Form], allow: Bool) -> (Int, Int)? {
   for at, preference in preferences {
     want = @canonical(preference)
-    var left = available.filter(
+    suiting = available.filter(
       offer => @canonical(offer).language == want.language
         and (allow or @fit(preference, offer) != 2)
         and (offer.private == "" or offer.private == want.private)
     )
 
-    if left.is_empty() { continue }
-    for fit in [0, 1] { narrow(edit left, offer => @fit(preference, offer) == fit) }
-    for later in preferences[at..] {
-      for fallback in [@canonical(later)] + @fallbacks(later, allow) {
-        narrow(edit left, offer => @canonical(offer) == fallback)
-      }
-    }
-
-    narrow(edit left, offer => want.region != "" and @canonical(offer).region == want.region)
-    narrow(edit left, listed => {
-      offer = @canonical(listed)
-      offer.variants.all(variant => want.variants.has(variant))
-        and (offer.extension == "" or offer.extension == want.extension)
-        and (offer.script == "" or offer.script == @script_of(preference))
-    })
-
-    return (at, try available.find(left[0]))
+    if suiting.is_empty() { continue }
+    return (at, try available.find(@closest_or_relative(preferences[at..], suiting, allow)))
   }
 
   none
@@ -383,16 +423,9 @@ test "parents only add to a chain" (seed: u64, allow: Bool) {
   expect after.filter(fallback => before.has(fallback)) == before
 }
 
-test "choices are the model's" (seed: u64, allow: Bool) {
-  set_time_limit(120s)
-  var rng = random.new(seed)
-  var model = random_model(edit rng)
-  if each(false, true) { model = model.with_random_parents(edit rng) }
+// Taking each choice away in turn compares the whole ranking, and not just its top.
+fn compare_choices(model: Model, preferences: [Form], take available: List<Form>, allow: Bool) {
   tables = model.tables()
-  preferences = List.filled_by(1 + rng.below(3), _ => random_form(edit rng))
-  var available = List.filled_by(8, _ => random_form(edit rng))
-
-  // Taking each choice away in turn compares the whole ranking, and not just its top.
   loop {
     choice =
       tables.choose(preferences.map(form => form.tag()), available.map(form => form.tag()), allow)
@@ -403,4 +436,38 @@ test "choices are the model's" (seed: u64, allow: Bool) {
     expect Int(made.script_fit) == model.fit(preferences[made.preference], available[made.index])
     available.remove(made.index)
   }
+}
+
+test "choices are the model's" (seed: u64, allow: Bool) {
+  set_time_limit(120s)
+  var rng = random.new(seed)
+  var model = random_model(edit rng)
+  if each(false, true) { model = model.with_random_parents(edit rng) }
+  preferences = List.filled_by(1 + rng.below(3), _ => random_form(edit rng))
+  compare_choices(model, preferences, List.filled_by(8, _ => random_form(edit rng)), allow)
+}
+
+// Random forms are seldom plain enough to be relatives, and aliases leave few regions to relate.
+test "choices among close regions are the model's" (seed: u64, allow: Bool) {
+  set_time_limit(120s)
+  var rng = random.new(seed)
+  var model = Model { scripts: random_model(edit rng).scripts }
+  if not model.is_accepted() { model.scripts = [] }
+  for _ in 0..2 + rng.below(6) {
+    model.parents.push((random_region(edit rng), random_region(edit rng)))
+    if not model.is_accepted() { _ = model.parents.pop() }
+  }
+
+  preferences = List.filled_by(1 + rng.below(2), _ => random_regional_form(edit rng))
+  compare_choices(model, preferences, List.filled_by(8, _ => random_regional_form(edit rng)), allow)
+}
+
+fn random_region(edit rng: random.Rng) -> Form {
+  Form { language: "aa", region: pick(edit rng, ["", "VV", "WW", "XX", "YY", "ZZ"]) }
+}
+
+fn random_regional_form(edit rng: random.Rng) -> Form {
+  step = random_region(edit rng)
+  if rng.below(3) > 0 { return step }
+  Form { ..random_form(edit rng), language: step.language, region: step.region }
 }

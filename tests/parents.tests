@@ -140,3 +140,48 @@ test "a later preference's fallbacks count even if it's for another language" {
   tables = Tables.new(parents: [("nn", "nb-NO")])
   expect tables.choose(tags("nb-DK nn"), tags("nb-SJ nb-NO"))?.tag == parse("nb-NO")
 }
+
+fn chosen(sample: Sample, preferences: Str, available: Str) -> Text? {
+  choice = try sample.tables().choose(tags(preferences), tags(available))
+  "{choice.tag}"
+}
+
+test chosen {
+  // A parent comes before the language alone, and its own parent after.
+  :spanish, "es-MX", "es-ES es es-AR es-419"      => "es-419"
+  :english, "en-AT", "en-GB-scotland en-CA en-US" => "en-US"
+  :english, "en", "en-GB en-US"                   => "en-US"
+  :chinese, "zh-MO", "zh-TW zh-Hant zh-HK"        => "zh-HK"
+  :chinese, "zh-Hans-MO", "zh-TW zh-Hant zh-HK"   => none
+
+  // A relative replaces any other pick.
+  :spanish, "es-MX", "es-ES es es-AR"             => "es-AR"
+  :spanish, "es-419", "es es-MX"                  => "es-MX"
+  :spanish, "es-MX es-ES", "es-ES es-AR"          => "es-AR"
+  :spanish, "es-MX", "es-MX-fonipa es-AR"         => "es-AR"
+  :english, "en-AT", "en-DE en-001"               => "en-001"
+
+  // The earliest shared step wins, and then the usual order.
+  :english, "en-AT", "en-US en-GB en-DE"          => "en-DE"
+  :english, "en-AT", "en-US en-GB"                => "en-GB"
+  :english, "en-AT en-GB", "en-GB en-DE"          => "en-DE"
+  :spanish, "es-419", "es es-AR es-MX"            => "es-AR"
+  :spanish, "es-419 es es-MX", "es es-AR es-MX"   => "es-MX"
+
+  // Lines that meet only at the language alone, or after it, don't make relatives.
+  :spanish, "es-ES", "es-AR es"                   => "es"
+  :spanish, "es", "es-AR es"                      => "es"
+  :english, "en-US", "en-GB en"                   => "en"
+  :round_trip, "aa-YY", "aa-XX aa"                => "aa"
+
+  // A relative has nothing that wasn't asked for, and its script fits as well.
+  :spanish, "es-MX", "es-AR-fonipa es-Brai-AR es-AR-u-aa es-AR-x-a es" => "es"
+  :spanish, "es-MX-fonipa", "es es-AR-fonipa"     => "es-AR-fonipa"
+  :spanish, "es-Latn-MX", "es-AR es-Latn"         => "es-Latn"
+  :spanish, "es-Latn-MX", "es-Latn es-Latn-AR"    => "es-Latn-AR"
+}
+
+test "a relative doesn't replace the reader's own tag, even if that has lost its script" {
+  tables = Tables.new([("zh-Hant", "zh-TW")], [("zh", "Hans")], [("zh-US", "zh-CA")])
+  expect tables.choose(tags("zh-Hant-US"), tags("zh-Hant-CA zh-Hant-US"))?.index == 1
+}
