@@ -9,6 +9,8 @@ pub data Choice {
   // The position of the preference that it was chosen for.
   preference: Size,
   script_fit: ScriptFit,
+  // Parents led to it from the preference's language, which you may want to tell the reader.
+  in_other_language: Bool = false,
 }
 
 // Returns the closest translation for the earliest preference that any translation suits, or none
@@ -20,6 +22,9 @@ pub data Choice {
 //
 // A relative, such as es-AR for a reader of es-MX if both have the parent es-419, then replaces any
 // pick but a fallback from a step before the reader's language alone.
+//
+// Only if no translation suits any preference are the other languages in their lines tried, in the
+// order of the preferences and then of each line.
 pub fn Tables.choose(
   self,
   preferences: [Tag],
@@ -50,13 +55,13 @@ pub fn Tables.choose(
 
   wanted = preferences.map(tag => @meaning_of(tag))
   offered = available.map(tag => @meaning_of(tag))
-  preference = try first_served(wanted, offered, allow_other_scripts)
+  (preference, language) = try @first_served(wanted, offered, allow_other_scripts)
   want = wanted[preference]
-  ranks = @fallback_ranks(wanted[preference..], want.tag.language, allow_other_scripts)
+  ranks = @fallback_ranks(wanted[preference..], language, allow_other_scripts)
   variants = Set.of(want.tag.variants)
   var candidates = List<Candidate>()
   for index, offer in offered {
-    if can_use(want, offer, allow_other_scripts) {
+    if can_use(want, language, offer, allow_other_scripts) {
       candidates.push(Candidate {
         index,
         meaning: offer,
@@ -67,9 +72,16 @@ pub fn Tables.choose(
 
   pick = candidates.min_by(candidate => candidate.distance)
     else panic("one translation suits the preference")
-  index = @relative_instead(pick, candidates, want, allow_other_scripts) else pick.index
+  in_other_language = language != want.tag.language
+  relative = if in_other_language {
+    none
+  } else {
+    @relative_instead(pick, candidates, want, allow_other_scripts)
+  }
+
+  index = relative else pick.index
   fit = script_fit(want.script, offered[index].script)
-  Choice { tag: available[index], index, preference, script_fit: fit }
+  Choice { tag: available[index], index, preference, script_fit: fit, in_other_language }
 }
 
 // Whatever the tables, a reader who names a script isn't given a translation that names another,
@@ -95,36 +107,55 @@ pub spec fn Tables.suits(
     and (translation.private_use.is_empty() or translation.private_use == preference.private_use)
 }
 
-fn can_use(want: Meaning, offer: Meaning, allow_other_scripts: Bool) -> Bool {
-  want.tag.language == offer.tag.language
+fn can_use(want: Meaning, language: Text?, offer: Meaning, allow_other_scripts: Bool) -> Bool {
+  offer.tag.language == language
     and (allow_other_scripts or script_fit(want.script, offer.script) != :different)
     and (offer.tag.private_use.is_empty() or offer.tag.private_use == want.tag.private_use)
 }
 
-// Finds the earliest preference that can use a translation. Both lists may be long, so it looks the
-// translations up instead of trying each pair.
-fn first_served(wanted: [Meaning], offered: [Meaning], allow_other_scripts: Bool) -> Size? {
-  claim if result is some(at) {
-    at < wanted.size and any offer in offered { can_use(wanted[at], offer, allow_other_scripts) }
+// Returns the position of the preference that decides, and the language that it's served in.
+fn Tables.first_served(
+  self,
+  wanted: [Meaning],
+  offered: [Meaning],
+  allow_other_scripts: Bool,
+) -> (Size, Text?)? {
+  offers = Offers.new(offered)
+  for at, want in wanted {
+    if offers.serve(want, want.tag.language, allow_other_scripts) { return (at, want.tag.language) }
   }
 
-  claim every at in 0..(result else wanted.size) {
-    every offer in offered { not can_use(wanted[at], offer, allow_other_scripts) }
+  for at, want in wanted {
+    for step in @line_of(want.tag) {
+      if offers.serve(want, step.language, allow_other_scripts) { return (at, step.language) }
+    }
   }
 
-  in_any_script = Set.of(offered.map(offer => (offer.tag.language, offer.tag.private_use)))
-  by_script =
-    Set.of(offered.map(offer => (offer.tag.language, offer.tag.private_use, offer.script)))
-  wanted.find_where(want => {
-    language = want.tag.language
-    [List<Text>(), want.tag.private_use].any(private_use => {
-      if allow_other_scripts or want.script is none {
-        in_any_script.has((language, private_use))
-      } else {
-        by_script.has((language, private_use, want.script))
-          or by_script.has((language, private_use, none))
-      }
-    })
+  none
+}
+
+// The translations, by language and private use. There may be many of them and many preferences, so
+// they're looked up instead of trying each pair.
+type Offers { in_any_script: Set<(Text?, List<Text>)>, by_script: Set<(Text?, List<Text>, Text?)> }
+
+fn Offers.new(offered: [Meaning]) -> Offers {
+  Offers {
+    in_any_script: Set.of(offered.map(offer => (offer.tag.language, offer.tag.private_use))),
+    by_script: Set.of(
+      offered.map(offer => (offer.tag.language, offer.tag.private_use, offer.script))
+    ),
+  }
+}
+
+// Says whether the reader can use some translation in the language.
+fn Offers.serve(self, want: Meaning, language: Text?, allow_other_scripts: Bool) -> Bool {
+  [List<Text>(), want.tag.private_use].any(private_use => {
+    if allow_other_scripts or want.script is none {
+      @in_any_script.has((language, private_use))
+    } else {
+      @by_script.has((language, private_use, want.script))
+        or @by_script.has((language, private_use, none))
+    }
   })
 }
 

@@ -239,18 +239,34 @@ fn Model.closest_or_relative(self, preferences: [Form], suiting: [Form], allow: 
   picked
 }
 
-// Returns the positions of the preference and of the translation.
-fn Model.choose(self, preferences: [Form], available: [Form], allow: Bool) -> (Int, Int)? {
-  for at, preference in preferences {
-    want = @canonical(preference)
-    suiting = available.filter(
-      offer => @canonical(offer).language == want.language
-        and (allow or @fit(preference, offer) != 2)
-        and (offer.private == "" or offer.private == want.private)
-    )
+fn Model.usable(
+  self,
+  preference: Form,
+  language: Text,
+  available: [Form],
+  allow: Bool,
+) -> List<Form> {
+  available.filter(
+    offer => @canonical(offer).language == language
+      and (allow or @fit(preference, offer) != 2)
+      and (offer.private == "" or offer.private == preference.private)
+  )
+}
 
+// Returns the positions of the preference and of the translation, and whether its language differs.
+fn Model.choose(self, preferences: [Form], available: [Form], allow: Bool) -> (Int, Int, Bool)? {
+  for at, preference in preferences {
+    suiting = @usable(preference, @canonical(preference).language, available, allow)
     if suiting.is_empty() { continue }
-    return (at, try available.find(@closest_or_relative(preferences[at..], suiting, allow)))
+    return (at, try available.find(@closest_or_relative(preferences[at..], suiting, allow)), false)
+  }
+
+  for at, preference in preferences {
+    for language in @languages(preference)[1..] {
+      usable = @usable(preference, language, available, allow)
+      if usable.is_empty() { continue }
+      return (at, try available.find(@closest(preferences[at..], usable, allow)), true)
+    }
   }
 
   none
@@ -429,7 +445,7 @@ fn compare_choices(model: Model, preferences: [Form], take available: List<Form>
   loop {
     choice =
       tables.choose(preferences.map(form => form.tag()), available.map(form => form.tag()), allow)
-    expect choice.map(made => (made.preference, made.index))
+    expect choice.map(made => (made.preference, made.index, made.in_other_language))
       == model.choose(preferences, available, allow)
 
     made = choice else break
@@ -445,6 +461,31 @@ test "choices are the model's" (seed: u64, allow: Bool) {
   if each(false, true) { model = model.with_random_parents(edit rng) }
   preferences = List.filled_by(1 + rng.below(3), _ => random_form(edit rng))
   compare_choices(model, preferences, List.filled_by(8, _ => random_form(edit rng)), allow)
+}
+
+test "parents never move a reader out of a language that they asked for" (seed: u64, allow: Bool) {
+  var rng = random.new(seed)
+  model = random_model(edit rng)
+  preferences = List.filled_by(1 + rng.below(3), _ => random_form(edit rng).tag())
+  available = List.filled_by(4, _ => random_form(edit rng).tag())
+  before = model.tables().choose(preferences, available, allow) else return
+  tables = model.with_random_parents(edit rng).tables()
+  after = tables.choose(preferences, available, allow) else panic("the translation was lost")
+  expect after.preference == before.preference and after.script_fit == before.script_fit
+  expect tables.canonical(after.tag).language == tables.canonical(before.tag).language
+  expect not before.in_other_language and not after.in_other_language
+}
+
+// No translation is written in the readers' language, so most have to go on to another.
+test "choices in other languages are the model's" (seed: u64, allow: Bool) {
+  set_time_limit(120s)
+  var rng = random.new(seed)
+  model = random_model(edit rng).with_random_parents(edit rng)
+  preferences =
+    List.filled_by(1 + rng.below(3), _ => Form { ..random_form(edit rng), language: "aa" })
+  available =
+    List.filled_by(6, _ => Form { ..random_form(edit rng), language: pick(edit rng, ["bb", "cc"]) })
+  compare_choices(model, preferences, available, allow)
 }
 
 // Random forms are seldom plain enough to be relatives, and aliases leave few regions to relate.

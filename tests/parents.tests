@@ -1,4 +1,4 @@
-import langtag { TableError, TableProblem, Tables, Tag, parse }
+import langtag { Choice, TableError, TableProblem, Tables, Tag, parse }
 
 fn refusal(parents: [(Str, Str)]) -> TableProblem? {
   aliases = [
@@ -143,7 +143,7 @@ test "a later preference's fallbacks count even if it's for another language" {
 
 fn chosen(sample: Sample, preferences: Str, available: Str) -> Text? {
   choice = try sample.tables().choose(tags(preferences), tags(available))
-  "{choice.tag}"
+  if choice.in_other_language { "{choice.tag}, in another language" } else { "{choice.tag}" }
 }
 
 test chosen {
@@ -179,9 +179,62 @@ test chosen {
   :spanish, "es-MX-fonipa", "es es-AR-fonipa"     => "es-AR-fonipa"
   :spanish, "es-Latn-MX", "es-AR es-Latn"         => "es-Latn"
   :spanish, "es-Latn-MX", "es-Latn es-Latn-AR"    => "es-Latn-AR"
+
+  // Another language is only for a reader whom no translation suits.
+  :norwegian, "nn-NO", "en nb-SJ nb-NO"           => "nb-NO, in another language"
+  :norwegian, "nn-NO en", "en nb-SJ nb-NO"        => "en"
+  :norwegian, "no", "nn nb"                       => "nb"
+  :catalan, "ca-FR", "es fr"                      => "fr, in another language"
+  :catalan, "ca-FR", "fr ca-AD"                   => "ca-AD"
+  :catalan, "ca-FR", "es"                         => none
+  :serbian, "sr-x-a", "hr-x-b hr hr-x-a"          => "hr-x-a, in another language"
+  :serbian, "sr-x-a", "hr-x-b"                    => none
+
+  // The first language decides, even if a later one's script fits better.
+  :round_trip, "aa-Latn-XX", "cc-Latn bb"         => "bb, in another language"
+  :round_trip, "aa-Latn-XX", "cc-Latn bb-Cyrl"    => "cc-Latn, in another language"
 }
 
 test "a relative doesn't replace the reader's own tag, even if that has lost its script" {
   tables = Tables.new([("zh-Hant", "zh-TW")], [("zh", "Hans")], [("zh-US", "zh-CA")])
   expect tables.choose(tags("zh-Hant-US"), tags("zh-Hant-CA zh-Hant-US"))?.index == 1
+}
+
+test "another language is chosen for the earliest preference that can read it" {
+  tables = Sample.kazakh.tables()
+  available = tags("nb ru")
+  russian = Choice {
+    tag: parse("ru"),
+    index: 1,
+    preference: 0,
+    script_fit: :same,
+    in_other_language: true,
+  }
+
+  expect tables.choose(tags("kk nn"), available) == russian
+  expect tables.choose(tags("kk-Latn nn"), available) == Choice {
+    tag: parse("nb"),
+    index: 0,
+    preference: 1,
+    script_fit: :unknown,
+    in_other_language: true,
+  }
+
+  expect tables.choose(tags("kk-Latn nn"), available, allow_other_scripts: true)
+    == Choice { ..russian, script_fit: :different }
+}
+
+test "a later preference's own language beats an earlier one's parent" {
+  expect Sample.norwegian.tables().choose(tags("nn-NO en"), tags("en nb-SJ nb-NO")) == Choice {
+    tag: parse("en"),
+    index: 0,
+    preference: 1,
+    script_fit: :unknown,
+    in_other_language: false,
+  }
+}
+
+test "relatives play no part in another language" {
+  tables = Tables.new(parents: [("ca", "es-ES"), ("es-AD", "es-ES")])
+  expect tables.choose(tags("ca-ES"), tags("es-AD es"))?.tag == parse("es")
 }
