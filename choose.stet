@@ -57,7 +57,7 @@ pub fn Tables.choose(
   offered = available.map(tag => @meaning_of(tag))
   (preference, language) = try @first_served(wanted, offered, allow_other_scripts)
   want = wanted[preference]
-  ranks = @fallback_ranks(wanted[preference..], language, allow_other_scripts)
+  ranks = @fallback_ranks(wanted[preference..], language, offered, allow_other_scripts)
   variants = Set.of(want.tag.variants)
   var candidates = List<Candidate>()
   for index, offer in offered {
@@ -125,6 +125,7 @@ fn Tables.first_served(
     if offers.serve(want, want.tag.language, allow_other_scripts) { return (at, want.tag.language) }
   }
 
+  if @parents.is_empty() { return none }
   for at, want in wanted {
     for step in @line_of(want.tag) {
       if offers.serve(want, step.language, allow_other_scripts) { return (at, step.language) }
@@ -170,8 +171,7 @@ fn Tables.relative_instead(
   want: Meaning,
   allow_other_scripts: Bool,
 ) -> Size? {
-  steps = @regional_steps(want.tag)
-  near = Set.of(steps)
+  near = Set.of(@regional_steps(want.tag))
   relatives = candidates.filter_map(candidate => {
     if candidate.meaning.tag.region == want.tag.region
         or candidate.distance.is_specialized
@@ -185,20 +185,30 @@ fn Tables.relative_instead(
   })
 
   (_, _, index) = try relatives.min()
-  closer = @ranked_forms(want, want.tag.language, steps, allow_other_scripts)
-  if closer.has(pick.meaning.tag) { none } else { index }
+  step = pick.meaning.tag.step()
+  is_close = near.has(step)
+    and @ranked_forms(want, step.language, [step], allow_other_scripts).has(pick.meaning.tag)
+  if is_close { none } else { index }
 }
 
-// Numbers the fallbacks that all the preferences have in one language, in order.
+// Numbers the fallbacks that all the preferences have in one language, in order. A line may be
+// long, so this leaves out the steps that no translation is in.
 fn Tables.fallback_ranks(
   self,
   wanted: [Meaning],
   language: Text?,
+  offered: [Meaning],
   allow_other_scripts: Bool,
 ) -> Map<Text, Int> {
-  var ranks = Map<Text, Int>()
+  var regions = Set<Text?>(), ranks = Map<Text, Int>()
+  for offer in offered {
+    if offer.tag.language == language { regions.add(offer.tag.region) }
+  }
+
   for want in wanted {
-    steps = @line_of(want.tag).into_filtered(step => step.language == language)
+    if want.tag.language != language and @parents.is_empty() { continue }
+    steps = @line_of(want.tag)
+      .into_filtered(step => step.language == language and regions.has(step.region))
     if steps.is_empty() { continue }
     for form in @ranked_forms(want, language, steps, allow_other_scripts) {
       _ = ranks.get_or_insert("{form}", ranks.size)

@@ -65,6 +65,50 @@ fn main() {
     relatives = parse_accept_language(numbered("iw-v", ";q=0.5,"))
     tables.choose(relatives, available)?.index == 2
   })
+
+  check_parents(pieces)
+}
+
+// These lines are as long as any in real tables.
+fn check_parents(pieces: Str) {
+  tables = Tables.new(default_scripts: [("en", "Latn")], parents: [
+    ("en-AT", "en-150"),
+    ("en-DE", "en-150"),
+    ("en-150", "en-001"),
+    ("en-GB", "en-001"),
+    ("en", "en-US"),
+    ("gsw", "de"),
+    ("de", "en-150"),
+  ])
+
+  available = ["fr", "en-US", "en-GB", "en-DE"].map(text => parse(text))
+  check("a line of fallbacks for many variants", () => {
+    tables.fallbacks(parse("en-AT-{pieces}")).size == 100
+  })
+
+  check(
+    "a relative for them",
+    () => tables.choose([parse("en-AT-{pieces}")], available)?.index == 3,
+  )
+  check("another language for a long private use", () => {
+    tables.choose([parse("gsw-x-{pieces}")], available)?.index == 1
+  })
+
+  check("many preferences and as many relatives", () => {
+    readers = parse_accept_language(numbered("en-AT-v", ","))
+    relatives = parse_accept_language("en,{"en-GB,".repeat(count)}en-DE")
+    tables.choose(readers, relatives)?.index == count + 1
+  })
+
+  check("many preferences in other languages, of which only the last is served", () => {
+    readers = parse_accept_language("{numbered("gsw-x-a", ",")},gsw-x-b199999")
+    choice = tables.choose(readers, parse_accept_language(numbered("en-x-b", ",")))
+    choice?.preference == count and choice?.index == count - 1
+  })
+
+  check("many preferences whose lines all reach the chosen language", () => {
+    tables.choose(parse_accept_language(numbered("gsw-CH-v", ",")), available)?.index == 1
+  })
 }
 
 fn reported_index(text: Str) -> Int? {
