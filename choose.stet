@@ -36,19 +36,37 @@ pub fn Tables.choose(
   claim if result is some(choice) {
     available.get(choice.index) == choice.tag
       and choice.preference < preferences.size
-      and @suits(preferences[choice.preference], choice.tag, allow_other_scripts)
+      and @can_read(preferences[choice.preference], choice.tag, allow_other_scripts)
+      and @reaches(preferences[choice.preference], choice.tag)
+      and choice.in_other_language != @same_language(preferences[choice.preference], choice.tag)
   }
 
-  // No preference is passed over if a translation suits it.
+  claim if @parents.is_empty() and result is some(choice) { not choice.in_other_language }
+
+  // No preference is passed over if a translation suits it. A choice in another language passes
+  // over them all.
+  spec is_suited = result is some(made) and not made.in_other_language
+  claim every passed in 0..preferences.size {
+    if not is_suited or passed < (result?.preference else 0) {
+      every tag in available { not @suits(preferences[passed], tag, allow_other_scripts) }
+    }
+  }
+
+  // Failing that, none is passed over if its line reaches a translation that it can read.
   claim every passed in 0..(result?.preference else preferences.size) {
-    every tag in available { not @suits(preferences[passed], tag, allow_other_scripts) }
+    every tag in available {
+      is_suited
+        or not @reaches(preferences[passed], tag)
+        or not @can_read(preferences[passed], tag, allow_other_scripts)
+    }
   }
 
-  // The choice says truly how its script fits, and no translation that suits has a better fit.
+  // The choice says truly how its script fits, and none in its language has a better fit.
   claim if result is some(choice) {
     choice.script_fit == @fit_of(preferences[choice.preference], choice.tag)
       and every tag in available {
-        not @suits(preferences[choice.preference], tag, allow_other_scripts)
+        not @same_language(choice.tag, tag)
+          or not @can_read(preferences[choice.preference], tag, allow_other_scripts)
           or Int(choice.script_fit) <= Int(@fit_of(preferences[choice.preference], tag))
       }
   }
@@ -57,31 +75,14 @@ pub fn Tables.choose(
   offered = available.map(tag => @meaning_of(tag))
   (preference, language) = try @first_served(wanted, offered, allow_other_scripts)
   want = wanted[preference]
-  ranks = @fallback_ranks(wanted[preference..], language, offered, allow_other_scripts)
-  variants = Set.of(want.tag.variants)
-  var candidates = List<Candidate>()
-  for index, offer in offered {
-    if can_use(want, language, offer, allow_other_scripts) {
-      candidates.push(Candidate {
-        index,
-        meaning: offer,
-        distance: distance(want, offer, ranks, variants),
-      })
-    }
+  index = @closest(wanted[preference..], language, offered, allow_other_scripts)
+  Choice {
+    tag: available[index],
+    index,
+    preference,
+    script_fit: script_fit(want.script, offered[index].script),
+    in_other_language: language != want.tag.language,
   }
-
-  pick = candidates.min_by(candidate => candidate.distance)
-    else panic("one translation suits the preference")
-  in_other_language = language != want.tag.language
-  relative = if in_other_language {
-    none
-  } else {
-    @relative_instead(pick, candidates, want, allow_other_scripts)
-  }
-
-  index = relative else pick.index
-  fit = script_fit(want.script, offered[index].script)
-  Choice { tag: available[index], index, preference, script_fit: fit, in_other_language }
 }
 
 // Whatever the tables, a reader who names a script isn't given a translation that names another,
@@ -102,9 +103,30 @@ pub spec fn Tables.suits(
   translation: Tag,
   allow_other_scripts: Bool,
 ) -> Bool {
-  @canonical(preference).language == @canonical(translation).language
-    and (allow_other_scripts or not @scripts_differ(preference, translation))
+  @same_language(preference, translation)
+    and @can_read(preference, translation, allow_other_scripts)
+}
+
+pub spec fn Tables.same_language(self, a: Tag, b: Tag) -> Bool {
+  @canonical(a).language == @canonical(b).language
+}
+
+// The rules on script and private use, which hold whatever the language.
+pub spec fn Tables.can_read(
+  self,
+  preference: Tag,
+  translation: Tag,
+  allow_other_scripts: Bool,
+) -> Bool {
+  (allow_other_scripts or not @scripts_differ(preference, translation))
     and (translation.private_use.is_empty() or translation.private_use == preference.private_use)
+}
+
+// The translation's language is in the preference's line.
+pub spec fn Tables.reaches(self, preference: Tag, translation: Tag) -> Bool {
+  @same_language(preference, translation) or any step in @line_of(@canonical(preference)) {
+    step.language == @canonical(translation).language
+  }
 }
 
 fn can_use(want: Meaning, language: Text?, offer: Meaning, allow_other_scripts: Bool) -> Bool {
@@ -120,19 +142,71 @@ fn Tables.first_served(
   offered: [Meaning],
   allow_other_scripts: Bool,
 ) -> (Size, Text?)? {
+  claim if result is some((at, language)) {
+    at < wanted.size
+      and is_served(wanted[at], language, offered, allow_other_scripts)
+      and (language == wanted[at].tag.language
+        or any step in @line_of(wanted[at].tag) { step.language == language })
+  }
+
+  claim if @parents.is_empty() and result is some((at, language)) {
+    language == wanted[at].tag.language
+  }
+
+  spec is_suited =
+    result is some((first, served)) and first < wanted.size and served == wanted[first].tag.language
+  claim every at, want in wanted {
+    if not is_suited or at < (result?.0 else 0) {
+      not is_served(want, want.tag.language, offered, allow_other_scripts)
+    }
+  }
+
+  claim every at in 0..(result?.0 else wanted.size) {
+    is_suited or every step in @line_of(wanted[at].tag) {
+      not is_served(wanted[at], step.language, offered, allow_other_scripts)
+    }
+  }
+
   offers = Offers.new(offered)
+  prove every want in wanted {
+    every language: Text? {
+      offers.serve(want, language, allow_other_scripts)
+        == is_served(want, language, offered, allow_other_scripts)
+    }
+  }
+
   for at, want in wanted {
     if offers.serve(want, want.tag.language, allow_other_scripts) { return (at, want.tag.language) }
   }
 
   if @parents.is_empty() { return none }
   for at, want in wanted {
-    for step in @line_of(want.tag) {
+    invariant every earlier in 0..at {
+      @line_of(wanted[earlier].tag) returns _ and every step in @line_of(wanted[earlier].tag) {
+        not is_served(wanted[earlier], step.language, offered, allow_other_scripts)
+      }
+    }
+
+    line = @line_of(want.tag)
+    for s, step in line {
+      invariant every tried in line[..s] {
+        not is_served(want, tried.language, offered, allow_other_scripts)
+      }
+
       if offers.serve(want, step.language, allow_other_scripts) { return (at, step.language) }
     }
   }
 
   none
+}
+
+spec fn is_served(
+  want: Meaning,
+  language: Text?,
+  offered: [Meaning],
+  allow_other_scripts: Bool,
+) -> Bool {
+  any offer in offered { can_use(want, language, offer, allow_other_scripts) }
 }
 
 // The translations, by language and private use. There may be many of them and many preferences, so
@@ -160,8 +234,56 @@ fn Offers.serve(self, want: Meaning, language: Text?, allow_other_scripts: Bool)
   })
 }
 
-// A translation that the reader can use, and its position in the caller's list.
-type Candidate { index: Size, meaning: read Meaning, distance: Distance }
+// Returns the position of the translation in the language that's best for the first preference.
+fn Tables.closest(
+  self,
+  wanted: [Meaning],
+  language: Text?,
+  offered: [Meaning],
+  allow_other_scripts: Bool,
+) -> Size {
+  proved require not wanted.is_empty(), is_served(wanted[0], language, offered, allow_other_scripts)
+  claim result < offered.size and can_use(wanted[0], language, offered[result], allow_other_scripts)
+  claim every offer in offered {
+    not can_use(wanted[0], language, offer, allow_other_scripts)
+      or Int(script_fit(wanted[0].script, offered[result].script))
+        <= Int(script_fit(wanted[0].script, offer.script))
+  }
+
+  want = wanted[0]
+  ranks = @fallback_ranks(wanted, language, offered, allow_other_scripts)
+  variants = Set.of(want.tag.variants)
+  var candidates = List<Candidate>()
+  for index, offer in offered {
+    invariant every candidate in candidates {
+      candidate.index < index
+        and can_use(want, language, offered[candidate.index], allow_other_scripts)
+        and candidate.distance.script_fit
+          == Int(script_fit(want.script, offered[candidate.index].script))
+    }
+
+    invariant every at in 0..index {
+      not can_use(want, language, offered[at], allow_other_scripts)
+        or any candidate in candidates { candidate.index == at }
+    }
+
+    if can_use(want, language, offer, allow_other_scripts) {
+      candidates.push(Candidate {
+        index,
+        tag: offer.tag,
+        distance: distance(want, offer, ranks, variants),
+      })
+    }
+  }
+
+  pick = candidates.min_by(candidate => candidate.distance)
+    else panic("one translation serves the preference")
+  if language != want.tag.language { return pick.index }
+  @relative_instead(pick, candidates, want, allow_other_scripts) else pick.index
+}
+
+// A translation that the reader can use: its position in the caller's list and its canonical tag.
+type Candidate { index: Size, tag: read Tag, distance: Distance }
 
 // Returns the position of the relative that replaces the pick, if one does.
 fn Tables.relative_instead(
@@ -171,23 +293,29 @@ fn Tables.relative_instead(
   want: Meaning,
   allow_other_scripts: Bool,
 ) -> Size? {
+  claim if result is some(index) {
+    any relative in candidates {
+      relative.index == index and relative.distance.script_fit <= pick.distance.script_fit
+    }
+  }
+
   near = Set.of(@regional_steps(want.tag))
   relatives = candidates.filter_map(candidate => {
-    if candidate.meaning.tag.region == want.tag.region
+    if candidate.tag.region == want.tag.region
         or candidate.distance.is_specialized
         or candidate.distance.script_fit > pick.distance.script_fit {
       return none
     }
 
     earliest_shared =
-      try @regional_steps(candidate.meaning.tag).filter_map(step => near.position(step)).min()
+      try @regional_steps(candidate.tag).filter_map(step => near.position(step)).min()
     (earliest_shared, candidate.distance, candidate.index)
   })
 
   (_, _, index) = try relatives.min()
-  step = pick.meaning.tag.step()
-  is_close = near.has(step)
-    and @ranked_forms(want, step.language, [step], allow_other_scripts).has(pick.meaning.tag)
+  step = pick.tag.step()
+  is_close =
+    near.has(step) and @ranked_forms(want, step.language, [step], allow_other_scripts).has(pick.tag)
   if is_close { none } else { index }
 }
 

@@ -9,13 +9,68 @@ type Parents = Map<Step, Step>
 
 fn Tag.step(self) -> Step { Step { language: @language, region: @region } }
 
+spec fn Step.is_well_formed(self) -> Bool {
+  (@language is some(language) and is_language_name(language))
+    and if @region is some(region) { is_region(region) } else { true }
+}
+
 // Returns the steps that a reader of the canonical tag falls back through, each of them once:
 //
 //     en-AT, en-150, en, en-US     if en-AT's parent is en-150, and en's is en-US
 //     ca-FR, ca, fr                if ca-FR's parent is fr, whatever ca's is
 fn Tables.line_of(self, tag: Tag) -> List<Step> {
+  claim never panics
+  claim terminates
+  claim result.first() == tag.step()
+  claim result.size <= 2 * @parents.size + 2
+
+  // It leaves out no language alone, and no parent of a step that has a region.
+  claim every step in result { result.has(Step { language: step.language }) }
+  claim every step in result {
+    if step.region is not none and @parents.get(step) is some(parent) { result.has(parent) }
+  }
+
+  // Each step comes from an earlier one.
+  claim every at in 1..result.size {
+    any earlier in result[..at] { @leads_to(earlier, result[at]) }
+  }
+
+  claim every step in result { step.is_own(tag) or step.is_well_formed() }
+  claim if @parents.is_empty() {
+    every step in result { step.is_own(tag) }
+  }
+
   var step = tag.step(), line = Set<Step>()
   loop {
+    decreases 2 * @parents.values().count(parent => parent != step and not line.has(parent))
+      + Int(step.region is not none)
+    invariant not line.has(step)
+    invariant line.size
+        + 2 * @parents.values().count(parent => parent != step and not line.has(parent))
+        + Int(step.region is not none)
+      <= 2 * @parents.size + 1
+    invariant if line.is_empty() { step == tag.step() } else { line.keys()[0] == tag.step() }
+    invariant line.is_empty() or any earlier in line.keys() { @leads_to(earlier, step) }
+    invariant every at in 1..line.size {
+      any earlier in line.keys()[..at] { @leads_to(earlier, line.keys()[at]) }
+    }
+
+    invariant every done in line {
+      done.language == step.language or line.has(Step { language: done.language })
+    }
+
+    invariant every done in line {
+      if done.region is not none and @parents.get(done) is some(parent) {
+        parent == step or line.has(parent)
+      }
+    }
+
+    invariant step.is_own(tag) or step.is_well_formed()
+    invariant every done in line { done.is_own(tag) or done.is_well_formed() }
+    invariant if @parents.is_empty() {
+      step.is_own(tag) and every done in line { done.is_own(tag) }
+    }
+
     line.add(step)
     alone = Step { language: step.language }
     if @parents.get(step) is some(parent) and not line.has(parent) {
@@ -29,6 +84,15 @@ fn Tables.line_of(self, tag: Tag) -> List<Step> {
   }
 }
 
+spec fn Tables.leads_to(self, step: Step, next: Step) -> Bool {
+  @parents.get(step) == next or next == Step { language: step.language }
+}
+
+// It's one of the steps that the tag's line has even without parents.
+spec fn Step.is_own(self, tag: Tag) -> Bool {
+  @language == tag.language and (@region is none or @region == tag.region)
+}
+
 // The steps of the canonical tag's line that come before its language alone.
 fn Tables.regional_steps(self, tag: Tag) -> List<Step> {
   var line = @line_of(tag)
@@ -38,8 +102,16 @@ fn Tables.regional_steps(self, tag: Tag) -> List<Step> {
 
 // Entries are made canonical, so that one written with an old name still applies.
 fn read_parents(entries: [(Str, Str)], aliases: Aliases) -> Parents fails TableError {
+  claim if succeeds { aliases.give_parents(entries, result) }
+  claim if succeeds {
+    every _, parent in result { parent.is_well_formed() }
+  }
+
   var parents: Parents = Map()
-  for entry in entries {
+  for at, entry in entries {
+    invariant aliases.give_parents(entries[..at], parents)
+    invariant every _, parent in parents { parent.is_well_formed() }
+
     child = read_step(entry.0, entry, aliases)
     parent = read_step(entry.1, entry, aliases)
     if child == parent { fail refused(:own_parent, entry) }
@@ -50,6 +122,10 @@ fn read_parents(entries: [(Str, Str)], aliases: Aliases) -> Parents fails TableE
 }
 
 fn read_step(side: Str, entry: (Str, Str), aliases: Aliases) -> Step fails TableError {
+  claim if succeeds {
+    aliases.step_named(side) == result and result.is_well_formed()
+  }
+
   written = read_side(side, entry)
   check_step(written, entry)
   settled = aliases.replace_all(written).tag
@@ -63,4 +139,28 @@ fn check_step(tag: Tag, entry: (Str, Str)) fails TableError {
   }
 
   if tag.language == any_language { fail refused(:needs_language, entry) }
+}
+
+// The step that one side of an entry means, if it's fit for the table of parents.
+spec fn Aliases.step_named(self, side: Str) -> Step? {
+  written = parse(side) catch _ { return none }
+  settled = (try @meaning_named(side)).tag
+  if written.is_step() and settled.is_step() { settled.step() } else { none }
+}
+
+spec fn Tag.is_step(self) -> Bool {
+  @language != "und" and self == Tag { language: @language, region: @region }
+}
+
+// The map holds just what the entries say.
+spec fn Aliases.give_parents(self, entries: [(Str, Str)], parents: Parents) -> Bool {
+  (every entry in entries {
+    @step_named(entry.0) is some(child)
+      and @step_named(entry.1) is some(parent)
+      and child != parent
+      and parents.get(child) == parent
+  })
+    and every child, _ in parents {
+      any entry in entries { @step_named(entry.0) == child }
+    }
 }

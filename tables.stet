@@ -4,6 +4,7 @@ part of langtag
 
 pub type Tables { aliases: Aliases, default_scripts: DefaultScripts, parents: Parents }
   claim every key, script in @default_scripts { key.0 is not none and is_script(script) }
+  claim every _, parent in @parents { parent.is_well_formed() }
 
 pub type TableProblem =
   | malformed(ParseError)
@@ -118,6 +119,9 @@ pub fn Tables.new(
     }
   }
 
+  // Each entry of the parents is fit for that table and is kept, and there are no other parents.
+  claim if succeeds { result.aliases.give_parents(parents, result.parents) }
+
   checked = Aliases.new(aliases)
   scripts = read_default_scripts(default_scripts, checked)
   var tables = Tables { aliases: checked, default_scripts: scripts, parents: Map() }
@@ -166,6 +170,10 @@ fn refused(problem: TableProblem, entry: (Str, Str)) -> TableError {
 fn read_side(side: Str, entry: (Str, Str)) -> Tag fails TableError {
   claim if succeeds {
     parse(side) == result and result.has_valid_core() and result.is_well_formed()
+  }
+
+  claim if succeeds {
+    result.extensions.is_empty() and result.private_use.is_empty()
   }
 
   tag = parse(side) catch error { fail refused(:malformed(error), entry) }
