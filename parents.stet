@@ -164,3 +164,63 @@ spec fn Aliases.give_parents(self, entries: [(Str, Str)], parents: Parents) -> B
       any entry in entries { @step_named(entry.0) == child }
     }
 }
+
+// These are the other tables with some parents added, and the other tables have none.
+pub spec fn Tables.adds_parents_to(self, plain: Tables) -> Bool {
+  identical(@aliases, plain.aliases)
+    and identical(@default_scripts, plain.default_scripts)
+    and plain.parents.is_empty()
+}
+
+// That's how the tables that a caller makes with parents compare with those made without.
+pub proof fn parents_are_only_added(
+  aliases: [(Str, Str)],
+  default_scripts: [(Str, Str)],
+  parents: [(Str, Str)],
+) {
+  claim if Tables.new(aliases, default_scripts, parents) returns tables
+      and Tables.new(aliases, default_scripts) returns plain {
+    tables.adds_parents_to(plain)
+  }
+}
+
+pub proof fn parents_change_no_tag(tables: Tables, plain: Tables, tag: Tag) {
+  require tables.adds_parents_to(plain)
+
+  claim tables.canonical(tag) == plain.canonical(tag)
+  claim tables.script_of(tag) == plain.script_of(tag)
+}
+
+// Parents never move a reader out of a language that they asked for.
+pub proof fn parents_keep_the_language(
+  tables: Tables,
+  plain: Tables,
+  preferences: [Tag],
+  available: [Tag],
+  allow_other_scripts: Bool,
+) {
+  require tables.adds_parents_to(plain)
+
+  claim if plain.choose(preferences, available, allow_other_scripts) returns some(before)
+      and tables.choose(preferences, available, allow_other_scripts) returns choice {
+    choice is some(after)
+      and after.preference == before.preference
+      and tables.same_language(after.tag, before.tag)
+      and after.script_fit == before.script_fit
+      and not after.in_other_language
+  }
+
+  if plain.choose(preferences, available, allow_other_scripts) returns some(before)
+      and tables.choose(preferences, available, allow_other_scripts) returns choice {
+    prove available.has(before.tag)
+      and tables.suits(preferences[before.preference], before.tag, allow_other_scripts)
+    prove choice is some(made)
+      and not made.in_other_language
+      and made.preference <= before.preference
+    if choice is some(after) {
+      prove available.has(after.tag)
+        and plain.suits(preferences[after.preference], after.tag, allow_other_scripts)
+      prove after.preference == before.preference
+    }
+  }
+}

@@ -122,6 +122,12 @@ pub fn Tables.new(
   // Each entry of the parents is fit for that table and is kept, and there are no other parents.
   claim if succeeds { result.aliases.give_parents(parents, result.parents) }
 
+  // The parents have no say in the other two tables.
+  claim if succeeds {
+    identical(result.aliases, Aliases.new(aliases))
+      and identical(result.default_scripts, read_default_scripts(default_scripts, result.aliases))
+  }
+
   checked = Aliases.new(aliases)
   scripts = read_default_scripts(default_scripts, checked)
   var tables = Tables { aliases: checked, default_scripts: scripts, parents: Map() }
