@@ -67,24 +67,52 @@ pub fn Tables.fallbacks(
   // A stranger's tag can't make the chain long.
   claim result.size <= (4 * max_variants + 16) * (@parents.size + 1) + 1
 
+  // The forms for the reader's own region and for their language alone don't depend on the parents.
+  claim @has_plain_chain(result, @reader_of(tag), allow_other_scripts, max_variants)
+  claim if @parents.is_empty() {
+    every fallback in result { fallback.step().is_own(@reader_of(tag).tag) }
+  }
+
   reader = @meaning_of(tag)
+  prove reader == @reader_of(tag)
   line = @line_of(reader.tag)
   own = line.filter(step => step.language == reader.tag.language)
   others = line.filter(step => step.language != reader.tag.language)
   prove own.size + others.size == line.size
+  proof own_steps_in_order(line, own, reader.tag)
   first = @chain_for(reader, reader.tag.language, own, allow_other_scripts, max_variants)
   rest = @chains_by_language(reader, others, allow_other_scripts, max_variants)
   prove every form in first + rest { @is_form_for(reader, form, allow_other_scripts) }
-  prove every form in first + rest { @aliases.best_for(form) is none }
-  prove every form in first + rest {
-    if @canonical(form) returns settled { settled == form }
-  }
-
   prove every form in first + rest { @script_of(form) == @known_script(form) }
   prove @canonical(tag) == reader.tag and @script_of(tag) == reader.script
   prove every form in first { @reaches(tag, form) }
   prove every form in rest { @reaches(tag, form) }
+  proof others_come_after(self, first, rest, reader, allow_other_scripts, max_variants)
   first + rest
+}
+
+// The chain without parents is what's left of the chain with them once the other steps are taken
+// out.
+pub proof fn parents_only_add_to_a_chain(
+  tables: Tables,
+  plain: Tables,
+  tag: Tag,
+  allow_other_scripts: Bool,
+  max_variants: Size,
+) {
+  require tables.adds_parents_to(plain)
+
+  claim if tables.fallbacks(tag, allow_other_scripts, max_variants) returns after
+      and plain.fallbacks(tag, allow_other_scripts, max_variants) returns before {
+    after.filter(form => before.has(form)) == before
+  }
+
+  if tables.fallbacks(tag, allow_other_scripts, max_variants) returns after
+      and plain.fallbacks(tag, allow_other_scripts, max_variants) returns before {
+    spec reader = plain.reader_of(tag)
+    prove tables.reader_of(tag) == reader
+    plain_chains_agree(tables, plain, after, before, reader, allow_other_scripts, max_variants)
+  }
 }
 
 // Returns the reader's fallbacks for steps in other languages, with each language's together.
@@ -173,52 +201,138 @@ fn Tables.chain_for(
 
   claim result.size <= (2 * max_variants + 8) * steps.size + Int(language == reader.tag.language)
 
+  claim every form in result {
+    form == reader.tag or any step in steps { step.region == form.region }
+  }
+
+  claim if language == reader.tag.language and has_own_steps(steps, reader.tag) {
+    @has_plain_chain(result, reader, allow_other_scripts, max_variants)
+  }
+
   Meaning { tag: wanted, script: known } = reader
   is_own = language == wanted.language
-
-  // The spelling that the canonical tag has comes first.
-  usual = if wanted.script is none { none } else { known }
-  other = if wanted.script is none { known } else { none }
   shortened = if is_own {
     shortenings(wanted, max_variants)
   } else {
     shortenings(Tag { ..wanted, language, variants: [] }, max_variants)
   }
 
-  var forms = List<Tag>()
-  for at, step in steps {
-    invariant if is_well_formed {
-      every form in forms { form.is_well_formed() }
-    }
+  var forms = spellings(reader, shortened, steps)
+  spec is_plain = is_own and has_own_steps(steps, wanted)
+  prove if is_well_formed {
+    every form in forms { form.is_well_formed() }
+  }
 
-    invariant every form in forms {
-      form.language == language and (is_own or form.variants.is_empty())
-    }
+  prove every form in forms {
+    form.language == language and (is_own or form.variants.is_empty())
+  }
 
-    invariant every form in forms {
-      form.private_use.is_empty() or form.private_use == wanted.private_use
-    }
+  prove every form in forms {
+    form.private_use.is_empty() or form.private_use == wanted.private_use
+  }
 
-    invariant every form in forms { form.script is none or form.script == known }
-    invariant forms.size <= (2 * max_variants + 8) * at
-
-    spec start = forms.size
-
-    for f, form in shortened {
-      invariant forms.size <= start + 2 * f
-
-      for script in one_or_both(usual, other) {
-        forms.push(Tag { ..form, script, region: step.region })
+  prove forms.size <= (2 * max_variants + 8) * steps.size
+  prove if is_plain { are_placed(forms, reader) }
+  prove if is_plain {
+    every form: Tag {
+      if form.step().is_own(wanted) {
+        forms.has(form)
+          == (Tag { ..form, script: wanted.script, region: wanted.region }.shortens(
+            wanted, max_variants,
+          ) and (form.script is none or form.script == known))
       }
     }
   }
 
   // Spelling out a script or changing the region can make a form that an alias says not to use.
   forms.retain(form => form != wanted and @aliases.best_for(form) is none)
+  prove if is_plain { are_placed(forms, reader) }
   if is_own { forms.insert(0, wanted) }
+  prove if is_plain { are_listed(forms, reader) }
+  allowed = forms.filter(
+    form => allow_other_scripts or script_fit(known, @known_script(form)) != :different
+  )
+  prove if is_plain { are_listed(allowed, reader) }
+  prove if is_plain {
+    every form: Tag {
+      if form.step().is_own(wanted) {
+        allowed.has(form) == @is_plain_fallback(form, reader, allow_other_scripts, max_variants)
+      }
+    }
+  }
+
+  prove every form in allowed {
+    form.language == language and @is_form_for(reader, form, allow_other_scripts)
+  }
+
+  prove if is_well_formed {
+    every form in allowed { form.is_well_formed() }
+  }
+
+  spec unsorted = allowed
+  chain = allowed.sorted_by(form => Int(script_fit(known, @known_script(form))))
+  prove every form in chain { unsorted.has(form) }
+  proof if is_plain { sorting_ranks(self, chain, unsorted, reader) }
+  chain
+}
+
+// Puts each of the shortened forms in each step's region, with the reader's script and without.
+fn spellings(reader: Meaning, shortened: [Tag], steps: [Step]) -> List<Tag> {
+  claim result.size <= 2 * shortened.size * steps.size
+  claim every form in result { is_spelling(form, reader, shortened, steps) }
+  claim every step in steps {
+    every short in shortened { has_spellings(result, reader, short, step) }
+  }
+
+  spec are_ordered = has_own_steps(steps, reader.tag) and get_shorter(shortened)
+  claim if are_ordered { are_placed(result, reader) }
+
+  // The spelling that the canonical tag has comes first.
+  usual = if reader.tag.script is none { none } else { reader.script }
+  other = if reader.tag.script is none { reader.script } else { none }
+  var forms = List<Tag>()
+  for at, step in steps {
+    invariant forms.size <= 2 * shortened.size * at
+    invariant every form in forms { is_spelling(form, reader, shortened, steps[..at]) }
+    invariant every done in steps[..at] {
+      every short in shortened { has_spellings(forms, reader, short, done) }
+    }
+
+    invariant if are_ordered { are_placed(forms, reader) }
+
+    spec earlier = forms
+    prove if are_ordered and step.is_own(reader.tag) {
+      every form in earlier {
+        not form.step().is_own(reader.tag) or (form.region is not none and step.region is none)
+      }
+    }
+
+    for f, short in shortened {
+      invariant forms.size <= earlier.size + 2 * f
+      invariant every form in earlier { forms.has(form) }
+      invariant every form in forms {
+        earlier.has(form) or is_spelling(form, reader, shortened[..f], [step])
+      }
+
+      invariant every done in shortened[..f] { has_spellings(forms, reader, done, step) }
+      invariant if are_ordered { are_placed(forms, reader) }
+
+      first = Tag { ..short, script: usual, region: step.region }
+      prove if are_ordered and first.step().is_own(reader.tag) {
+        every form in forms {
+          not form.step().is_own(reader.tag) or form.place(reader) < first.place(reader)
+        }
+      }
+
+      forms.push(first)
+      prove if are_ordered { are_placed(forms, reader) }
+      if other != usual {
+        forms.push(Tag { ..short, script: other, region: step.region })
+      }
+    }
+  }
+
   forms
-    .filter(form => allow_other_scripts or script_fit(known, @known_script(form)) != :different)
-    .sorted_by(form => Int(script_fit(known, @known_script(form))))
 }
 
 // Returns the tag, and what's left as its private use, extensions and variants are dropped.
@@ -229,6 +343,8 @@ fn shortenings(tag: Tag, max_variants: Size) -> List<Tag> {
   }
 
   claim result.size <= max_variants + 4
+  claim every form: Tag { result.has(form) == form.shortens(tag, max_variants) }
+  claim get_shorter(result)
 
   var forms: List<Tag> = [tag]
 
@@ -238,6 +354,11 @@ fn shortenings(tag: Tag, max_variants: Size) -> List<Tag> {
   forms.push_unique(Tag { ..tag, private_use: [] })
   forms.push_unique(Tag { ..tag, extensions: [], private_use: [] })
   for count in reverse 0..min(tag.variants.size, max_variants + 1) {
+    invariant get_shorter(forms) and every form in forms { form.variants.size >= count }
+    invariant every form: Tag {
+      forms.has(form) == (form.shortens(tag, max_variants) and form.variants.size >= count)
+    }
+
     variants = copy tag.variants[..count]
     forms.push(Tag { language: tag.language, script: tag.script, region: tag.region, variants })
   }
@@ -259,8 +380,4 @@ spec fn Tag.generalizes(self, tag: Tag) -> Bool {
   @language == tag.language
     and @variants.size <= tag.variants.size
     and (@private_use.is_empty() or @private_use == tag.private_use)
-}
-
-fn one_or_both(first: Text?, second: Text?) -> List<Text?> {
-  if first == second { [first] } else { [first, second] }
 }

@@ -22,6 +22,7 @@ fn Tables.line_of(self, tag: Tag) -> List<Step> {
   claim never panics
   claim terminates
   claim result.first() == tag.step()
+  claim result.all_distinct(step => step)
   claim result.size <= 2 * @parents.size + 2
 
   // It leaves out no language alone, and no parent of a step that has a region.
