@@ -83,16 +83,13 @@ pub fn Tables.fallbacks(
   first = @chain_for(reader, reader.tag.language, own, allow_other_scripts, max_variants)
   rest = @chains_by_language(reader, others, allow_other_scripts, max_variants)
   prove every form in first + rest { @is_form_for(reader, form, allow_other_scripts) }
-  prove every form in first + rest { @script_of(form) == @known_script(form) }
   prove @canonical(tag) == reader.tag and @script_of(tag) == reader.script
-  prove every form in first { @reaches(tag, form) }
   prove every form in rest { @reaches(tag, form) }
   proof others_come_after(self, first, rest, reader, allow_other_scripts, max_variants)
   first + rest
 }
 
-// The chain without parents is what's left of the chain with them once the other steps are taken
-// out.
+// A chain still has the tags that it had without parents, in the same order.
 pub proof fn parents_only_add_to_a_chain(
   tables: Tables,
   plain: Tables,
@@ -110,7 +107,6 @@ pub proof fn parents_only_add_to_a_chain(
   if tables.fallbacks(tag, allow_other_scripts, max_variants) returns after
       and plain.fallbacks(tag, allow_other_scripts, max_variants) returns before {
     spec reader = plain.reader_of(tag)
-    prove tables.reader_of(tag) == reader
     plain_chains_agree(tables, plain, after, before, reader, allow_other_scripts, max_variants)
   }
 }
@@ -151,10 +147,6 @@ fn Tables.chains_by_language(
   for at, group in groups {
     invariant count == groups[..at].sum(done => done.value.size)
     invariant chain.size <= (2 * max_variants + 8) * count
-    invariant every form in chain { @is_form_for(reader, form, allow_other_scripts) }
-    invariant every form in chain {
-      any step in steps { step.language == form.language }
-    }
 
     invariant if reader.is_well_formed() {
       every form in chain { form.is_well_formed() }
@@ -231,8 +223,6 @@ fn Tables.chain_for(
     form.private_use.is_empty() or form.private_use == wanted.private_use
   }
 
-  prove forms.size <= (2 * max_variants + 8) * steps.size
-  prove if is_plain { are_placed(forms, reader) }
   prove if is_plain {
     every form: Tag {
       if form.step().is_own(wanted) {
@@ -248,7 +238,6 @@ fn Tables.chain_for(
   forms.retain(form => form != wanted and @aliases.best_for(form) is none)
   prove if is_plain { are_placed(forms, reader) }
   if is_own { forms.insert(0, wanted) }
-  prove if is_plain { are_listed(forms, reader) }
   allowed = forms.filter(
     form => allow_other_scripts or script_fit(known, @known_script(form)) != :different
   )
@@ -265,14 +254,9 @@ fn Tables.chain_for(
     form.language == language and @is_form_for(reader, form, allow_other_scripts)
   }
 
-  prove if is_well_formed {
-    every form in allowed { form.is_well_formed() }
-  }
-
   spec unsorted = allowed
   chain = allowed.sorted_by(form => Int(script_fit(known, @known_script(form))))
   prove every form in chain { unsorted.has(form) }
-  proof if is_plain { sorting_ranks(self, chain, unsorted, reader) }
   chain
 }
 
@@ -294,21 +278,10 @@ fn spellings(reader: Meaning, shortened: [Tag], steps: [Step]) -> List<Tag> {
   for at, step in steps {
     invariant forms.size <= 2 * shortened.size * at
     invariant every form in forms { is_spelling(form, reader, shortened, steps[..at]) }
-    invariant every done in steps[..at] {
-      every short in shortened { has_spellings(forms, reader, short, done) }
-    }
-
-    invariant if are_ordered { are_placed(forms, reader) }
 
     spec earlier = forms
-    prove if are_ordered and step.is_own(reader.tag) {
-      every form in earlier {
-        not form.step().is_own(reader.tag) or (form.region is not none and step.region is none)
-      }
-    }
 
     for f, short in shortened {
-      invariant forms.size <= earlier.size + 2 * f
       invariant every form in earlier { forms.has(form) }
       invariant every form in forms {
         earlier.has(form) or is_spelling(form, reader, shortened[..f], [step])
@@ -317,15 +290,7 @@ fn spellings(reader: Meaning, shortened: [Tag], steps: [Step]) -> List<Tag> {
       invariant every done in shortened[..f] { has_spellings(forms, reader, done, step) }
       invariant if are_ordered { are_placed(forms, reader) }
 
-      first = Tag { ..short, script: usual, region: step.region }
-      prove if are_ordered and first.step().is_own(reader.tag) {
-        every form in forms {
-          not form.step().is_own(reader.tag) or form.place(reader) < first.place(reader)
-        }
-      }
-
-      forms.push(first)
-      prove if are_ordered { are_placed(forms, reader) }
+      forms.push(Tag { ..short, script: usual, region: step.region })
       if other != usual {
         forms.push(Tag { ..short, script: other, region: step.region })
       }
@@ -354,7 +319,6 @@ fn shortenings(tag: Tag, max_variants: Size) -> List<Tag> {
   forms.push_unique(Tag { ..tag, private_use: [] })
   forms.push_unique(Tag { ..tag, extensions: [], private_use: [] })
   for count in reverse 0..min(tag.variants.size, max_variants + 1) {
-    invariant get_shorter(forms) and every form in forms { form.variants.size >= count }
     invariant every form: Tag {
       forms.has(form) == (form.shortens(tag, max_variants) and form.variants.size >= count)
     }

@@ -111,7 +111,6 @@ fn read_parents(entries: [(Str, Str)], aliases: Aliases) -> Parents fails TableE
   var parents: Parents = Map()
   for at, entry in entries {
     invariant aliases.give_parents(entries[..at], parents)
-    invariant every _, parent in parents { parent.is_well_formed() }
 
     child = read_step(entry.0, entry, aliases)
     parent = read_step(entry.1, entry, aliases)

@@ -11,9 +11,6 @@ proof fn groups_add_up(steps: [Step], groups: Map<Text?, List<Step>>) {
   claim groups.entry_list().sum(group => group.value.size) == steps.size
 
   sum_by_groups(steps, step => step.language, groups, _ => 1)
-  prove steps.sum(_ => 1) == steps.size
-  prove every group in groups.entry_list() { group.value.sum(_ => 1) == group.value.size }
-  sum_same(groups.entry_list(), group => group.value.sum(_ => 1), group => group.value.size)
 }
 
 // The rest of this file shows that parents only add to a chain. It says which forms a chain has for
@@ -155,36 +152,6 @@ proof fn own_steps_in_order(line: [Step], own: [Step], tag: Tag) {
   require own == line.filter(step => step.language == tag.language)
 
   claim has_own_steps(own, tag)
-
-  prove own.first() == tag.step()
-  prove own.all_distinct(step => step)
-}
-
-proof fn sorting_ranks(tables: Tables, sorted: [Tag], forms: [Tag], reader: Meaning) {
-  require are_listed(forms, reader)
-  require sorted.sorted((a, b) => tables.fit_rank(a, reader) < tables.fit_rank(b, reader))
-  require keeps_ties(
-    sorted,
-    forms,
-    (a, b) => tables.fit_rank(a, reader) < tables.fit_rank(b, reader),
-  )
-
-  claim tables.are_ranked(sorted, reader)
-
-  prove every j in 0..sorted.size {
-    every i in 0..j {
-      not are_own(sorted[i], sorted[j], reader)
-        or tables.is_ranked_before(sorted[i], sorted[j], reader)
-    }
-  } by {
-    tied_items_kept_order(
-      sorted,
-      forms,
-      i,
-      j,
-      (a, b) => tables.fit_rank(a, reader) < tables.fit_rank(b, reader),
-    )
-  }
 }
 
 proof fn others_come_after(
@@ -218,9 +185,7 @@ proof fn plain_chains_agree(
   claim after.filter(form => before.has(form)) == before
 
   spec kept = after.filter(form => before.has(form))
-  prove every form in before { after.has(form) }
   prove tables.are_ranked(kept, reader)
   prove tables.are_ranked(before, reader)
-  prove every form in kept { form.step().is_own(reader.tag) }
   same_members_sorted(kept, before, (a, b) => tables.is_ranked_before(a, b, reader))
 }
