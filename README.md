@@ -1,5 +1,5 @@
 # langtag
-Parses language tags such as `zh-Hant-TW` (BCP 47), makes them canonical, and chooses among your translations for a reader's preferences. It has no language data of its own: you give it the aliases and default scripts that matter to you.
+Parses language tags such as `zh-Hant-TW` (BCP 47), makes them canonical, and chooses among your translations for a reader's preferences. It has no language data of its own: you give it the aliases, default scripts and parents that matter to you.
 
 Add it to a Stet program with `stet add PATH/TO/THIS/FOLDER vendor/langtag`. It needs no grants.
 
@@ -10,6 +10,7 @@ fn main() {
   tables = Tables.new(
     aliases: [("iw", "he"), ("und-BU", "und-MM")],
     default_scripts: [("zh", "Hans"), ("zh-TW", "Hant")],
+    parents: [("es-MX", "es-419"), ("es-AR", "es-419"), ("nn", "nb")],
   )
 
   Console.print("{parse("ZH-hant-tw")}")                 // zh-Hant-TW
@@ -18,9 +19,18 @@ fn main() {
     Console.print("{tag}")                               // zh-TW, zh-Hant-TW, zh-Hant
   }
 
-  available = ["en", "zh", "zh-Hant"].map(name => parse(name))
+  for tag in tables.fallbacks(parse("es-MX")) {
+    Console.print("{tag}")                               // es-MX, es-419, es
+  }
+
+  available = ["en", "es-ES", "es-AR", "nb", "zh", "zh-Hant"].map(name => parse(name))
   preferences = parse_accept_language_lossy("zh-TW, en;q=0.5")
   Console.print("{tables.choose(preferences, available)?.tag else available[0]}")  // zh-Hant
+
+  for reader in ["es-MX", "nn-NO"] {
+    choice = tables.choose([parse(reader)], available) else continue
+    Console.print("{choice.tag} {choice.in_other_language}")  // es-AR false, nb true
+  }
 }
 ```
 
@@ -31,11 +41,11 @@ demo/main.stet is another program to start from.
 |-|-|
 | `parse(text)` | Returns a `Tag` with `language`, `script`, `region`, `variants`, `extensions` and `private_use`, in canonical case and with the extensions sorted. `"{tag}"` writes it out. A `ParseError` names the first piece that's malformed, repeated or out of order. |
 | `parse_accept_language(header)` | Returns a browser's tags, most wanted first. It fails on a malformed entry, which `parse_accept_language_lossy` skips. The lossy call also reads a weight from 0 to 1 that's nearly right, such as `q=.8` or `q=0.8999999`. |
-| `Tables.new(aliases, default_scripts)` | Checks your tables, and fails if they contradict themselves, might loop or can't keep a language's default script. The check for loops is cautious, and refuses some that wouldn't. Both are optional. Make them once. |
+| `Tables.new(aliases, default_scripts, parents)` | Checks your tables, and fails if an entry doesn't fit its table, or if they contradict themselves, have aliases that might loop or can't keep a language's default script. The check for loops is cautious, and refuses some that wouldn't. All three are optional. Make them once. |
 | `tables.canonical(tag)` | Replaces aliases. |
 | `tables.script_of(tag)` | Returns the tag's own script, or its default, or none. |
-| `tables.fallbacks(tag)` | Returns the canonical tag and its more general forms, closest first. |
-| `tables.choose(preferences, available)` | Returns a `Choice` with the translation's `tag` and `index`, or none if you should use your default. |
+| `tables.fallbacks(tag)` | Returns the canonical tag and its more general forms, closest first, including those that its parents lead to. |
+| `tables.choose(preferences, available)` | Returns a `Choice` with the translation's `tag` and `index`, or none if you should use your default. Its `in_other_language` says whether parents led out of the preference's language. |
 
 `fallbacks` and `choose` also take `allow_other_scripts: true`.
 
@@ -43,14 +53,22 @@ demo/main.stet is another program to start from.
 
 **Default scripts.** A script is only known if the tag or your table gives it. Without the two entries above, nothing says that `zh` is wrong for a reader of `zh-TW`, so list each language that you have in more than one script. Here `und` means only `und`, unlike in aliases, so an entry for `und-TW` says nothing about `zh-TW`.
 
-An entry for a language alone has to hold in each region that your tables never name, or they're refused with "doesn't hold in every region". That happens when an alias narrows the language to one region: `("cnr", "sr-ME")` turns `cnr-BA` into `sr-BA`, which the entry `("cnr", "Latn")` doesn't reach. To put it right, do one of these:
+An entry for a language alone has to hold in each region that your aliases and default scripts never name, or they're refused with "doesn't hold in every region". That happens when an alias narrows the language to one region: `("cnr", "sr-ME")` turns `cnr-BA` into `sr-BA`, which the entry `("cnr", "Latn")` doesn't reach. To put it right, do one of these:
 - Put the script in the alias, as in `("cnr", "sr-Latn-ME")`.
 - List the same script for the language that it becomes in other regions, as `("fa", "Arab")` does for `("prs", "Arab")` with the alias `("prs", "fa-AF")`.
 - If you meant just that region, write the entry for it, as in `("sr-ME", "Latn")`.
 
 A tag stays in its own script even if an alias such as `("zh-Hant", "zh-TW")` takes that out of its spelling. The canonical tag no longer shows it, so give `fallbacks` and `choose` the tag as it was parsed. A chain of fallbacks is empty if every canonical form is in another script.
 
+**Parents** say what's close to what. Unlike an alias, a parent leaves the reader's tag and script as they are. Each side is a language other than `und`, with or without a region, both as it's written and once it's canonical. A tag has one parent at most, which isn't itself, but longer loops such as `nb` to `nn` and back are fine.
+
+A tag's *line* starts with its language and region, and follows the parents. Where there's no new parent, it goes on from the language alone, so with `("en-AT", "en-150")` and `("en", "en-US")` the line of `en-AT` is `en-AT`, `en-150`, `en`, `en-US`. A line never leaves a language without adding that language alone. A chain of fallbacks has the reader's forms for each step, one language after another, and those in another language have none of the reader's variants.
+
 **Choosing.** A translation *suits* a preference if it's in the same language, isn't known to be in another script, and has either no private use or the preference's own. The earliest preference that any translation suits decides. A translation in its script beats one whose script is unknown. Then come its fallbacks in order, then those of later preferences, and then other forms of the language, such as `en-US` for a reader of `en-GB`.
+
+Unless that picks a fallback from before the reader's language alone, a *relative* whose script fits as well replaces it. That's a translation that suits, is in another region, has no script, variant or extension that wasn't asked for, and whose line meets the reader's before either reaches the language alone. So above, a reader of `es-MX` gets `es-AR`, and would even if `es` were offered.
+
+Only if no translation suits any preference are the other languages in their lines tried, under the same rules on script and private use. So a reader of `nn` gets `nb` above, but a reader of `nn` and then `en` gets `en`.
 
 NOTES.md has the finer rules.
 
@@ -69,22 +87,30 @@ These hold for every text and every table. grammar.stet and alias_rules.stet def
 - Making a canonical tag canonical again changes nothing.
 - `script_of` gives the script that a tag names, unless one of your aliases overrules that script, by putting another in its place or by taking it from every tag.
 - If neither the tag nor an alias gives a script, `script_of` gives your entry for the canonical tag's language and region, or else your entry for its language, or else none.
-- The tag of each entry is in the script that you listed, unless an alias overrules that script. If it's a language alone, it stays in its script when you add a region that your tables never name.
+- The tag of each entry is in the script that you listed, unless an alias overrules that script. If it's a language alone, it stays in its script when you add a region that your aliases and default scripts never name.
 - The tag of each entry is in the same script with the entry's script written into it as without, unless an alias then makes it another language. In that case it's in the same script as `und` with the entry's script written into it.
+- Each entry of the parents is kept as made canonical, and there are no others. Its sides differ, and each is a language other than `und`, with or without a region, both as written and once canonical.
+- Parents change no tag's canonical form or script.
 
 **Fallbacks and choosing**
 - Unless you allow it, neither `fallbacks` nor `choose` gives a tag for which `script_of` names a different script than it does for the reader's tag.
 - So a reader whose tag names one script isn't given a translation that names another, unless you allow it or an alias overrules one of the two.
-- A chain of fallbacks has only canonical tags that suit the reader, and at most 4 × `max_variants` + 17 of them. It starts with the canonical tag if that's still in the reader's script, as it always is unless an alias takes a script away and gives none. No other tag in it is spelled with a script that isn't the reader's.
-- `choose` returns a translation that suits its preference, passes over no preference that a translation suits, and returns none only if no translation suits any.
-- Of those that suit the preference, it takes one in the reader's script before one whose script is unknown, and that before one in another script. `script_fit` says truly which it is.
+- A line starts with the tag's language and region, and has no step twice. Each later step is the parent or the language alone of an earlier one. It has each step's language alone, and the parent of each step that has a region.
+- A chain of fallbacks has only canonical tags in the languages of the reader's line, with no private use but the reader's own, and with no variants outside the reader's language. With no parents, they all suit the reader, and there are at most 4 × `max_variants` + 17. Each parent in your table raises that limit by 4 × `max_variants` + 16.
+- A chain starts with the canonical tag if that's still in the reader's script, as it always is unless an alias takes a script away and gives none. No other tag in it is spelled with a script that isn't the reader's.
+- Parents only add to a chain. The tags that it had without them are all still there, in the same order.
+- If any translation suits any preference, `choose` returns one that suits the earliest such preference.
+- Otherwise it returns one in another language of a preference's line that passes the rules on script and private use, for the earliest preference that has one. It returns none only if there's no such translation. `in_other_language` says truly which happened, and is never true with no parents.
+- Of those in the chosen language that pass those rules, it takes one in the reader's script before one whose script is unknown, and that before one in another script. `script_fit` says truly which it is.
+- Parents never move a reader out of a language that they asked for. One who'd get a translation without them gets one for the same preference, in the same language, whose script fits as well.
 
 **Every call** in the table above ends and never panics, and so does writing a tag out. That doesn't limit its time or memory. No rule rests on a check at run time.
 
 ## What's only tested
 - Which piece and which problem a `ParseError` names, and the wording of all errors. The piece is compared with a plain reading of RFC 5646's grammar.
 - Which tags are irregular, and the modern form of each.
-- Which tables `Tables.new` accepts, and why it refuses the others. The proofs would allow it to refuse too many. Refusals over regions are compared with the plain model in tests/model.tests.
-- Which script results when an alias overrules one, or gives one that another alias takes away. Also the order of the variants that an alias leaves, which other forms a chain of fallbacks has and in what order, and which translation is closest when several fit the script equally. These are compared with the plain model in tests/model.tests.
+- Which tables `Tables.new` accepts, and why it refuses the others. The proofs would allow it to refuse too many. Refusals over regions and over parents are compared with the plain model in tests/model.tests.
+- Which script results when an alias overrules one, or gives one that another alias takes away. Also the order of the variants that an alias leaves, the exact steps of a line and their order, which other forms a chain of fallbacks has and in what order, which of a line's other languages is chosen, and which translation is closest when several fit the script equally, including when a relative replaces it. These are compared with the plain model in tests/model.tests.
+- That with no parents, every answer is what it was before there were parents, beyond what's proved above. The model is compared both with parents and without.
 - Which tags are read from Accept-Language, and their order.
-- That megabytes of hostile input take only seconds, as preferences or as the tags of translations. The tables are taken to be your own.
+- That megabytes of hostile input take only seconds, as preferences or as the tags of translations. The tables are taken to be your own, and the time for each tag grows with the length of its line. The lines that are tested have up to seven steps.
