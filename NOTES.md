@@ -1,11 +1,11 @@
 # Notes
 
 ## Open questions
-- **Is a reader's own canonical tag one of their fallbacks, if an alias has taken their script out of it?** `fallbacks` leaves it out when it's then in another script. Here `choose` still counts it as the first, so a relative never replaces the very tag that was asked for. With the alias `zh-Hant` to `zh-TW`, `Hans` for `zh` and the parent `zh-US` to `zh-CA`, a reader of `zh-Hant-US` gets that and not `zh-Hant-CA`.
+- **Should a locale's modifier that names a script set the tag's script?** Here it doesn't, since a modifier goes by its shape alone. `sr_RS@latin` is `sr-RS-latin`, so with `Cyrl` for `sr` that reader gets Cyrillic, unless you add the alias `und-latin` to `und-Latn`. No alias can help `ks_IN@devanagari`, whose modifier is too long for a variant and is left off.
 
 ## Rules that must always hold
 1. Tags that differ only in case, or in the order of their extensions, have the same canonical form.
-2. Everything after the private-use marker stays private. It's never read as a script, a region, a variant or an extension, and no alias changes it.
+2. Everything after the private-use marker stays private. It's never read as a script, a region, a variant or an extension, and no alias changes it. In a locale name it ends where the tag does, so a modifier isn't part of it.
 3. I'm never given a translation that's known to use a different script, unless the caller allows it.
 4. If there's a translation that I can use in a language that I asked for, I get one, and it's for the earliest of my preferences that has one. Failing that, the same goes for the other languages in their lines.
 5. A piece that's repeated, out of order or malformed is reported, and never dropped or guessed at.
@@ -16,10 +16,15 @@
 10. Parents never move me out of a language that I asked for. If I'd get a translation without them, I get one for the same preference, in the same language, whose script fits as well.
 11. Parents only add to a chain. The tags that it had without them are all still there, in the same order.
 12. Parents change no tag's canonical form or script, and with no parents, every answer is what the aliases and default scripts alone give.
+13. A well-formed encoding never changes the tag that I get from a locale name.
+14. Any text that `parse` accepts, apart from `POSIX` in any case, gives the same tag from `parse_locale`.
 
 ## Other rules
 - Where SPEC.md is silent, the package follows RFC 5646.
-- An underscore counts as a hyphen. Nothing else is forgiven, so spaces and the rest of a POSIX locale name, as in `en_US.UTF-8` or `sr@latin`, are refused.
+- An underscore counts as a hyphen. Nothing else in a tag is forgiven, so spaces are refused, and only `parse_locale` reads the rest of a locale name, as in `en_US.UTF-8` or `sr@latin`.
+- A locale name is a tag, then optionally `.` and an encoding, then optionally `@` and a modifier, all in any case. The encoding is left off. A modifier with the shape of a variant becomes the tag's last variant, and is refused if the tag has it already or has no language. Any other is left off. The first part that's wrong is reported.
+- `C` and `POSIX` give no tag, even with a modifier that has the shape of a variant. That's only when they're the whole tag, so `posix_US` is the tag `posix-US`, and `C_US` is refused.
+- Only a tag that's all private has no language, so `und@valencia` is `und-valencia`. A modifier is added to an old tag's modern form, so `en-GB-oed@oxendict` repeats a variant.
 - Pieces are checked for shape, and not against the registry, so `qq-Abcd-ZZ` is a tag.
 - A language of four letters and a second extended language are refused. RFC 5646 reserves both, and no valid tag has them.
 - The 18 old tags that don't fit that grammar are read as their modern forms, so `i-klingon` is `tlh` and `zh-min-nan` is `nan`. Those that fit, such as `art-lojban`, are left to the caller's aliases.
@@ -46,6 +51,7 @@
 - An allowed other script comes before the reader's next language, so a reader of `zh-TW` and then `en` gets `zh-Hans` rather than `en`.
 - Among translations that aren't fallbacks, one in the reader's region comes first, then one with no script, variant or extension that wasn't asked for, and then the first listed.
 - A later preference's fallbacks help to pick within a language even if that preference is for another one. With the parent `nn` to `nb-NO`, a reader of `nb-DK` and then `nn` gets `nb-NO` rather than `nb-SJ`.
+- In choosing, a reader's own canonical tag always counts as their first fallback, even if an alias has taken their script out of it and `fallbacks` leaves it out. So a relative never replaces the very tag that was asked for.
 - A relative whose script fits as well replaces the pick, unless that's one of the deciding preference's own fallbacks from a step before its language alone. A relative suits the reader, is in another region, has no script, variant or extension that wasn't asked for, and shares a step with the reader's line before either line reaches its language alone. The one that shares the reader's earliest step wins, and then the usual order.
 - Only if no translation suits any preference are the other languages in their lines tried, the first preference's in order and then the next one's. The first language with a translation that passes the rules on script and private use decides, even if a later one's script would fit better. The usual order picks within it, and relatives play no part.
 - A choice is in another language if its canonical language isn't its preference's, so an alias alone never makes it one.
