@@ -9,6 +9,7 @@ part choose
 part fallbacks
 part grammar
 part irregular
+part locale
 part parents
 part parse
 part scripts

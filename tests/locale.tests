@@ -1,0 +1,109 @@
+import langtag { LocaleError, ParseError, Tables, parse, parse_accept_language, parse_locale }
+
+fn tag_of(name: Str) -> Text? { "{try parse_locale(name)}" }
+
+test tag_of {
+  // An encoding is left off.
+  "en_US.UTF-8"                 => "en-US"
+  "EN_us.utf8"                  => "en-US"
+  "en_US.ISO_8859-15"           => "en-US"
+  "en-US"                       => "en-US"
+  "eo.UTF-8"                    => "eo"
+  "iw_IL.UTF-8"                 => "iw-IL"
+  "en_x_a.-"                    => "en-x-a"
+  "i_klingon.UTF-8"             => "tlh"
+
+  // A modifier with the shape of a variant becomes the last one.
+  "ca_ES@valencia"              => "ca-ES-valencia"
+  "ca_ES.UTF-8@Valencia"        => "ca-ES-valencia"
+  "aa_ER@saaho"                 => "aa-ER-saaho"
+  "sl_IT_rozaj_x_a.UTF-8@biske" => "sl-IT-rozaj-biske-x-a"
+  "de_u_co_phonebk@1901"        => "de-1901-u-co-phonebk"
+  "ca_x_valencia@valencia"      => "ca-valencia-x-valencia"
+  "und@valencia"                => "und-valencia"
+  "i-default@basiceng"          => "en-basiceng-x-i-default"
+  "en@posix"                    => "en-posix"
+
+  // Any other is left off, even if it has the shape of another kind of piece.
+  "de_DE@euro"                  => "de-DE"
+  "de_DE.ISO-8859-15@EURO"      => "de-DE"
+  "ks_IN@devanagari"            => "ks-IN"
+  "sr@Latn"                     => "sr"
+  "es@419"                      => "es"
+  "en@x"                        => "en"
+  "x-a@euro"                    => "x-a"
+
+  // C and POSIX name no language, if they're the whole tag.
+  "C"                           => none
+  "C.UTF-8"                     => none
+  "c@euro"                      => none
+  "posix"                       => none
+  "POSIX.UTF-8@valencia"        => none
+  "POSIX_US"                    => "posix-US"
+}
+
+fn refusal(name: Str) -> LocaleError? {
+  _ = parse_locale(name) catch e { return e }
+  none
+}
+
+test refusal {
+  ""                     => :bad_tag(ParseError { problem: :empty, piece: "", index: 0 })
+  ".UTF-8"               => :bad_tag(ParseError { problem: :empty, piece: "", index: 0 })
+  "@"                    => :bad_tag(ParseError { problem: :empty, piece: "", index: 0 })
+  "en_US_GB."            => :bad_tag(ParseError { problem: :repeated(:region), piece: "GB", index: 2 })
+  "C_US"                 => :bad_tag(ParseError { problem: :not_a_language, piece: "C", index: 0 })
+  "en_US."               => :bad_encoding("")
+  "C."                   => :bad_encoding("")
+  "en_US.UTF 8"          => :bad_encoding("UTF 8")
+  "en_US.@"              => :bad_encoding("")
+  "en_US.UTF.8"          => :bad_encoding("UTF.8")
+  "en_US.ÜTF-8"          => :bad_encoding("ÜTF-8")
+  "en_US@"               => :bad_modifier("", :malformed)
+  "C@"                   => :bad_modifier("", :malformed)
+  "de_DE@euro.UTF-8"     => :bad_modifier("euro.UTF-8", :malformed)
+  "de_DE@euro@euro"      => :bad_modifier("euro@euro", :malformed)
+  "sl@rozaj-biske"       => :bad_modifier("rozaj-biske", :malformed)
+  "ca_valencia@valencia" => :bad_modifier("valencia", :repeated)
+  "sl_rozaj_biske@ROZAJ" => :bad_modifier("ROZAJ", :repeated)
+  "en-GB-oed@oxendict"   => :bad_modifier("oxendict", :repeated)
+  "x-a@valencia"         => :bad_modifier("valencia", :needs_language)
+}
+
+fn message(name: Str) -> Text? { "{try refusal(name)}" }
+
+test message {
+  "en_US_GB."            => `piece 3 of the language tag, "GB", is a repeated region`
+  "en_US.UTF 8"          => `the encoding "UTF 8" isn't one or more ASCII letters, digits, hyphens and underscores`
+  "en_US@"               => `the modifier "" isn't one or more ASCII letters and digits`
+  "ca_valencia@Valencia" => `the modifier "Valencia" is a repeated variant`
+  "x-a@valencia"         => `the modifier "valencia" is a variant, but the tag has no language`
+}
+
+test "the other calls don't read locale names" {
+  name = each("en_US.UTF-8", "ca_ES@valencia", "C")
+  expect parse(name) fails ParseError { .. }
+  expect parse_accept_language(name) fails :bad_tag(_)
+  expect parse("POSIX").language == "posix"
+}
+
+fn chosen(tables: Tables, name: Str, available: Str) -> Text? {
+  reader = try parse_locale(name)
+  choice = try tables.choose([reader], available.words().map(word => parse(word)))
+  "{choice.tag}"
+}
+
+test "a locale's tag is ready for choosing" {
+  catalan = each("ca_ES@valencia", "ca_ES.UTF-8@Valencia")
+  expect chosen(Tables.new(), catalan, "es ca ca-valencia") == "ca-valencia"
+  expect chosen(Tables.new(aliases: [("iw", "he")]), "iw_IL.UTF-8", "en he") == "he"
+}
+
+test "a modifier gives a script only through an alias" {
+  scripts: List<(Str, Str)> = [("sr", "Cyrl")]
+  expect chosen(Tables.new([], scripts), "sr_RS@latin", "sr sr-Latn") == "sr"
+
+  tables = Tables.new([("und-latin", "und-Latn")], scripts)
+  expect chosen(tables, "sr_RS@latin", "sr sr-Latn") == "sr-Latn"
+  expect chosen(tables, "sr_RS@latin", "sr") is none
+}
