@@ -1,7 +1,7 @@
 // Gives each call a few megabytes from a stranger. Work that grew with the square of the input
 // would take minutes here, where each check should take under a second.
 
-import langtag { Tables, parse, parse_accept_language, parse_accept_language_lossy }
+import langtag { Tables, parse, parse_accept_language, parse_accept_language_lossy, parse_locale }
 import tasks
 
 const count = 200_000
@@ -67,6 +67,25 @@ fn main() {
   })
 
   check_parents(pieces)
+  check_locales(pieces)
+}
+
+fn check_locales(pieces: Str) {
+  check("a locale with many variants and one more", () => {
+    parse_locale("en-{pieces}.UTF-8@valencia") == parse("en-{pieces}-valencia")
+  })
+
+  check("a long encoding and modifier", () => {
+    parse_locale("en.{pieces}@{"a".repeat(10 * count)}") == parse("en")
+  })
+
+  check("a modifier that repeats the last of many variants", () => {
+    _ = parse_locale("en-{pieces}@v199999") catch error {
+      return error is :bad_modifier(_, :repeated)
+    }
+
+    false
+  })
 }
 
 // These lines are as long as any in real tables.
