@@ -31,6 +31,10 @@ LocaleError is Shown {
 // Returns the tag of a locale name in any case, or none for C and POSIX, which name no language.
 // The encoding is left off, and so is the modifier, unless it has the shape of a variant.
 pub fn parse_locale(name: Str) -> Tag? fails LocaleError {
+  claim never panics
+  claim terminates
+  claim if succeeds and result is some(found) { found.is_well_formed() }
+
   // The @ is found first, since a dot that comes after it doesn't start an encoding.
   (before_modifier, modifier) = name.cut('@')
   (tag_text, encoding) = before_modifier.cut('.')
@@ -58,6 +62,8 @@ fn is_made_of(text: Str, characters: AsciiSet) -> Bool {
 }
 
 fn with_modifier(take tag: Tag, modifier: Str) -> Tag fails LocaleError {
+  proved require is_modifier(modifier)
+
   piece = modifier.lower_ascii()
   if piece.size > max_piece_size or kind_of(piece, tag.language else "") is not :variant {
     return tag
@@ -67,4 +73,94 @@ fn with_modifier(take tag: Tag, modifier: Str) -> Tag fails LocaleError {
   if tag.variants.has(piece) { fail LocaleError.bad_modifier(modifier, :repeated) }
   tag.variants.push(piece)
   tag
+}
+
+// Whatever `parse` accepts is a locale name with the same tag, except for POSIX.
+pub proof fn tag_is_a_locale_name(text: Str) {
+  require text.lower_ascii() != "posix"
+
+  claim if parse(text) returns tag { parse_locale(text) == tag }
+
+  accepted_text_is_bare(text)
+}
+
+// A name gives the same answer with a well-formed encoding as without one.
+pub proof fn encoding_is_ignored(name: Str, bare: Str, tag: Str, encoding: Str, modifier: Str?) {
+  require has_locale_parts(name, tag, encoding, modifier), is_encoding(encoding)
+  require has_locale_parts(bare, tag, none, modifier)
+
+  claim if parse_locale(bare) returns found { parse_locale(name) == found }
+  claim if parse_locale(name) returns found { parse_locale(bare) == found }
+
+  cuts_find_the_parts(name, tag, encoding, modifier)
+  cuts_find_the_parts(bare, tag, none, modifier)
+}
+
+// Names that differ only in case give the same answer, or else both are refused.
+pub proof fn locale_case_is_ignored(a: Str, b: Str) {
+  require a.lower_ascii() == b.lower_ascii()
+
+  claim if parse_locale(a) returns found { parse_locale(b) == found }
+
+  (a_front, a_modifier) = a.cut('@')
+  (b_front, b_modifier) = b.cut('@')
+  (a_tag, a_encoding) = a_front.cut('.')
+  (b_tag, b_encoding) = b_front.cut('.')
+  cut_ignores_case(a, b, '@')
+  cut_ignores_case(a_front, b_front, '.')
+  case_is_ignored(a_tag, b_tag)
+  shape_ignores_case(a_encoding else "", b_encoding else "")
+  shape_ignores_case(a_modifier else "", b_modifier else "")
+}
+
+// Every text divides into a locale name's parts, so the two rules below leave none out.
+pub proof fn every_name_has_parts(name: Str) {
+  claim has_locale_parts(
+    name,
+    name.cut('@').0.cut('.').0,
+    name.cut('@').0.cut('.').1,
+    name.cut('@').1,
+  )
+}
+
+// The tag is checked first, as `parse` would, then the encoding, and then the modifier.
+pub proof fn first_wrong_part_is_reported(name: Str, tag: Str, encoding: Str?, modifier: Str?) {
+  require has_locale_parts(name, tag, encoding, modifier)
+
+  claim if not names_no_language(tag) and parse(tag) fails error {
+    parse_locale(name) fails :bad_tag(reported) and reported == error
+  } else if encoding is some(text) and not is_encoding(text) {
+    parse_locale(name) fails :bad_encoding(_)
+  } else if modifier is some(text) and not is_modifier(text) {
+    parse_locale(name) fails :bad_modifier(_, :malformed)
+  } else {
+    true
+  }
+
+  cuts_find_the_parts(name, tag, encoding, modifier)
+}
+
+// What a name gives if its encoding and modifier are well formed.
+pub proof fn locale_gives_its_tag(name: Str, tag: Str, encoding: Str?, modifier: Str?) {
+  require has_locale_parts(name, tag, encoding, modifier)
+  require if encoding is some(text) { is_encoding(text) }
+  require if modifier is some(text) { is_modifier(text) }
+
+  spec variant = (modifier else "").lower_ascii()
+  claim if names_no_language(tag) { parse_locale(name) returns none }
+  claim if not names_no_language(tag) and parse(tag) returns plain {
+    if not is_variant(variant) {
+      parse_locale(name) == plain
+    } else if plain.language is none {
+      parse_locale(name) fails :bad_modifier(_, :needs_language)
+    } else if plain.variants.has(variant) {
+      parse_locale(name) fails :bad_modifier(_, :repeated)
+    } else {
+      parse_locale(name) returns some(found)
+        and found.variants == plain.variants + [variant]
+        and found == Tag { ..plain, variants: found.variants }
+    }
+  }
+
+  cuts_find_the_parts(name, tag, encoding, modifier)
 }
