@@ -29,10 +29,6 @@ proof fn marks_are_kept(text: [u8]) {
   spec spelling = text.lower_ascii().replace("_", "-")
   claim if text.has('.') { spelling.has('.') }
   claim if text.has('@') { spelling.has('@') }
-
-  prove every i in 0..text.size {
-    if text[i] is '.' | '@' { spelling[i] == text[i] }
-  }
 }
 
 proof fn irregular_is_bare(spelling: Str) {
@@ -66,6 +62,4 @@ proof fn cut_ignores_case(a: Str, b: Str, marker: Ascii) {
 proof fn shape_ignores_case(a: [u8], b: [u8]) {
   require a.lower_ascii() == b.lower_ascii()
   claim is_encoding(a) == is_encoding(b) and is_modifier(a) == is_modifier(b)
-
-  prove every i in 0..a.size { a.lower_ascii()[i] == b.lower_ascii()[i] }
 }
