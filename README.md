@@ -34,12 +34,29 @@ fn main() {
 }
 ```
 
+On Unix, a user's language comes from a setting such as `LANG=en_US.UTF-8`, which `parse_locale` reads:
+
+```stet
+import vendor/langtag { Tables, parse, parse_locale }
+
+fn main() {
+  tables = Tables.new()
+  available = ["es", "ca", "ca-valencia"].map(name => parse(name))
+
+  for setting in ["ca_ES.UTF-8", "ca_ES@valencia", "C.UTF-8"] {
+    reader = parse_locale(setting) else available[0]  // C and POSIX leave it to your default.
+    Console.print("{tables.choose([reader], available)?.tag else available[0]}")  // ca, ca-valencia, es
+  }
+}
+```
+
 demo/main.stet is another program to start from.
 
 ## Calls
 | Call | What it does |
 |-|-|
 | `parse(text)` | Returns a `Tag` with `language`, `script`, `region`, `variants`, `extensions` and `private_use`, in canonical case and with the extensions sorted. `"{tag}"` writes it out. A `ParseError` names the first piece that's malformed, repeated or out of order. |
+| `parse_locale(name)` | Returns the tag of a Unix locale name, or none for `C` and `POSIX`. A `LocaleError` is `bad_tag`, `bad_encoding` or `bad_modifier`, for the first of those parts that's wrong. |
 | `parse_accept_language(header)` | Returns a browser's tags, most wanted first. It fails on a malformed entry, which `parse_accept_language_lossy` skips. The lossy call also reads a weight from 0 to 1 that's nearly right, such as `q=.8` or `q=0.8999999`. |
 | `Tables.new(aliases, default_scripts, parents)` | Checks your tables, and fails if an entry doesn't fit its table, or if they contradict themselves, have aliases that might loop or can't keep a language's default script. The check for loops is cautious, and refuses some that wouldn't. All three are optional. Make them once. |
 | `tables.canonical(tag)` | Replaces aliases. |
@@ -48,6 +65,10 @@ demo/main.stet is another program to start from.
 | `tables.choose(preferences, available)` | Returns a `Choice` with the translation's `tag` and `index`, or none if you should use your default. Its `in_other_language` says whether parents led out of the preference's language. |
 
 `fallbacks` and `choose` also take `allow_other_scripts: true`.
+
+**Locale names** are a tag, then optionally `.` and an encoding, then optionally `@` and a modifier, all in any case. An encoding is one or more ASCII letters, digits, hyphens and underscores, and is left off. A modifier is one or more ASCII letters and digits. One with the shape of a variant becomes the tag's last variant, so `ca_ES@valencia` is `ca-ES-valencia`, and it's refused if the tag has it already or has no language. Others, such as `euro`, are left off. An empty name is refused, so test for an unset or empty setting first.
+
+A modifier never sets the script. `sr_RS@latin` is `sr-RS-latin`, which the alias `("und-latin", "und-Latn")` turns into `sr-Latn-RS`. But `ks_IN@devanagari` is just `ks-IN`, since that modifier is too long for a variant.
 
 **Aliases.** One applies to each tag that has all the pieces of its left side, and `und` stands for any language. It replaces those pieces, and fills in others that the tag lacks. So `("sh", "sr-Latn")` turns `sh-BA` into `sr-Latn-BA`, and `sh-Cyrl` into `sr-Cyrl`.
 
@@ -82,6 +103,12 @@ These hold for every text and every table. grammar.stet and alias_rules.stet def
 - Each tag that the package gives you, including a canonical one or a fallback, reads back as itself once it's written out.
 - A header that `parse_accept_language` accepts gives the same tags, in the same order, from `parse_accept_language_lossy`.
 
+**Locale names**
+- Any text that `parse` accepts, apart from `POSIX` in any case, gives the same tag from `parse_locale`.
+- A name gives the same tag, or no tag, with a well-formed encoding as without one, or else both are refused. So do names that differ only in case.
+- If the tag isn't `C` or `POSIX` and `parse` refuses it, the name is refused with that same error. Otherwise a malformed encoding is reported, or else a malformed modifier.
+- With neither malformed, `C` and `POSIX` give no tag, and any other tag is as `parse` reads it. A modifier with the shape of a variant is added as its last variant and changes nothing else, or is refused if the tag has it already or has no language. Any other modifier changes nothing.
+
 **Tables**, if `Tables.new` accepts them
 - Every alias is kept. `canonical` applies the matching one that names the most pieces, or the earliest of those, until none matches. Each step takes away the pieces that the alias names, leaves the others, and adds those of its right side, except a language, script or region where the tag still has one. No alias changes private use or extensions.
 - Making a canonical tag canonical again changes nothing.
@@ -108,9 +135,10 @@ These hold for every text and every table. grammar.stet and alias_rules.stet def
 
 ## What's only tested
 - Which piece and which problem a `ParseError` names, and the wording of all errors. The piece is compared with a plain reading of RFC 5646's grammar.
+- The text that a `LocaleError` quotes for an encoding or a modifier.
 - Which tags are irregular, and the modern form of each.
 - Which tables `Tables.new` accepts, and why it refuses the others. The proofs would allow it to refuse too many. Refusals over regions and over parents are compared with the plain model in tests/model.tests.
 - Which script results when an alias overrules one, or gives one that another alias takes away. Also the order of the variants that an alias leaves, the exact steps of a line and their order, which other forms a chain of fallbacks has and in what order, which of a line's other languages is chosen, and which translation is closest when several fit the script equally, including when a relative replaces it. These are compared with the plain model in tests/model.tests.
 - That with no parents, every answer is what it was before there were parents, beyond what's proved above. The model is compared both with parents and without.
 - Which tags are read from Accept-Language, and their order.
-- That megabytes of hostile input take only seconds, as preferences or as the tags of translations. The tables are taken to be your own, and the time for each tag grows with the length of its line. The lines that are tested have up to seven steps.
+- That megabytes of hostile input take only seconds, as locale names, preferences or the tags of translations. The tables are taken to be your own, and the time for each tag grows with the length of its line. The lines that are tested have up to seven steps.
