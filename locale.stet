@@ -18,7 +18,9 @@ LocaleError is Shown {
   fn text(self) -> Text {
     match self {
       :bad_tag(error) => "{error}"
-      :bad_encoding(encoding) => "the encoding \"{encoding}\" isn't one or more ASCII letters, digits, hyphens and underscores"
+      :bad_encoding(encoding) =>
+        "the encoding \"{encoding}\" isn't one or more ASCII letters, digits, "
+          + "hyphens and underscores"
       :bad_modifier(modifier, :malformed) =>
         "the modifier \"{modifier}\" isn't one or more ASCII letters and digits"
       :bad_modifier(modifier, :repeated) => "the modifier \"{modifier}\" is a repeated variant"
