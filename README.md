@@ -105,30 +105,34 @@ These hold for every text and every table. grammar.stet and alias_rules.stet def
 
 **Locale names**
 - Any text that `parse` accepts, apart from `POSIX` in any case, gives the same tag from `parse_locale`.
-- A name gives the same tag, or no tag, with a well-formed encoding as without one, or else both are refused. So do names that differ only in case.
-- If the tag isn't `C` or `POSIX` and `parse` refuses it, the name is refused with that same error. Otherwise a malformed encoding is reported, or else a malformed modifier.
-- With neither malformed, `C` and `POSIX` give no tag, and any other tag is as `parse` reads it. A modifier with the shape of a variant is added as its last variant and changes nothing else, or is refused if the tag has it already or has no language. Any other modifier changes nothing.
+- A name gives the same tag with a well-formed encoding as with none, and in any case. Neither changes whether it's refused.
+- The first wrong part is reported: the tag, with the error that `parse` gives, then the encoding, and then the modifier.
+- `C` and `POSIX` give no tag and no error, with any well-formed encoding or modifier.
+- Any other name with well-formed parts gives its tag as `parse` reads it. A modifier with the shape of a variant becomes the last variant, or is refused if the tag has it already or has no language. Any other modifier changes nothing.
 
 **Tables**, if `Tables.new` accepts them
 - Every alias is kept. `canonical` applies the matching one that names the most pieces, or the earliest of those, until none matches. Each step takes away the pieces that the alias names, leaves the others, and adds those of its right side, except a language, script or region where the tag still has one. No alias changes private use or extensions.
 - Making a canonical tag canonical again changes nothing.
-- `script_of` gives the script that a tag names, unless one of your aliases overrules that script, by putting another in its place or by taking it from every tag.
-- If neither the tag nor an alias gives a script, `script_of` gives your entry for the canonical tag's language and region, or else your entry for its language, or else none.
-- The tag of each entry is in the script that you listed, unless an alias overrules that script. If it's a language alone, it stays in its script when you add a region that your aliases and default scripts never name.
-- The tag of each entry is in the same script with the entry's script written into it as without, unless an alias then makes it another language. In that case it's in the same script as `und` with the entry's script written into it.
+- `script_of` gives the script that a tag names, unless an alias *overrules* that script. An alias does that if it puts another script in its place, in any language or region, or takes it from every tag.
+- If neither the tag nor an alias gives a script, `script_of` gives your entry for the canonical tag's language and region, or else your entry for its language, or else none. Aliases apply to the entry's script too.
+- Each tag in your default scripts is in the script that you listed, unless an alias overrules that script. If it's a language alone, it stays in its script when you add a region that your aliases and default scripts never name.
+- Spelling out a listed script makes no difference, so with `("ur", "Aran")`, `ur` and `ur-Aran` are in the same script, even if an alias overrules `Aran`. The exception is when an alias makes `ur-Aran` another language, and then `ur` is in the same script as `und-Aran`.
 - Each entry of the parents is kept as made canonical, and there are no others. Its sides differ, and each is a language other than `und`, with or without a region, both as written and once canonical.
 - Parents change no tag's canonical form or script.
 
 **Fallbacks and choosing**
-- Unless you allow it, neither `fallbacks` nor `choose` gives a tag for which `script_of` names a different script than it does for the reader's tag.
+
+In `choose`, the reader's tag is the one preference that the choice is made for, and the others don't limit its script. So with the first example's tables, a browser that sends `zh-TW, zh;q=0.9` can get `zh-Hans`, for its `zh`.
+
+- Unless you allow it, neither `fallbacks` nor `choose` gives a tag that's known to be in a different script from the reader's. A script is known only if `script_of` gives it, so the `latin` in `sr_RS@latin` doesn't count without an alias.
 - So a reader whose tag names one script isn't given a translation that names another, unless you allow it or an alias overrules one of the two.
-- A line starts with the tag's language and region, and has no step twice. Each later step is the parent or the language alone of an earlier one. It has each step's language alone, and the parent of each step that has a region.
+- A line starts with the tag's language and region, and has no step twice. Each later step is the parent or the language alone of an earlier one. It has each step's language alone, and the parent of each step that has a region. Following the parent of a language alone is only tested, so no rule here proves that a reader of `nn` reaches `nb`.
 - A chain of fallbacks has only canonical tags in the languages of the reader's line, with no private use but the reader's own, and with no variants outside the reader's language. With no parents, they all suit the reader, and there are at most 4 × `max_variants` + 17. Each parent in your table raises that limit by 4 × `max_variants` + 16.
 - A chain starts with the canonical tag if that's still in the reader's script, as it always is unless an alias takes a script away and gives none. No other tag in it is spelled with a script that isn't the reader's.
 - Parents only add to a chain. The tags that it had without them are all still there, in the same order.
 - If any translation suits any preference, `choose` returns one that suits the earliest such preference.
 - Otherwise it returns one in another language of a preference's line that passes the rules on script and private use, for the earliest preference that has one. It returns none only if there's no such translation. `in_other_language` says truly which happened, and is never true with no parents.
-- Of those in the chosen language that pass those rules, it takes one in the reader's script before one whose script is unknown, and that before one in another script. `script_fit` says truly which it is.
+- Of those in the chosen language that pass those rules, it takes one in the reader's script before one whose script is unknown, and that before one in another script. `script_fit` says truly which it is. The order among those that fit equally is only tested, even that `en-GB` beats `en-US` for a reader of `en-GB`.
 - Parents never move a reader out of a language that they asked for. One who'd get a translation without them gets one for the same preference, in the same language, whose script fits as well.
 
 **Every call** in the table above ends and never panics, and so does writing a tag out. That doesn't limit its time or memory. No rule rests on a check at run time.
@@ -138,7 +142,13 @@ These hold for every text and every table. grammar.stet and alias_rules.stet def
 - The text that a `LocaleError` quotes for an encoding or a modifier.
 - Which tags are irregular, and the modern form of each.
 - Which tables `Tables.new` accepts, and why it refuses the others. The proofs would allow it to refuse too many. Refusals over regions and over parents are compared with the plain model in tests/model.tests.
-- Which script results when an alias overrules one, or gives one that another alias takes away. Also the order of the variants that an alias leaves, the exact steps of a line and their order, which other forms a chain of fallbacks has and in what order, which of a line's other languages is chosen, and which translation is closest when several fit the script equally, including when a relative replaces it. These are compared with the plain model in tests/model.tests.
+- These, which are compared with the same model:
+  - Which script results when an alias overrules one, or gives one that another alias takes away.
+  - The order of the variants that an alias leaves.
+  - The exact steps of a line, and their order.
+  - Which tags follow the first in a chain of fallbacks, and their order.
+  - Which of a line's other languages is chosen.
+  - Which translation is closest when several fit the script equally, and when a relative replaces it.
 - That with no parents, every answer is what it was before there were parents, beyond what's proved above. The model is compared both with parents and without.
-- Which tags are read from Accept-Language, and their order.
+- Which Accept-Language headers are refused, which tags are read from one, and their order.
 - That megabytes of hostile input take only seconds, as locale names, preferences or the tags of translations. The tables are taken to be your own, and the time for each tag grows with the length of its line. The lines that are tested have up to seven steps.
