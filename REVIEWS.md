@@ -29,3 +29,50 @@ No sentence in README.md's list was false, but it could be read as promising mor
 - Fallbacks rank last, so a reader of `en-GB`, offered `en-US` and `en-GB`, gets `en-US`.
 
 README.md now says that those two jobs are only tested, and that the rule on scripts holds for each preference by itself (see 2).
+
+## 2027-01-07, at 2db38ef
+**One bug found**, in using the package from another program. No call gave a wrong answer.
+
+### Bug: a program that relies on a claim about `choose` can't be released
+**Input.** In a new tool, add the package as README.md says, and make this src/main.stet:
+
+```stet
+import vendor/langtag { Tables, parse }
+
+must only panic explicitly
+
+fn main() {
+  available = ["en", "fr"].map(name => parse(name))
+  choice = Tables.new().choose([parse("fr-CA")], available) else return
+  Console.print("{available[choice.index]}")
+}
+```
+
+**Right answer.** `stet release` passes. SPEC.md asks for a package that other programs import, `choose` claims that the index is in the list, and the demo indexes by it in the same way. The same file is proved when it's in a subfolder of the package.
+
+**What happened.** `stet run` prints `fr`, but `stet release` and `stet prove --thorough` fail, over lines that the caller can't mend:
+
+```
+release: FAILED: 2 claims aren't proved (deps/vendor.langtag/choose.stet:245, deps/vendor.langtag/proofs/regions.stet:137).
+```
+
+The details say that it couldn't prove `side.size <= 1 << 48` at scripts.stet:260, and the like at scripts.stet:183 and alias_rules.stet:68. The same two claims fail with no `must` line, if the caller's own function claims that the index is in range, or that it never panics in making tables and choosing.
+
+The package's own `stet release` passes, and so does `stet prove deps` in a caller, so neither shows this. I didn't find out whether the toolchain shares the blame. A caller who needs none of the claims is released, as with `available.get(choice.index) else panic("…")`.
+
+### Tried, where the last review didn't
+- 168,000 each of choices, chains and canonical tags, over 14,000 accepted random tables, against a separate model. They agreed on every answer, including the order of chains, ties, relatives and other languages.
+- Tables of a real size, from the ISO code lists: 495 aliases, 7,913 default scripts and 255 parents. They took 0.05 s to make, and 5,000 choices among Python's locale names agreed with the model.
+- Lopsided input of up to 8 MB with those tables: one huge preference against 200,000 translations, the reverse, one preference 400,000 times, and a dozen aliased variants after 200,000 others. Time grew in step with size, and the worst was 2 s and 220 MB.
+- As a caller: forging or editing a `Tag` doesn't compile, tasks can share one `Tables`, and a newline in a refused tag is escaped in the log.
+
+### For the owner to decide
+Each follows the rules as written, but could hurt a user. Worst first, and numbered on from the list above.
+
+8. **Following README.md's advice on default scripts can still give the wrong script.** It says to list each language that you have in more than one script. But with only a Simplified `zh` and `en` on offer, and so no entry, a reader of `zh-Hant` and then `en` gets `zh`, with the fit `unknown`. `Hans` for `zh` mends it. What matters is whether the language is written in several scripts.
+9. **A parent changes what the parent's own readers get.** With the parent `en-US` for `en-CA`, the header `en-US,en;q=0.9`, offered `en` and `en-CA`, gets `en-CA`. Without that entry it gets `en`, and adding the parent `en-US` for `en` doesn't help. This hits an application whose plain `en` is American.
+10. **An alias makes the very tag that was asked for tie with its old name.** With the alias `mo` to `ro`, a reader of `ro`, offered `mo` and `ro`, gets `mo`, as it's listed first. The `ro` translation can never be chosen, and nothing says so.
+11. **Two kinds of alias that README.md suggests depend on their order.** With `cnr` to `sr-Latn-ME` and then `und-cyrillic` to `und-Cyrl`, a reader of `cnr_ME@cyrillic` gets `sr-Latn` over `sr-Cyrl`, with the fit `same`. In the other order they get `sr-Cyrl`.
+12. **Some other systems' names are read as a different language, with no error.** Android's `pt-rBR` and .NET's `zh-CHT` have the shape of an extended language, so a reader of `pt-BR` offered `pt-rBR` gets nothing. Windows's `German_Germany.1252` is `german-germany`.
+13. **The lossy call reads a decimal comma as a refusal.** `de;q=0,9,en;q=0,8`, offered `de` and `en`, gets nothing.
+14. **A program with `must not panic` can't call even `parse`.** Its release is refused over the package's `panic` calls, though `parse` is proved never to reach them.
