@@ -1,0 +1,30 @@
+#!/bin/sh
+# Releases programs that rely on the package's claims, each in a project of its own that adds the
+# package as README.md says. A release proves those claims again, without proofs/found, and can
+# refuse one that's proved here.
+#
+# The programs are the arguments, or else those in test/callers. Each has to print "fr".
+set -eu
+
+package=$PWD
+scratch=$(mktemp -d)
+trap 'rm -rf "$scratch"' EXIT
+[ $# -gt 0 ] || set -- test/callers/*.stet
+
+for program; do
+  name=$(basename "$program" .stet)
+  cd "$scratch"
+  stet new "$name" tool empty > /dev/null
+  cd "$name"
+  stet add "$package" vendor/langtag > /dev/null
+  sed 's|^import langtag|import vendor/langtag|' "$package/$program" > src/main.stet
+  stet release -o out/caller
+
+  printed=$(out/caller)
+  if [ "$printed" != fr ]; then
+    echo "$program printed \"$printed\"" >&2
+    exit 1
+  fi
+
+  echo "ok: $program"
+done
