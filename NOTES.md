@@ -18,6 +18,7 @@
 12. Parents change no tag's canonical form or script, and with no parents, every answer is what the aliases and default scripts alone give.
 13. A well-formed encoding never changes the tag that I get from a locale name.
 14. Any text that `parse` accepts, apart from `POSIX` in any case, gives the same tag from `parse_locale`.
+15. A program that adds the package can rely on what README.md calls proved, and still be released.
 
 ## Other rules
 - Where SPEC.md is silent, the package follows RFC 5646.

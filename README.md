@@ -96,6 +96,8 @@ NOTES.md has the finer rules.
 ## What's proved
 These hold for every text and every table. grammar.stet and alias_rules.stet define the words that the claims use, and proofs/ has their lemmas.
 
+Your program can rely on them, as in test/callers and slow/promises.stet. Its release proves those that it needs again, which can take a few minutes the first time.
+
 **Parsing**
 - `parse` accepts exactly the texts that spell a well-formed tag, and the 18 irregular ones such as `i-klingon`. Apart from those, the tag has the text's own pieces, each in the part where the grammar puts it. None is dropped or added, and only the extensions are reordered, by key.
 - Texts that differ only in case, or in the order of their extensions, are parsed to the same tag or are both refused. So they have the same canonical form.
@@ -151,4 +153,5 @@ In `choose`, the reader's tag is the one preference that the choice is made for,
   - Which translation is closest when several fit the script equally, and when a relative replaces it.
 - That with no parents, every answer is what it was before there were parents, beyond what's proved above. The model is compared both with parents and without.
 - Which Accept-Language headers are refused, which tags are read from one, and their order.
+- That a program which relies on the claims can be released. test/outside.sh releases two that use the chosen position, and slow/promises.sh, which you run by hand, releases one that uses the rest.
 - That megabytes of hostile input take only seconds, as locale names, preferences or the tags of translations. The tables are taken to be your own, and the time for each tag grows with the length of its line. The lines that are tested have up to seven steps.

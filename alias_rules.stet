@@ -61,6 +61,7 @@ spec fn Aliases.drop_no_script(self) -> Bool {
 
 // The tag after the best alias has been applied, again and again until there's none.
 spec fn Aliases.settled(self, tag: Tag, script: Text?) -> Meaning {
+  require fits(script else "")
   decreases tag.weight(@heaviest_first)
 
   if @best_for(tag) returns some(alias) and alias.applied_to(tag) returns next {
@@ -73,7 +74,9 @@ spec fn Aliases.settled(self, tag: Tag, script: Text?) -> Meaning {
 
 spec fn are_read_from(aliases: [Alias], entries: [(Str, Str)]) -> Bool {
   aliases.size == entries.size and every at, alias in aliases {
-    alias.position == at and alias.from == parse(entries[at].0) and alias.to == parse(entries[at].1)
+    alias.position == at
+      and alias.from == tag_named(entries[at].0)
+      and alias.to == tag_named(entries[at].1)
   }
 }
 

@@ -33,10 +33,14 @@ pub fn Tables.choose(
 ) -> Choice? {
   claim never panics
   claim terminates
+
+  // This calls no other code, so that it can prove an index in a program that imports the package.
   claim if result is some(choice) {
-    available.get(choice.index) == choice.tag
-      and choice.preference < preferences.size
-      and @can_read(preferences[choice.preference], choice.tag, allow_other_scripts)
+    available.get(choice.index) == choice.tag and choice.preference < preferences.size
+  }
+
+  claim if result is some(choice) {
+    @can_read(preferences[choice.preference], choice.tag, allow_other_scripts)
       and @reaches(preferences[choice.preference], choice.tag)
       and choice.in_other_language != @same_language(preferences[choice.preference], choice.tag)
   }
@@ -76,6 +80,7 @@ pub fn Tables.choose(
   (preference, language) = try @first_served(wanted, offered, allow_other_scripts)
   want = wanted[preference]
   index = @closest(wanted[preference..], language, offered, allow_other_scripts)
+    else panic("one translation serves the preference")
   Choice {
     tag: available[index],
     index,
@@ -88,6 +93,8 @@ pub fn Tables.choose(
 // Whatever the tables, a reader who names a script isn't given a translation that names another,
 // unless an alias overrules one of the two.
 pub proof fn named_scripts_never_mix(tables: Tables, preferences: [Tag], available: [Tag]) {
+  require fits(preferences), fits(available)
+
   claim if tables.choose(preferences, available) returns some(choice)
       and preferences[choice.preference].script is some(asked)
       and choice.tag.script is some(given) {
@@ -206,6 +213,8 @@ spec fn is_served(
   offered: [Meaning],
   allow_other_scripts: Bool,
 ) -> Bool {
+  require fits(language else "")
+
   any offer in offered { can_use(want, language, offer, allow_other_scripts) }
 }
 
@@ -241,13 +250,17 @@ fn Tables.closest(
   language: Text?,
   offered: [Meaning],
   allow_other_scripts: Bool,
-) -> Size {
-  proved require not wanted.is_empty(), is_served(wanted[0], language, offered, allow_other_scripts)
-  claim result < offered.size and can_use(wanted[0], language, offered[result], allow_other_scripts)
+) -> Size? {
+  require not wanted.is_empty()
+  claim if result is some(index) {
+    index < offered.size and can_use(wanted[0], language, offered[index], allow_other_scripts)
+  }
+
   claim every offer in offered {
     not can_use(wanted[0], language, offer, allow_other_scripts)
-      or Int(script_fit(wanted[0].script, offered[result].script))
-        <= Int(script_fit(wanted[0].script, offer.script))
+      or (result is some(index)
+        and Int(script_fit(wanted[0].script, offered[index].script))
+          <= Int(script_fit(wanted[0].script, offer.script)))
   }
 
   want = wanted[0]
@@ -276,8 +289,7 @@ fn Tables.closest(
     }
   }
 
-  pick = candidates.min_by(candidate => candidate.distance)
-    else panic("one translation serves the preference")
+  pick = try candidates.min_by(candidate => candidate.distance)
   if language != want.tag.language { return pick.index }
   @relative_instead(pick, candidates, want, allow_other_scripts) else pick.index
 }

@@ -4,12 +4,17 @@
 
 part of langtag
 
+// A proof's texts and lists can have any size, but code's can't. Stet infers that limit when it
+// proves this package, but not reliably in a program that imports it. So each spec function or
+// lemma that hands one to code tests or requires this.
+pub spec fn fits<Item: Exact>(items: [Item]) -> Bool { items.size <= Size.max_items() }
+
 // The pieces between a text's hyphens and underscores, in lower case.
 pub spec fn pieces_of(text: [u8]) -> [[u8]] { text.lower_ascii().replace("_", "-").parts('-') }
 
 // It's one of the old tags that are read as their modern forms.
 pub spec fn is_irregular(text: Str) -> Bool {
-  modern_form(text.lower_ascii().replace("_", "-")) is not none
+  fits(text) and modern_form(text.lower_ascii().replace("_", "-")) is not none
 }
 
 // The text has the tag's pieces and no others, in any case, and with the extensions in any order.

@@ -79,7 +79,7 @@ fn with_modifier(take tag: Tag, modifier: Str) -> Tag fails LocaleError {
 
 // Whatever `parse` accepts is a locale name with the same tag, except for POSIX.
 pub proof fn tag_is_a_locale_name(text: Str) {
-  require text.lower_ascii() != "posix"
+  require fits(text), text.lower_ascii() != "posix"
 
   claim if parse(text) returns tag { parse_locale(text) == tag }
 
@@ -88,8 +88,8 @@ pub proof fn tag_is_a_locale_name(text: Str) {
 
 // A name gives the same answer with a well-formed encoding as without one.
 pub proof fn encoding_is_ignored(name: Str, bare: Str, tag: Str, encoding: Str, modifier: Str?) {
-  require has_locale_parts(name, tag, encoding, modifier), is_encoding(encoding)
-  require has_locale_parts(bare, tag, none, modifier)
+  require fits(name), has_locale_parts(name, tag, encoding, modifier), is_encoding(encoding)
+  require fits(bare), has_locale_parts(bare, tag, none, modifier)
 
   claim if parse_locale(bare) returns found { parse_locale(name) == found }
   claim if parse_locale(name) returns found { parse_locale(bare) == found }
@@ -100,7 +100,7 @@ pub proof fn encoding_is_ignored(name: Str, bare: Str, tag: Str, encoding: Str, 
 
 // Names that differ only in case give the same answer, or else both are refused.
 pub proof fn locale_case_is_ignored(a: Str, b: Str) {
-  require a.lower_ascii() == b.lower_ascii()
+  require fits(a), fits(b), a.lower_ascii() == b.lower_ascii()
 
   claim if parse_locale(a) returns found { parse_locale(b) == found }
 
@@ -113,6 +113,13 @@ pub proof fn locale_case_is_ignored(a: Str, b: Str) {
   case_is_ignored(a_tag, b_tag)
   shape_ignores_case(a_encoding else "", b_encoding else "")
   shape_ignores_case(a_modifier else "", b_modifier else "")
+  prove if read_locale_tag(a_tag) returns tag { read_locale_tag(b_tag) == tag }
+  if parse(a_tag) returns tag
+      and a_modifier is some(first)
+      and b_modifier is some(second)
+      and is_modifier(first) {
+    prove if with_modifier(tag, first) returns found { with_modifier(tag, second) == found }
+  }
 }
 
 // Every text divides into a locale name's parts, so the two rules below leave none out.
@@ -127,7 +134,7 @@ pub proof fn every_name_has_parts(name: Str) {
 
 // The tag is checked first, as `parse` would, then the encoding, and then the modifier.
 pub proof fn first_wrong_part_is_reported(name: Str, tag: Str, encoding: Str?, modifier: Str?) {
-  require has_locale_parts(name, tag, encoding, modifier)
+  require fits(name), fits(tag), has_locale_parts(name, tag, encoding, modifier)
 
   claim if not names_no_language(tag) and parse(tag) fails error {
     parse_locale(name) fails :bad_tag(reported) and reported == error
@@ -144,7 +151,7 @@ pub proof fn first_wrong_part_is_reported(name: Str, tag: Str, encoding: Str?, m
 
 // What a name gives if its encoding and modifier are well formed.
 pub proof fn locale_gives_its_tag(name: Str, tag: Str, encoding: Str?, modifier: Str?) {
-  require has_locale_parts(name, tag, encoding, modifier)
+  require fits(name), fits(tag), has_locale_parts(name, tag, encoding, modifier)
   require if encoding is some(text) { is_encoding(text) }
   require if modifier is some(text) { is_modifier(text) }
 

@@ -143,7 +143,7 @@ fn check_step(tag: Tag, entry: (Str, Str)) fails TableError {
 
 // The step that one side of an entry means, if it's fit for the table of parents.
 spec fn Aliases.step_named(self, side: Str) -> Step? {
-  written = parse(side) catch _ { return none }
+  written = try tag_named(side)
   settled = (try @meaning_named(side)).tag
   if written.is_step() and settled.is_step() { settled.step() } else { none }
 }
@@ -178,6 +178,8 @@ pub proof fn parents_are_only_added(
   default_scripts: [(Str, Str)],
   parents: [(Str, Str)],
 ) {
+  require entries_fit(aliases), entries_fit(default_scripts), entries_fit(parents)
+
   claim if Tables.new(aliases, default_scripts, parents) returns tables
       and Tables.new(aliases, default_scripts) returns plain {
     tables.adds_parents_to(plain)
@@ -199,7 +201,7 @@ pub proof fn parents_keep_the_language(
   available: [Tag],
   allow_other_scripts: Bool,
 ) {
-  require tables.adds_parents_to(plain)
+  require tables.adds_parents_to(plain), fits(preferences), fits(available)
 
   claim if plain.choose(preferences, available, allow_other_scripts) returns some(before)
       and tables.choose(preferences, available, allow_other_scripts) returns choice {

@@ -235,7 +235,7 @@ fn read_core(pieces: [Text]) -> Tag fails Fault {
 fn read_extensions(pieces: [Text], start: Size) -> List<Extension> fails Fault {
   proved require every piece in pieces { is_lower(piece) }
   proved require not pieces.has("x") and start <= pieces.size
-  proved require start == pieces.size or is_key(pieces[start])
+  proved require start == pieces.size or (is_word(pieces[start], 1) and pieces[start].size == 1)
   claim if succeeds {
     are_extensions(result) and extension_pieces(result) == pieces[start..]
   }
@@ -327,13 +327,15 @@ fn title_case(word: Str) -> Text {
 
 // Tags that differ only in case are read as the same Tag, or else both are refused.
 pub proof fn case_is_ignored(a: Str, b: Str) {
-  require a.lower_ascii() == b.lower_ascii()
+  require fits(a), fits(b), a.lower_ascii() == b.lower_ascii()
 
   claim if parse(a) returns tag { parse(b) == tag }
 }
 
 // If one text is read as a tag, so is any other that has its extensions in another order.
 pub proof fn extension_order_is_ignored(a: Str, b: Str, order: [Extension]) {
+  require fits(a), fits(b)
+
   claim if parse(a) returns tag
       and is_permutation(order, tag.extensions)
       and pieces_of(b) == tag.pieces(order) {
@@ -343,6 +345,7 @@ pub proof fn extension_order_is_ignored(a: Str, b: Str, order: [Extension]) {
 
 // The rest of a tag is what it would be if its text ended before the first x.
 pub proof fn private_use_changes_nothing_else(text: Str, public: Str) {
+  require fits(text), fits(public)
   require pieces_of(text).find("x") is some(at) and pieces_of(public) == pieces_of(text)[..at]
 
   claim if parse(text) returns tag { parse(public) == Tag { ..tag, private_use: [] } }

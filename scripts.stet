@@ -179,12 +179,11 @@ fn first_region_outside(regions: Set<Text?>) -> Text? {
 }
 
 // What the two sides of an entry mean, once aliases are replaced.
-spec fn Aliases.meaning_named(self, name: Str) -> Meaning? {
-  @replace_all(parse(name) catch _ { return none })
-}
+spec fn Aliases.meaning_named(self, name: Str) -> Meaning? { @replace_all(try tag_named(name)) }
 
 spec fn Aliases.script_named(self, entry: (Str, Str)) -> Text? {
-  @current_script(parse(entry.0) catch _ { return none }, title_case(entry.1))
+  if not fits(entry.1) { return none }
+  @current_script(try tag_named(entry.0), title_case(entry.1))
 }
 
 // A tag's script, as it would be found by searching the caller's entries.
@@ -241,6 +240,8 @@ pub spec fn Tables.scripts_differ(self, a: Tag, b: Tag) -> Bool {
 
 // Writing the script into the tag leaves it in the same script, if it leaves it in its language.
 spec fn Tables.may_spell_out(self, tag: Tag, script: Text) -> Bool {
+  require fits(script)
+
   spelled = Tag { ..tag, script }
   @canonical(spelled).language != @canonical(tag).language or @script_of(spelled) == @script_of(tag)
 }
@@ -256,6 +257,4 @@ spec fn names_region(aliases: [(Str, Str)], default_scripts: [(Str, Str)], regio
   }) or any entry in default_scripts { region_named(entry.0) == region }
 }
 
-spec fn region_named(side: Str) -> Text? {
-  (parse(side) catch _ { return none }).region
-}
+spec fn region_named(side: Str) -> Text? { tag_named(side)?.region }

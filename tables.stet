@@ -163,6 +163,8 @@ pub proof fn canonical_is_settled(tables: Tables, tag: Tag) {
 
 // Whatever the text and the tables, a canonical tag is written in a way that reads back as itself.
 pub proof fn canonical_reads_back(tables: Tables, text: Str) {
+  require fits(text)
+
   claim if parse(text) returns tag { parse("{tables.canonical(tag)}") == tables.canonical(tag) }
 
   if parse(text) returns tag { tag_reads_back(tables.canonical(tag)) }
@@ -170,6 +172,15 @@ pub proof fn canonical_reads_back(tables: Tables, text: Str) {
 
 fn refused(problem: TableProblem, entry: (Str, Str)) -> TableError {
   TableError { problem, entry: (Text(entry.0), Text(entry.1)) }
+}
+
+pub spec fn entries_fit(entries: [(Str, Str)]) -> Bool {
+  fits(entries) and every entry in entries { fits(entry.0) and fits(entry.1) }
+}
+
+spec fn tag_named(side: Str) -> Tag? {
+  if not fits(side) { return none }
+  parse(side) catch _ { return none }
 }
 
 // Reads one side of an entry. Tables have no say over extensions or private use.

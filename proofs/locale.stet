@@ -11,6 +11,7 @@ proof fn cuts_find_the_parts(name: Str, tag: Str, encoding: Str?, modifier: Str?
 
 // No text that `parse` accepts has a dot or an @, or is C.
 proof fn accepted_text_is_bare(text: Str) {
+  require fits(text)
   claim if parse(text) returns _ {
     not text.has('.') and not text.has('@') and text.lower_ascii() != "c"
   }
@@ -32,7 +33,7 @@ proof fn marks_are_kept(text: [u8]) {
 }
 
 proof fn irregular_is_bare(spelling: Str) {
-  require modern_form(spelling) is not none
+  require fits(spelling), modern_form(spelling) is not none
   claim not spelling.has('.') and not spelling.has('@')
 }
 

@@ -143,7 +143,7 @@ proof fn spelling_is_accepted(text: Str, tag: Tag) {
 }
 
 proof fn irregular_is_refused(spelling: Str) {
-  require modern_form(spelling) is not none
+  require fits(spelling), modern_form(spelling) is not none
 
   spec pieces = spelling.bytes.parts('-')
   claim not are_tag_pieces(pieces) and not pieces.has("x")
@@ -157,7 +157,7 @@ proof fn irregular_is_refused(spelling: Str) {
 }
 
 proof fn modern_is_accepted(spelling: Str, modern: Str) {
-  require modern_form(spelling) == modern
+  require fits(spelling), modern_form(spelling) == modern
   claim are_tag_pieces(modern.bytes.parts('-'))
 }
 

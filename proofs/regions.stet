@@ -4,7 +4,9 @@ part of langtag
 
 // If the entry is for a language alone, that's in the same script in the region.
 spec fn Tables.holds_in(self, entry: (Str, Str), region: Text) -> Bool {
-  parse(entry.0) returns tag
+  require fits(region)
+
+  tag_named(entry.0) is some(tag)
     and (tag.region is not none
       or (@meaning_of(tag) returns _
         and @meaning_of(Tag { ..tag, region }) returns _
@@ -55,7 +57,7 @@ proof fn applied_alike(aliases: Aliases, alias: Alias, a: Tag, b: Tag, next_a: T
 }
 
 proof fn settle_alike(aliases: Aliases, a: Tag, b: Tag, script: Text?) {
-  require aliases.are_numbered(), aliases.cannot_tell_apart(a, b)
+  require fits(script else ""), aliases.are_numbered(), aliases.cannot_tell_apart(a, b)
   require aliases.is_canonical(aliases.settled(a, script).tag)
   require aliases.is_canonical(aliases.settled(b, script).tag)
   decreases a.weight(aliases.heaviest_first)
@@ -106,6 +108,7 @@ proof fn unnamed_regions_are_alike(
 ) {
   require are_read_from(tables.aliases.listed, aliases)
   require tables.aliases.agree(default_scripts, tables.default_scripts)
+  require fits(a), fits(b)
   require not names_region(aliases, default_scripts, a),
     not names_region(aliases, default_scripts, b)
 
@@ -132,7 +135,7 @@ proof fn one_region_stands_for_all(
 ) {
   require are_read_from(tables.aliases.listed, aliases)
   require tables.aliases.agree(default_scripts, tables.default_scripts)
-  require not names_region(aliases, default_scripts, region)
+  require fits(region), not names_region(aliases, default_scripts, region)
 
   claim every tag: Tag {
     every other: Text {
