@@ -1,4 +1,4 @@
-import langtag { LocaleError, ParseError, Tables, parse, parse_accept_language, parse_locale }
+import langtag { LocaleError, ParseError, Tables, Tag, parse, parse_accept_language, parse_locale }
 
 fn tag_of(name: Str) -> Text? { "{try parse_locale(name)}" }
 
@@ -13,7 +13,20 @@ test tag_of {
   "en_x_a.-"                    => "en-x-a"
   "i_klingon.UTF-8"             => "tlh"
 
-  // A modifier with the shape of a variant becomes the last one.
+  // These modifiers give the script.
+  "sr_RS.UTF-8@latin"           => "sr-Latn-RS"
+  "sr@Latn"                     => "sr-Latn"
+  "tt_RU@iqtelif"               => "tt-Latn-RU"
+  "uz_UZ@CYRILLIC"              => "uz-Cyrl-UZ"
+  "sr@cyrl"                     => "sr-Cyrl"
+  "ks_IN@devanagari"            => "ks-Deva-IN"
+  "en@shaw"                     => "en-Shaw"
+  "sr_BA@ijekavianlatin"        => "sr-Latn-BA-ijekavsk"
+  "sr_1901_x_a@ijekavianlatin"  => "sr-Latn-1901-ijekavsk-x-a"
+  "sr_latin@latin"              => "sr-Latn-latin"
+  "und@latin"                   => "und-Latn"
+
+  // Another with the shape of a variant becomes the last one.
   "ca_ES@valencia"              => "ca-ES-valencia"
   "ca_ES.UTF-8@Valencia"        => "ca-ES-valencia"
   "aa_ER@saaho"                 => "aa-ER-saaho"
@@ -27,8 +40,9 @@ test tag_of {
   // Any other is left off, even if it has the shape of another kind of piece.
   "de_DE@euro"                  => "de-DE"
   "de_DE.ISO-8859-15@EURO"      => "de-DE"
-  "ks_IN@devanagari"            => "ks-IN"
-  "sr@Latn"                     => "sr"
+  "en@quot"                     => "en"
+  "sr@ijekavian"                => "sr"
+  "zh@Hant"                     => "zh"
   "es@419"                      => "es"
   "en@x"                        => "en"
   "x-a@euro"                    => "x-a"
@@ -37,6 +51,7 @@ test tag_of {
   "C"                           => none
   "C.UTF-8"                     => none
   "c@euro"                      => none
+  "C@latin"                     => none
   "posix"                       => none
   "POSIX.UTF-8@valencia"        => none
   "POSIX_US"                    => "posix-US"
@@ -73,11 +88,15 @@ test refusal {
 fn message(name: Str) -> Text? { "{try refusal(name)}" }
 
 test message {
-  "en_US_GB."            => `piece 3 of the language tag, "GB", is a repeated region`
-  "en_US.UTF 8"          => `the encoding "UTF 8" isn't one or more ASCII letters, digits, hyphens and underscores`
-  "en_US@"               => `the modifier "" isn't one or more ASCII letters and digits`
-  "ca_valencia@Valencia" => `the modifier "Valencia" is a repeated variant`
-  "x-a@valencia"         => `the modifier "valencia" is a variant, but the tag has no language`
+  "en_US_GB."                  => `piece 3 of the language tag, "GB", is a repeated region`
+  "en_US.UTF 8"                => `the encoding "UTF 8" isn't one or more ASCII letters, digits, hyphens and underscores`
+  "en_US@"                     => `the modifier "" isn't one or more ASCII letters and digits`
+  "ca_valencia@Valencia"       => `the modifier "Valencia" is a repeated variant`
+  "x-a@valencia"               => `the modifier "valencia" is a variant, but the tag has no language`
+  "x-a@latn"                   => `the modifier "latn" gives a script, but the tag has no language`
+  "sr_Cyrl_RS@latin"           => `the modifier "latin" gives a script, but the tag already has one`
+  "sr_Latn@latin"              => `the modifier "latin" gives a script, but the tag already has one`
+  "sr_ijekavsk@IjekavianLatin" => `the modifier "IjekavianLatin" gives a variant that the tag already has`
 }
 
 test "the other calls don't read locale names" {
@@ -99,11 +118,23 @@ test "a locale's tag is ready for choosing" {
   expect chosen(Tables.new(aliases: [("iw", "he")]), "iw_IL.UTF-8", "en he") == "he"
 }
 
-test "a modifier gives a script only through an alias" {
-  scripts: List<(Str, Str)> = [("sr", "Cyrl")]
-  expect chosen(Tables.new([], scripts), "sr_RS@latin", "sr sr-Latn") == "sr"
+test "a reader gets the script that their modifier gives" {
+  tables = Tables.new(default_scripts: [("sr", "Cyrl")])
+  expect chosen(tables, "sr_RS.UTF-8@latin", "sr sr-Latn") == "sr-Latn"
+  expect chosen(tables, "sr_RS.UTF-8@latin", "sr") is none
+}
 
-  tables = Tables.new([("und-latin", "und-Latn")], scripts)
-  expect chosen(tables, "sr_RS@latin", "sr sr-Latn") == "sr-Latn"
-  expect chosen(tables, "sr_RS@latin", "sr") is none
+test "a translation is in the script that its modifier gives" {
+  tables = Tables.new(default_scripts: [("sr", "Cyrl")])
+  serbian = locales("sr sr@ijekavianlatin sr@latin")
+  expect tables.choose(locales("sr_RS.UTF-8@latin"), serbian)?.index == 2
+  expect tables.choose(locales("sr_RS"), locales("sr@latin en")) is none
+}
+
+fn locales(names: Str) -> List<Tag> { names.words().filter_map(name => parse_locale(name)) }
+
+test "in a tag, latin is only a variant, unless an alias makes it a script" {
+  tag = parse("sr-latin")
+  expect tag.variants == ["latin"] and tag.script is none
+  expect Tables.new([("und-latin", "und-Latn")]).canonical(tag) == parse("sr-Latn")
 }
