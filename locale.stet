@@ -5,6 +5,15 @@ part of langtag
 const encoding_characters = ascii_set_where(c => c.is_letter() or c.is_digit() or c is '-' | '_')
 const modifier_characters = ascii_set_where(c => c.is_letter() or c.is_digit())
 
+// The script that a modifier gives, if it's in lower case.
+table modifier_script(modifier: Str) -> Str? {
+  "latin" or "latn" or "iqtelif" or "ijekavianlatin" => "Latn"
+  "cyrillic" or "cyrl" => "Cyrl"
+  "devanagari" => "Deva"
+  "shaw" => "Shaw"
+  else => none
+}
+
 // The last two are only for a modifier with the shape of a variant.
 pub type ModifierProblem = malformed | repeated | needs_language
 
@@ -36,6 +45,11 @@ pub fn parse_locale(name: Str) -> Tag? fails LocaleError {
   claim never panics
   claim terminates
   claim if succeeds and result is some(found) { found.is_well_formed() }
+
+  // A script that the modifier gives is never lost.
+  claim if succeeds and result is some(found) and script_in_modifier(name) is some(script) {
+    found.script == script
+  }
 
   // The @ is found first, since a dot that comes after it doesn't start an encoding.
   (before_modifier, modifier) = name.cut('@')
@@ -172,4 +186,24 @@ pub proof fn locale_gives_its_tag(name: Str, tag: Str, encoding: Str?, modifier:
   }
 
   cuts_find_the_parts(name, tag, encoding, modifier)
+}
+
+// The script that a name's modifier gives, if it has one that does.
+pub spec fn script_in_modifier(name: Str) -> Str? {
+  modifier = (try name.cut('@').1).lower_ascii()
+  if fits(modifier) { modifier_script(modifier) } else { none }
+}
+
+// A reader isn't given a translation that's known to be in another script than the one that their
+// modifier gives, unless an alias overrules that script.
+pub proof fn modifier_script_is_kept(tables: Tables, name: Str, preferences: [Tag], available: [Tag]) {
+  require fits(name), fits(preferences), fits(available)
+
+  claim if script_in_modifier(name) is some(asked)
+      and parse_locale(name) returns some(reader)
+      and tables.choose(preferences, available) returns some(choice)
+      and preferences[choice.preference] == reader
+      and tables.script_of(choice.tag) is some(given) {
+    asked == given or tables.aliases.overrules(asked)
+  }
 }

@@ -7,6 +7,13 @@ type Answer = tag(Text) | no_tag | wrong_tag(Text) | wrong_encoding | wrong_modi
 const digits = "0123456789"
 const alphanumerics = "abcdefghijklmnopqrstuvwxyz0123456789"
 
+const script_modifiers: List<(Str, Str)> = [
+  ("Latn", "latin latn iqtelif"),
+  ("Cyrl", "cyrillic cyrl"),
+  ("Deva", "devanagari"),
+  ("Shaw", "shaw"),
+]
+
 // Removes the characters before the first of `stops`, and returns them.
 fn read_until(edit rest: List<Char>, stops: [Char]) -> Text {
   var part = ""
@@ -41,8 +48,23 @@ fn model(name: Str) -> Answer {
   }
 
   plain = spelling else return :no_tag
+  if modifier == "ijekavianlatin" { return with_script(plain, "Latn", "ijekavsk") }
+  for (script, modifiers) in script_modifiers {
+    if modifiers.words().has(modifier) { return with_script(plain, script) }
+  }
+
   is_variant = 5 <= modifier.size <= 8 or (modifier.size == 4 and digits.has(modifier[0]))
   if is_variant { with_variant(plain, modifier) } else { :tag(plain) }
+}
+
+// Writes the script after the language and any extended one, and leaves it to `parse` to object.
+fn with_script(spelling: Str, script: Str, variant: Str? = none) -> Answer {
+  var pieces = spelling.split('-').map(piece => Text(piece))
+  if pieces[0] == "x" { return :wrong_modifier }
+  is_extended = pieces.get(1) is some(piece) and piece.size == 3 and not digits.has(piece[0])
+  pieces.insert(1 + Int(is_extended), script)
+  tag = parse(pieces.join("-")) catch _ { return :wrong_modifier }
+  if variant is some(last) { with_variant("{tag}", last) } else { :tag("{tag}") }
 }
 
 // Writes the variant before any extension or private use, and leaves it to `parse` to object.
@@ -82,6 +104,17 @@ test "every start with up to four fragments after it is read as the model says" 
   }
 
   expect names.first_where(name => answer(name) != model(name)) is none
+}
+
+test "each modifier that gives a script, and each that nearly does, is read as the model says" {
+  listed = each(script_modifiers.flat_map(entry => entry.1.words().list()) + ["ijekavianlatin"])
+  var tags = starts + ["und", "sr_Cyrl", "zh_yue_Latn_HK", "es_419", "sr_latin", "i_klingon"]
+  tags += ["sr_ijekavsk", "sr_1901_u_co_x_ijekavsk", "sr_x_latn"]
+  for modifier in [Text(listed), listed.upper_ascii(), "{listed}s", Text(listed[1..])] {
+    for name in tags.flat_map(tag => ["{tag}@{modifier}", "{tag}.UTF-8@{modifier}"]) {
+      expect answer(name) == model(name)
+    }
+  }
 }
 
 test "each ASCII character is allowed just where the model says" {
