@@ -1,12 +1,9 @@
 # Notes
 
-## Open questions
-- **Should a locale's modifier that names a script set the tag's script?** Here it doesn't, since a modifier goes by its shape alone. `sr_RS@latin` is `sr-RS-latin`, so with `Cyrl` for `sr` that reader gets Cyrillic, unless you add the alias `und-latin` to `und-Latn`. No alias can help `ks_IN@devanagari`, whose modifier is too long for a variant and is left off.
-
 ## Rules that must always hold
 1. Tags that differ only in case, or in the order of their extensions, have the same canonical form.
 2. Everything after the private-use marker stays private. It's never read as a script, a region, a variant or an extension, and no alias changes it. In a locale name it ends where the tag does, so a modifier isn't part of it.
-3. I'm never given a translation that's known to use a different script, unless the caller allows it.
+3. I'm never given a translation that's known to use a different script, unless the caller allows it. That includes a script that my locale's modifier gives.
 4. If there's a translation that I can use in a language that I asked for, I get one, and it's for the earliest of my preferences that has one. Failing that, the same goes for the other languages in their lines.
 5. A piece that's repeated, out of order or malformed is reported, and never dropped or guessed at.
 6. A canonical tag is settled: it reads back as itself, and making it canonical again changes nothing.
@@ -23,8 +20,9 @@
 ## Other rules
 - Where SPEC.md is silent, the package follows RFC 5646.
 - An underscore counts as a hyphen. Nothing else in a tag is forgiven, so spaces are refused, and only `parse_locale` reads the rest of a locale name, as in `en_US.UTF-8` or `sr@latin`.
-- A locale name is a tag, then optionally `.` and an encoding, then optionally `@` and a modifier, all in any case. The encoding is left off. A modifier with the shape of a variant becomes the tag's last variant, and is refused if the tag has it already or has no language. Any other is left off. The first part that's wrong is reported.
-- `C` and `POSIX` give no tag, even with a modifier that has the shape of a variant. That's only when they're the whole tag, so `posix_US` is the tag `posix-US`, and `C_US` is refused.
+- A locale name is a tag, then optionally `.` and an encoding, then optionally `@` and a modifier, all in any case. The first part that's wrong is reported. A modifier that's wrong in several ways is reported for the lack of a language, then for the script, and then for the variant.
+- A script that a modifier gives is the tag's own, so an alias can overrule it like any other. Only a written script makes such a modifier wrong, so `sr_latin@latin` is `sr-Latn-latin`.
+- `C` and `POSIX` give no tag, even with a modifier that gives a script or a variant. That's only when they're the whole tag, so `posix_US` is the tag `posix-US`, and `C_US` is refused.
 - Only a tag that's all private has no language, so `und@valencia` is `und-valencia`. A modifier is added to an old tag's modern form, so `en-GB-oed@oxendict` repeats a variant.
 - Pieces are checked for shape, and not against the registry, so `qq-Abcd-ZZ` is a tag.
 - A language of four letters and a second extended language are refused. RFC 5646 reserves both, and no valid tag has them.

@@ -66,9 +66,19 @@ demo/main.stet is another program to start from.
 
 `fallbacks` and `choose` also take `allow_other_scripts: true`.
 
-**Locale names** are a tag, then optionally `.` and an encoding, then optionally `@` and a modifier, all in any case. An encoding is one or more ASCII letters, digits, hyphens and underscores, and is left off. A modifier is one or more ASCII letters and digits. One with the shape of a variant becomes the tag's last variant, so `ca_ES@valencia` is `ca-ES-valencia`, and it's refused if the tag has it already or has no language. Others, such as `euro`, are left off. An empty name is refused, so test for an unset or empty setting first.
+**Locale names** are a tag, then optionally `.` and an encoding, then optionally `@` and a modifier, all in any case. An encoding is one or more ASCII letters, digits, hyphens and underscores, and is left off. A modifier is one or more ASCII letters and digits. An empty name is refused, so test for an unset or empty setting first.
 
-A modifier never sets the script. `sr_RS@latin` is `sr-RS-latin`, which the alias `("und-latin", "und-Latn")` turns into `sr-Latn-RS`. But `ks_IN@devanagari` is just `ks-IN`, since that modifier is too long for a variant.
+These modifiers, and no others, give the tag's script, so `sr_RS@latin` is `sr-Latn-RS`:
+
+| Modifier | Script |
+|-|-|
+| `latin`, `latn`, `iqtelif` | `Latn` |
+| `ijekavianlatin` | `Latn`, and also the last variant `ijekavsk` |
+| `cyrillic`, `cyrl` | `Cyrl` |
+| `devanagari` | `Deva` |
+| `shaw` | `Shaw` |
+
+Any other with the shape of a variant becomes the tag's last variant, so `ca_ES@valencia` is `ca-ES-valencia`. The rest are left off, such as `euro`, or even `Hant`. A modifier that gives a script or a variant is refused if the tag has no language. So is one that gives a script to a tag that has any, or a variant that the tag has already.
 
 **Aliases.** One applies to each tag that has all the pieces of its left side, and `und` stands for any language. It replaces those pieces, and fills in others that the tag lacks. So `("sh", "sr-Latn")` turns `sh-BA` into `sr-Latn-BA`, and `sh-Cyrl` into `sr-Cyrl`.
 
@@ -110,7 +120,7 @@ Your program can rely on them, as in test/callers and slow/promises.stet. Its re
 - A name gives the same tag with a well-formed encoding as with none, and in any case. Neither changes whether it's refused.
 - The first wrong part is reported: the tag, with the error that `parse` gives, then the encoding, and then the modifier.
 - `C` and `POSIX` give no tag and no error, with any well-formed encoding or modifier.
-- Any other name with well-formed parts gives its tag as `parse` reads it. A modifier with the shape of a variant becomes the last variant, or is refused if the tag has it already or has no language. Any other modifier changes nothing.
+- Any other name with well-formed parts gives its tag as `parse` reads it. A modifier that's listed as giving a script sets the tag's script, and `ijekavianlatin` also adds `ijekavsk`. Any other with the shape of a variant becomes the last variant, and the rest change nothing. Those that give something are refused just when the tag has no language, or has a script and would get one, or has the variant already.
 
 **Tables**, if `Tables.new` accepts them
 - Every alias is kept. `canonical` applies the matching one that names the most pieces, or the earliest of those, until none matches. Each step takes away the pieces that the alias names, leaves the others, and adds those of its right side, except a language, script or region where the tag still has one. No alias changes private use or extensions.
@@ -126,8 +136,9 @@ Your program can rely on them, as in test/callers and slow/promises.stet. Its re
 
 In `choose`, the reader's tag is the one preference that the choice is made for, and the others don't limit its script. So with the first example's tables, a browser that sends `zh-TW, zh;q=0.9` can get `zh-Hans`, for its `zh`.
 
-- Unless you allow it, neither `fallbacks` nor `choose` gives a tag that's known to be in a different script from the reader's. A script is known only if `script_of` gives it, so the `latin` in `sr_RS@latin` doesn't count without an alias.
+- Unless you allow it, neither `fallbacks` nor `choose` gives a tag that's known to be in a different script from the reader's. A script is known only if `script_of` gives it, so the variant in the tag `sr-latin` doesn't count without an alias.
 - So a reader whose tag names one script isn't given a translation that names another, unless you allow it or an alias overrules one of the two.
+- Nor does `choose` give a reader whose modifier gives a script a translation that's known to be in another, unless you allow it or an alias overrules theirs.
 - A line starts with the tag's language and region, and has no step twice. Each later step is the parent or the language alone of an earlier one. It has each step's language alone, and the parent of each step that has a region. Following the parent of a language alone is only tested, so no rule here proves that a reader of `nn` reaches `nb`.
 - A chain of fallbacks has only canonical tags in the languages of the reader's line, with no private use but the reader's own, and with no variants outside the reader's language. With no parents, they all suit the reader, and there are at most 4 × `max_variants` + 17. Each parent in your table raises that limit by 4 × `max_variants` + 16.
 - A chain starts with the canonical tag if that's still in the reader's script, as it always is unless an alias takes a script away and gives none. No other tag in it is spelled with a script that isn't the reader's.
@@ -142,6 +153,7 @@ In `choose`, the reader's tag is the one preference that the choice is made for,
 ## What's only tested
 - Which piece and which problem a `ParseError` names, and the wording of all errors. The piece is compared with a plain reading of RFC 5646's grammar.
 - The text that a `LocaleError` quotes for an encoding or a modifier.
+- Which modifiers give a script, and the script of each.
 - Which tags are irregular, and the modern form of each.
 - Which tables `Tables.new` accepts, and why it refuses the others. The proofs would allow it to refuse too many. Refusals over regions and over parents are compared with the plain model in tests/model.tests.
 - These, which are compared with the same model:

@@ -9,13 +9,16 @@ const modifier_characters = ascii_set_where(c => c.is_letter() or c.is_digit())
 table modifier_script(modifier: Str) -> Str? {
   "latin" or "latn" or "iqtelif" or "ijekavianlatin" => "Latn"
   "cyrillic" or "cyrl" => "Cyrl"
-  "devanagari" => "Deva"
-  "shaw" => "Shaw"
-  else => none
+  "devanagari"         => "Deva"
+  "shaw"               => "Shaw"
+  else                 => none
 }
 
-// The last two are only for a modifier with the shape of a variant.
-pub type ModifierProblem = malformed | repeated | needs_language
+pub type ModifierProblem =
+  | malformed
+  | repeated        // It gives a variant that the tag has.
+  | needs_language  // It gives a script or a variant, but the tag is all private.
+  | has_script      // It gives a script, but the tag has one, even if that's the same.
 
 // The first part that's wrong. An encoding or a modifier is as it was written.
 pub type LocaleError =
@@ -32,6 +35,12 @@ LocaleError is Shown {
           + "hyphens and underscores"
       :bad_modifier(modifier, :malformed) =>
         "the modifier \"{modifier}\" isn't one or more ASCII letters and digits"
+      :bad_modifier(modifier, :has_script) =>
+        "the modifier \"{modifier}\" gives a script, but the tag already has one"
+      :bad_modifier(modifier, :needs_language) if gives_script(modifier) =>
+        "the modifier \"{modifier}\" gives a script, but the tag has no language"
+      :bad_modifier(modifier, :repeated) if gives_script(modifier) =>
+        "the modifier \"{modifier}\" gives a variant that the tag already has"
       :bad_modifier(modifier, :repeated) => "the modifier \"{modifier}\" is a repeated variant"
       :bad_modifier(modifier, :needs_language) =>
         "the modifier \"{modifier}\" is a variant, but the tag has no language"
@@ -40,7 +49,7 @@ LocaleError is Shown {
 }
 
 // Returns the tag of a locale name in any case, or none for C and POSIX, which name no language.
-// The encoding is left off, and so is the modifier, unless it has the shape of a variant.
+// The encoding is left off, and so is the modifier, unless it gives a script or a variant.
 pub fn parse_locale(name: Str) -> Tag? fails LocaleError {
   claim never panics
   claim terminates
@@ -81,14 +90,33 @@ fn with_modifier(take tag: Tag, modifier: Str) -> Tag fails LocaleError {
   proved require is_modifier(modifier)
 
   piece = modifier.lower_ascii()
-  if piece.size > max_piece_size or kind_of(piece, tag.language else "") is not :variant {
-    return tag
+  script = modifier_script(piece)
+  variant = modifier_variant(piece)
+  if script is none and variant is none { return tag }
+  if tag.language is none { fail LocaleError.bad_modifier(modifier, :needs_language) }
+
+  if script is some(given) {
+    if tag.script is not none { fail LocaleError.bad_modifier(modifier, :has_script) }
+    tag.script = given
   }
 
-  if tag.language is none { fail LocaleError.bad_modifier(modifier, :needs_language) }
-  if tag.variants.has(piece) { fail LocaleError.bad_modifier(modifier, :repeated) }
-  tag.variants.push(piece)
+  if variant is some(given) {
+    if tag.variants.has(given) { fail LocaleError.bad_modifier(modifier, :repeated) }
+    tag.variants.push(given)
+  }
+
   tag
+}
+
+fn gives_script(modifier: Str) -> Bool { modifier_script(modifier.lower_ascii()) is not none }
+
+// The variant that a modifier gives, if it's in lower case.
+fn modifier_variant(piece: Str) -> Text? {
+  proved require is_modifier(piece) and is_lower(piece)
+
+  if piece == "ijekavianlatin" { return "ijekavsk" }
+  if modifier_script(piece) is not none or piece.size > max_piece_size { return none }
+  if kind_of(piece, "") is :variant { piece } else { none }
 }
 
 // Whatever `parse` accepts is a locale name with the same tag, except for POSIX.
@@ -127,12 +155,15 @@ pub proof fn locale_case_is_ignored(a: Str, b: Str) {
   case_is_ignored(a_tag, b_tag)
   shape_ignores_case(a_encoding else "", b_encoding else "")
   shape_ignores_case(a_modifier else "", b_modifier else "")
-  prove if read_locale_tag(a_tag) returns tag { read_locale_tag(b_tag) == tag }
-  if parse(a_tag) returns tag
-      and a_modifier is some(first)
-      and b_modifier is some(second)
-      and is_modifier(first) {
-    prove if with_modifier(tag, first) returns found { with_modifier(tag, second) == found }
+  every_name_has_parts(a)
+  every_name_has_parts(b)
+  first_wrong_part_is_reported(a, a_tag, a_encoding, a_modifier)
+  if parse_locale(a) returns _ {
+    prove script_in_modifier(a) == script_in_modifier(b)
+    prove variants_in_modifier(a) == variants_in_modifier(b)
+    prove names_no_language(a_tag) == names_no_language(b_tag)
+    locale_gives_its_tag(a, a_tag, a_encoding, a_modifier)
+    locale_gives_its_tag(b, b_tag, b_encoding, b_modifier)
   }
 }
 
@@ -169,19 +200,23 @@ pub proof fn locale_gives_its_tag(name: Str, tag: Str, encoding: Str?, modifier:
   require if encoding is some(text) { is_encoding(text) }
   require if modifier is some(text) { is_modifier(text) }
 
-  spec variant = (modifier else "").lower_ascii()
+  spec script = script_in_modifier(name)
+  spec added = variants_in_modifier(name)
   claim if names_no_language(tag) { parse_locale(name) returns none }
   claim if not names_no_language(tag) and parse(tag) returns plain {
-    if not is_variant(variant) {
+    if script is none and added.is_empty() {
       parse_locale(name) == plain
     } else if plain.language is none {
       parse_locale(name) fails :bad_modifier(_, :needs_language)
-    } else if plain.variants.has(variant) {
+    } else if script is not none and plain.script is not none {
+      parse_locale(name) fails :bad_modifier(_, :has_script)
+    } else if added.any(variant => plain.variants.has(variant)) {
       parse_locale(name) fails :bad_modifier(_, :repeated)
     } else {
       parse_locale(name) returns some(found)
-        and found.variants == plain.variants + [variant]
-        and found == Tag { ..plain, variants: found.variants }
+        and found.script == (script else plain.script)
+        and found.variants == plain.variants + added
+        and found == Tag { ..plain, script: found.script, variants: found.variants }
     }
   }
 
@@ -194,9 +229,21 @@ pub spec fn script_in_modifier(name: Str) -> Str? {
   if fits(modifier) { modifier_script(modifier) } else { none }
 }
 
+// The variants that it gives, of which there's one at most.
+pub spec fn variants_in_modifier(name: Str) -> [Text] {
+  modifier = (name.cut('@').1 else "").lower_ascii()
+  if modifier == "ijekavianlatin" { return ["ijekavsk"] }
+  if script_in_modifier(name) is none and is_variant(modifier) { [modifier] } else { [] }
+}
+
 // A reader isn't given a translation that's known to be in another script than the one that their
 // modifier gives, unless an alias overrules that script.
-pub proof fn modifier_script_is_kept(tables: Tables, name: Str, preferences: [Tag], available: [Tag]) {
+pub proof fn modifier_script_is_kept(
+  tables: Tables,
+  name: Str,
+  preferences: [Tag],
+  available: [Tag],
+) {
   require fits(name), fits(preferences), fits(available)
 
   claim if script_in_modifier(name) is some(asked)

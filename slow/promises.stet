@@ -127,6 +127,19 @@ pub proof fn modifiers(name: Str, tag: Str, modifier: Str) {
   langtag.locale_gives_its_tag(name, tag, none, modifier)
 }
 
+pub proof fn script_modifiers(name: Str, available: [Tag]) {
+  claim if langtag.script_in_modifier(name) is some(asked)
+      and parse_locale(name) returns some(reader)
+      and Tables.new() returns tables
+      and tables.choose([reader], available) returns some(choice) {
+    reader.script == asked and (tables.script_of(choice.tag) else asked) == asked
+  }
+
+  if Tables.new() returns tables and parse_locale(name) returns some(reader) {
+    langtag.modifier_script_is_kept(tables, name, [reader], available)
+  }
+}
+
 pub fn make_tables(aliases: [(Str, Str)], scripts: [(Str, Str)], parents: [(Str, Str)]) -> Tables {
   claim if succeeds {
     every entry in scripts { result.script_of(parse(entry.0)) is not none }

@@ -75,6 +75,10 @@ fn check_locales(pieces: Str) {
     parse_locale("en-{pieces}.UTF-8@valencia") == parse("en-{pieces}-valencia")
   })
 
+  check("a locale with many variants and a script", () => {
+    parse_locale("sr-{pieces}@ijekavianlatin") == parse("sr-Latn-{pieces}-ijekavsk")
+  })
+
   check("a long encoding and modifier", () => {
     parse_locale("en.{pieces}@{"a".repeat(10 * count)}") == parse("en")
   })
