@@ -1,4 +1,4 @@
-import langtag { Choice, Tables, Tag, parse }
+import langtag { Choice, ScriptFit, Tables, Tag, parse, parse_accept_language }
 import ./sample { sample_tables }
 
 fn tags(list: Str) -> List<Tag> { list.words().map(word => parse(word)) }
@@ -88,6 +88,61 @@ test "a later preference's fallback in another script counts only if that's allo
 test "choosing counts fallbacks of up to eight variants" {
   eight = "de-1901-1902-1903-1904-1905-1906-1907-1908"
   expect chosen("{eight}-1909-1910", "de {eight}-1909 {eight}") == eight
+}
+
+fn for_header(header: Str, allow_other_scripts: Bool) -> (Text, Int, ScriptFit)? {
+  tables = Tables.new(default_scripts: [("zh", "Hans"), ("zh-TW", "Hant")])
+  choice = try tables.choose(parse_accept_language(header), tags("en zh-Hans"), allow_other_scripts)
+  ("{choice.tag}", choice.preference, choice.script_fit)
+}
+
+test for_header {
+  // A language alone is in the script of an earlier preference.
+  "zh-TW,zh;q=0.9,en-US;q=0.8,en;q=0.7", false => ("en", 2, :unknown)
+  "zh-TW,zh;q=0.9,en-US;q=0.8,en;q=0.7", true  => ("zh-Hans", 0, :different)
+  "zh-TW,zh", false                            => none
+  "zh;q=0.5,fr;q=0.8,zh-TW", false             => none
+
+  // A later preference has no say, and a tag with anything more keeps its own script.
+  "zh,zh-TW", false                            => ("zh-Hans", 0, :same)
+  "zh-TW,zh-CN,en", false                      => ("zh-Hans", 1, :same)
+  "zh-TW,zh-Hans,en", false                    => ("zh-Hans", 1, :same)
+  "zh-TW,zh-pinyin", false                     => ("zh-Hans", 1, :same)
+  "zh-TW,zh-u-co-stroke", false                => ("zh-Hans", 1, :same)
+  "zh-TW,zh-x-a", false                        => ("zh-Hans", 1, :same)
+}
+
+test "a language alone takes a script even if it has no default" {
+  preferences = tags("sr-Latn sr en")
+  expect Tables.new().choose(preferences, tags("sr-Cyrl en"))?.tag == parse("en")
+  expect Tables.new().choose(preferences, tags("sr en"))
+    == Choice { tag: parse("sr"), index: 0, preference: 0, script_fit: :unknown }
+}
+
+test "a language alone keeps the script that it takes in the other languages of its line" {
+  tables = Tables.new(default_scripts: [("sr", "Cyrl")], parents: [("sr", "ru"), ("sr-ME", "hr")])
+  expect tables.choose(tags("sr-Latn sr"), tags("ru-Cyrl")) is none
+
+  // The line of sr-ME doesn't reach ru, so here the language alone decides.
+  russian = tags("ru-Cyrl ru-Latn")
+  expect tables.choose(tags("sr-ME-x-a sr-Latn-ME sr-Cyrl-ME sr"), russian)?.index == 0
+  expect tables.choose(tags("sr-Latn-ME sr-Cyrl-ME sr"), russian) == Choice {
+    tag: parse("ru-Latn"),
+    index: 1,
+    preference: 2,
+    script_fit: :same,
+    in_other_language: true,
+  }
+
+  allowed = tables.choose(tags("sr-Latn-ME sr"), russian, allow_other_scripts: true)
+  expect allowed?.index == 0 and allowed?.script_fit == :same
+}
+
+test "a language has to be alone both as it's written and once it's canonical" {
+  tables = Tables.new([("iw", "he"), ("sh", "sr-Latn"), ("sgn-BR", "bzs")])
+  expect tables.choose(tags(each("he-Latn iw", "iw-Latn he")), tags("he-Hebr")) is none
+  expect tables.choose(tags("sr-Cyrl sh"), tags("sr-Latn"))?.preference == 1
+  expect tables.choose(tags("bzs-Latn sgn-BR"), tags("bzs-Sgnw"))?.preference == 1
 }
 
 // What each tag means under the sample tables, written out by hand.
