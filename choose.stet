@@ -40,19 +40,29 @@ pub fn Tables.choose(
   }
 
   claim if result is some(choice) {
-    @can_read(preferences[choice.preference], choice.tag, allow_other_scripts)
+    @can_read_at(preferences, choice.preference, choice.tag, allow_other_scripts)
       and @reaches(preferences[choice.preference], choice.tag)
       and choice.in_other_language != @same_language(preferences[choice.preference], choice.tag)
   }
 
   claim if @parents.is_empty() and result is some(choice) { not choice.in_other_language }
 
+  // A language alone never gets round the script that it takes from an earlier preference.
+  claim if not allow_other_scripts
+      and result is some(choice)
+      and @script_taken(preferences, choice.preference) is some(taken) {
+    choice.in_other_language and (@script_of(choice.tag) else taken) == taken
+  }
+
   // No preference is passed over if a translation suits it. A choice in another language passes
   // over them all.
   spec is_suited = result is some(made) and not made.in_other_language
   claim every passed in 0..preferences.size {
     if not is_suited or passed < (result?.preference else 0) {
-      every tag in available { not @suits(preferences[passed], tag, allow_other_scripts) }
+      every tag in available {
+        not @same_language(preferences[passed], tag)
+          or not @can_read_at(preferences, passed, tag, allow_other_scripts)
+      }
     }
   }
 
@@ -61,17 +71,17 @@ pub fn Tables.choose(
     every tag in available {
       is_suited
         or not @reaches(preferences[passed], tag)
-        or not @can_read(preferences[passed], tag, allow_other_scripts)
+        or not @can_read_at(preferences, passed, tag, allow_other_scripts)
     }
   }
 
   // The choice says truly how its script fits, and none in its language has a better fit.
   claim if result is some(choice) {
-    choice.script_fit == @fit_of(preferences[choice.preference], choice.tag)
+    choice.script_fit == @fit_at(preferences, choice.preference, choice.tag, allow_other_scripts)
       and every tag in available {
         not @same_language(choice.tag, tag)
-          or not @can_read(preferences[choice.preference], tag, allow_other_scripts)
-          or Int(choice.script_fit) <= Int(@fit_of(preferences[choice.preference], tag))
+          or not @can_read_at(preferences, choice.preference, tag, allow_other_scripts)
+          or Int(choice.script_fit) <= Int(@fit_at(preferences, choice.preference, tag, allow_other_scripts))
       }
   }
 
@@ -127,6 +137,54 @@ pub spec fn Tables.can_read(
 ) -> Bool {
   (allow_other_scripts or not @scripts_differ(preference, translation))
     and (translation.private_use.is_empty() or translation.private_use == preference.private_use)
+}
+
+// The script that the preference at a position takes from an earlier one, if it takes any.
+pub spec fn Tables.script_taken(self, preferences: [Tag], at: Int) -> Text? {
+  require 0 <= at < preferences.size
+
+  preference = preferences[at]
+  if [preference, @canonical(preference)].any(tag => tag != Tag { language: tag.language }) {
+    return none
+  }
+
+  first = try preferences[..at].find_where(
+    earlier => @same_language(earlier, preference) and @script_of(earlier) is not none
+  )
+
+  @script_of(preferences[first])
+}
+
+// These two are `fit_of` and `can_read` for a preference that may take a script.
+pub spec fn Tables.fit_at(
+  self,
+  preferences: [Tag],
+  at: Int,
+  translation: Tag,
+  allow_other_scripts: Bool,
+) -> ScriptFit {
+  require 0 <= at < preferences.size
+
+  if not allow_other_scripts
+      and @script_taken(preferences, at) is some(taken)
+      and @script_of(translation) is some(given) {
+    return if taken == given { :same } else { :different }
+  }
+
+  @fit_of(preferences[at], translation)
+}
+
+pub spec fn Tables.can_read_at(
+  self,
+  preferences: [Tag],
+  at: Int,
+  translation: Tag,
+  allow_other_scripts: Bool,
+) -> Bool {
+  require 0 <= at < preferences.size
+
+  (allow_other_scripts or @fit_at(preferences, at, translation, false) != :different)
+    and @can_read(preferences[at], translation, allow_other_scripts: true)
 }
 
 // The translation's language is in the preference's line.

@@ -161,8 +161,24 @@ table Known   | written: Str | language: Str | script: Str | private: Str {
   all_private | "x-hant"     | ""            | ""          | "hant"
 }
 
-fn is_readable(reader: Known, translation: Known, allow_other_scripts: Bool) -> Bool {
-  differ = reader.script != "" and translation.script != "" and reader.script != translation.script
+// The script of the preference at a position.
+fn script_at(preferences: [Known], at: Int, allow_other_scripts: Bool) -> Str {
+  reader = preferences[at]
+  if allow_other_scripts or reader is not :zh | :pa { return reader.script }
+  preferences[..at].first_where(
+    known => known.language == reader.language and known.script != ""
+  )?.script else reader.script
+}
+
+fn is_readable(
+  preferences: [Known],
+  at: Int,
+  translation: Known,
+  allow_other_scripts: Bool,
+) -> Bool {
+  reader = preferences[at]
+  script = script_at(preferences, at, allow_other_scripts)
+  differ = script != "" and translation.script != "" and script != translation.script
   reader.language == translation.language
     and (allow_other_scripts or not differ)
     and (translation.private == "" or translation.private == reader.private)
@@ -180,15 +196,21 @@ test "a choice agrees with what the tags mean" (
   )
 
   expect choice?.preference
-    == preferences.find_where(reader => available.any(known => is_readable(reader, known, allow)))
+    == List
+      .filled_by(
+        preferences.size,
+        at => available.any(known => is_readable(preferences, at, known, allow)),
+      )
+      .find(true)
   if choice is some(made) {
     reader = preferences[made.preference]
     given = available[made.index]
-    expect is_readable(reader, given, allow)
+    expect is_readable(preferences, made.preference, given, allow)
     if available.has(reader) { expect given == reader }
     if reader.script != ""
         and available.any(
-          known => is_readable(reader, known, allow) and known.script == reader.script
+          known => is_readable(preferences, made.preference, known, allow)
+            and known.script == reader.script
         ) {
       expect given.script == reader.script and made.script_fit == :same
     }

@@ -12,6 +12,8 @@ data Form {
   variants: List<Text> = [],
   extension: Text = "",
   private: Text = "",
+  // The script that a preference takes from an earlier one. It's no part of the spelling.
+  taken: Text = "",
 }
 
 fn Form.written(self) -> Text {
@@ -79,7 +81,7 @@ fn replaced(form: Form, from: Form, to: Form) -> Form {
 }
 
 fn Model.canonical(self, form: Form) -> Form {
-  var current = copy form
+  var current = Form { ..form, taken: "" }
   for _ in 0..100 {
     (from, to) = @next_alias(current) else return current
     current = replaced(current, from, to)
@@ -102,6 +104,7 @@ fn Model.own_script(self, form: Form) -> Text {
 }
 
 fn Model.script_of(self, form: Form) -> Text {
+  if form.taken != "" { return form.taken }
   settled = @canonical(form)
   if @own_script(form) != "" { return @own_script(form) }
   for region in [settled.region, ""] {
@@ -253,8 +256,25 @@ fn Model.usable(
   )
 }
 
+// The preferences, with the scripts that they take.
+fn Model.in_order(self, preferences: [Form], allow: Bool) -> List<Form> {
+  List.filled_by(preferences.size, at => {
+    form = preferences[at]
+    settled = @canonical(form)
+    if allow or [form, settled].any(spelling => spelling.written() != spelling.language) {
+      return form
+    }
+
+    scripts = preferences[..at]
+      .filter(earlier => @canonical(earlier).language == settled.language)
+      .map(earlier => @script_of(earlier))
+    Form { ..form, taken: scripts.first_where(script => script != "") else "" }
+  })
+}
+
 // Returns the positions of the preference and of the translation, and whether its language differs.
-fn Model.choose(self, preferences: [Form], available: [Form], allow: Bool) -> (Int, Int, Bool)? {
+fn Model.choose(self, listed: [Form], available: [Form], allow: Bool) -> (Int, Int, Bool)? {
+  preferences = @in_order(listed, allow)
   for at, preference in preferences {
     suiting = @usable(preference, @canonical(preference).language, available, allow)
     if suiting.is_empty() { continue }
@@ -449,7 +469,8 @@ fn compare_choices(model: Model, preferences: [Form], take available: List<Form>
       == model.choose(preferences, available, allow)
 
     made = choice else break
-    expect Int(made.script_fit) == model.fit(preferences[made.preference], available[made.index])
+    reader = model.in_order(preferences, allow)[made.preference]
+    expect Int(made.script_fit) == model.fit(reader, available[made.index])
     available.remove(made.index)
   }
 }
@@ -461,6 +482,24 @@ test "choices are the model's" (seed: u64, allow: Bool) {
   if each(false, true) { model = model.with_random_parents(edit rng) }
   preferences = List.filled_by(1 + rng.below(3), _ => random_form(edit rng))
   compare_choices(model, preferences, List.filled_by(8, _ => random_form(edit rng)), allow)
+}
+
+// Random forms are seldom a language alone.
+test "choices for languages alone after other preferences are the model's" (
+  seed: u64,
+  allow: Bool,
+) {
+  set_time_limit(120s)
+  var rng = random.new(seed)
+  var model = random_model(edit rng)
+  if each(false, true) { model = model.with_random_parents(edit rng) }
+  preferences = List.filled_by(2 + rng.below(3), _ => {
+    form = random_form(edit rng)
+    if rng.below(2) == 0 { form } else { Form { language: form.language } }
+  })
+
+  available = List.filled_by(4, _ => random_core(edit rng, ["aa", "bb", "cc"]))
+  compare_choices(model, preferences, available, allow)
 }
 
 test "parents never move a reader out of a language that they asked for" (seed: u64, allow: Bool) {
