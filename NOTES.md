@@ -3,7 +3,7 @@
 ## Rules that must always hold
 1. Tags that differ only in case, or in the order of their extensions, have the same canonical form.
 2. Everything after the private-use marker stays private. It's never read as a script, a region, a variant or an extension, and no alias changes it. In a locale name it ends where the tag does, so a modifier isn't part of it.
-3. I'm never given a translation that's known to use a different script, unless the caller allows it. That includes a script that my locale's modifier gives.
+3. I'm never given a translation that's known to use a different script, unless the caller allows it. My script includes one that my locale's modifier gives, or that my language alone takes from an earlier preference.
 4. If there's a translation that I can use in a language that I asked for, I get one, and it's for the earliest of my preferences that has one. Failing that, the same goes for the other languages in their lines.
 5. A piece that's repeated, out of order or malformed is reported, and never dropped or guessed at.
 6. A canonical tag is settled: it reads back as itself, and making it canonical again changes nothing.
@@ -48,6 +48,7 @@
 - A chain has the reader's forms for each step of their line, apart from those that aren't canonical. Steps in another language keep the reader's extensions and private use, but none of their variants. Each language's forms stay together, even if the line comes back to it, and are ordered by script among themselves.
 - In a chain of fallbacks, a tag that has lost a variant keeps at most `max_variants` of them, which is 8 unless the caller says otherwise. `choose` ranks by that default.
 - An allowed other script comes before the reader's next language, so a reader of `zh-TW` and then `en` gets `zh-Hans` rather than `en`.
+- A language alone has no script, region, variant, extension or private use, but may have an extended language. It takes an earlier preference's script even if that's only a default, and in place of its own default. That script counts for all of choosing: its fallbacks, the other languages in its line and the `script_fit`.
 - Among translations that aren't fallbacks, one in the reader's region comes first, then one with no script, variant or extension that wasn't asked for, and then the first listed.
 - A later preference's fallbacks help to pick within a language even if that preference is for another one. With the parent `nn` to `nb-NO`, a reader of `nb-DK` and then `nn` gets `nb-NO` rather than `nb-SJ`.
 - In choosing, a reader's own canonical tag always counts as their first fallback, even if an alias has taken their script out of it and `fallbacks` leaves it out. So a relative never replaces the very tag that was asked for.

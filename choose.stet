@@ -16,6 +16,9 @@ pub data Choice {
 // Returns the closest translation for the earliest preference that any translation suits, or none
 // if the caller has to use its own default. Tags in both lists are made canonical first.
 //
+// Unless other scripts are allowed, a preference that's a language alone is in the script of the
+// first earlier one in that language whose script is known, since browsers add zh after zh-TW.
+//
 // Of those that suit it, one in the reader's script beats one whose script is unknown. Then the
 // order is that of the preference's fallbacks, then of later preferences' fallbacks, and last come
 // other forms of the language, such as en-US for a reader of en-GB. Ties go to the first listed.
@@ -81,14 +84,37 @@ pub fn Tables.choose(
       and every tag in available {
         not @same_language(choice.tag, tag)
           or not @can_read_at(preferences, choice.preference, tag, allow_other_scripts)
-          or Int(choice.script_fit) <= Int(@fit_at(preferences, choice.preference, tag, allow_other_scripts))
+          or Int(choice.script_fit)
+            <= Int(@fit_at(preferences, choice.preference, tag, allow_other_scripts))
       }
   }
 
-  wanted = preferences.map(tag => @meaning_of(tag))
+  wanted = @meanings_in_order(preferences, allow_other_scripts)
   offered = available.map(tag => @meaning_of(tag))
+  prove every at, want in wanted {
+    every i, offer in offered {
+      @fit_at(preferences, at, available[i], allow_other_scripts)
+        == script_fit(want.script, offer.script)
+    }
+  }
+
+  prove every at, want in wanted {
+    every i, offer in offered {
+      @can_read_at(preferences, at, available[i], allow_other_scripts)
+        == can_use(want, offer.tag.language, offer, allow_other_scripts)
+    }
+  }
+
+  prove every at, want in wanted {
+    if not allow_other_scripts and @script_taken(preferences, at) is not none {
+      want.tag.private_use.is_empty()
+    }
+  }
+
   (preference, language) = try @first_served(wanted, offered, allow_other_scripts)
   want = wanted[preference]
+  prove @same_language(preferences[preference], preferences[preference])
+    and @canonical(preferences[preference]) == want.tag
   index = @closest(wanted[preference..], language, offered, allow_other_scripts)
     else panic("one translation serves the preference")
   Choice {
@@ -148,11 +174,15 @@ pub spec fn Tables.script_taken(self, preferences: [Tag], at: Int) -> Text? {
     return none
   }
 
-  first = try preferences[..at].find_where(
-    earlier => @same_language(earlier, preference) and @script_of(earlier) is not none
-  )
+  @first_script(preferences[..at], @canonical(preference).language)
+}
 
-  @script_of(preferences[first])
+// The script of the first tag in the language whose script is known.
+spec fn Tables.first_script(self, tags: [Tag], language: Text?) -> Text? {
+  last = tags.last() else return none
+  if @first_script(tags[..tags.size - 1], language) is some(script) { return script }
+  meaning = @reader_of(last)
+  if meaning.tag.language == language { meaning.script } else { none }
 }
 
 // These two are `fit_of` and `can_read` for a preference that may take a script.
@@ -193,6 +223,71 @@ pub spec fn Tables.reaches(self, preference: Tag, translation: Tag) -> Bool {
     step.language == @canonical(translation).language
   }
 }
+
+// What each preference means, given those that come before it.
+fn Tables.meanings_in_order(self, preferences: [Tag], allow_other_scripts: Bool) -> List<Meaning> {
+  claim result.size == preferences.size
+  claim every at, want in result { @means(preferences, at, want, allow_other_scripts) }
+  claim every at, want in result {
+    allow_other_scripts
+      or @script_taken(preferences, at) is none
+      or has_script(result[..at], want.tag.language, want.script)
+  }
+
+  var wanted = List<Meaning>(), first_scripts = Map<Text?, Text>()
+  for at, preference in preferences {
+    invariant wanted.size == at
+    invariant every done, want in wanted { @means(preferences, done, want, allow_other_scripts) }
+    invariant every language, script in first_scripts { has_script(wanted, language, script) }
+    invariant every done, want in wanted {
+      allow_other_scripts
+        or @script_taken(preferences, done) is none
+        or has_script(wanted[..done], want.tag.language, want.script)
+    }
+
+    invariant every language: Text? {
+      first_scripts.get(language) == @first_script(preferences[..at], language)
+    }
+
+    var want = @meaning_of(preference)
+    if first_scripts.get(want.tag.language) is some(first) {
+      if not allow_other_scripts
+          and preference.is_language_alone()
+          and want.tag.is_language_alone() {
+        want.script = first
+      }
+    } else if want.script is some(script) {
+      first_scripts[want.tag.language] = script
+    }
+
+    wanted.push(want)
+  }
+
+  wanted
+}
+
+spec fn Tables.means(
+  self,
+  preferences: [Tag],
+  at: Int,
+  want: Meaning,
+  allow_other_scripts: Bool,
+) -> Bool {
+  require 0 <= at < preferences.size
+
+  taken = if allow_other_scripts { none } else { @script_taken(preferences, at) }
+  own = @reader_of(preferences[at])
+  @meaning_of(preferences[at]) returns _
+    and @meaning_of(preferences[at]) == own
+    and want.tag == own.tag
+    and want.script == (taken else own.script)
+}
+
+spec fn has_script(wanted: [Meaning], language: Text?, script: Text?) -> Bool {
+  any want in wanted { want.tag.language == language and want.script == script }
+}
+
+fn Tag.is_language_alone(self) -> Bool { self == Tag { language: @language } }
 
 fn can_use(want: Meaning, language: Text?, offer: Meaning, allow_other_scripts: Bool) -> Bool {
   offer.tag.language == language

@@ -13,6 +13,21 @@ proof fn groups_add_up(steps: [Step], groups: Map<Text?, List<Step>>) {
   sum_by_groups(steps, step => step.language, groups, _ => 1)
 }
 
+proof fn parents_change_no_first_script(
+  tables: Tables,
+  plain: Tables,
+  tags: [Tag],
+  language: Text?,
+) {
+  require tables.adds_parents_to(plain)
+
+  claim tables.first_script(tags, language) == plain.first_script(tags, language)
+
+  if not tags.is_empty() {
+    parents_change_no_first_script(tables, plain, tags[..tags.size - 1], language)
+  }
+}
+
 // The rest of this file shows that parents only add to a chain. It says which forms a chain has for
 // the reader's own steps, and ranks them, both without looking at the parents.
 

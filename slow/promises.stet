@@ -185,6 +185,10 @@ pub fn fallbacks(tables: Tables, tag: Tag) -> List<Tag> {
   tables.fallbacks(tag)
 }
 
+pub fn closest_fallback(tables: Tables, tag: Tag) -> Tag {
+  tables.fallbacks(tag, allow_other_scripts: true)[0]
+}
+
 pub fn plain_fallbacks(tag: Tag) -> List<Tag> {
   claim if succeeds { result.size <= 49 }
 
@@ -195,18 +199,38 @@ pub fn choose(tables: Tables, preferences: [Tag], available: [Tag]) -> Choice? {
   claim if result is some(choice) {
     available.get(choice.index) == choice.tag
       and choice.preference < preferences.size
-      and not tables.scripts_differ(preferences[choice.preference], choice.tag)
+      and tables.can_read_at(preferences, choice.preference, choice.tag, false)
       and tables.reaches(preferences[choice.preference], choice.tag)
-      and choice.script_fit == tables.fit_of(preferences[choice.preference], choice.tag)
+      and choice.script_fit == tables.fit_at(preferences, choice.preference, choice.tag, false)
+  }
+
+  claim if result is some(choice) and not choice.in_other_language {
+    tables.suits(preferences[choice.preference], choice.tag, false)
   }
 
   claim if result is none {
-    every preference in preferences {
-      every tag in available { not tables.suits(preference, tag, false) }
+    every at, preference in preferences {
+      every tag in available {
+        not tables.same_language(preference, tag)
+          or not tables.can_read_at(preferences, at, tag, false)
+      }
     }
   }
 
   tables.choose(preferences, available)
+}
+
+pub fn choose_for_one(tables: Tables, reader: Tag, available: [Tag]) -> Choice? {
+  claim if result is some(choice) {
+    not tables.scripts_differ(reader, choice.tag)
+      and choice.script_fit == tables.fit_of(reader, choice.tag)
+  }
+
+  claim if result is none {
+    every tag in available { not tables.suits(reader, tag, false) }
+  }
+
+  tables.choose([reader], available)
 }
 
 pub proof fn named_scripts(preferences: [Tag], available: [Tag]) {

@@ -61,6 +61,11 @@ fn main() {
     tables.choose(readers, parse_accept_language(numbered("he-v", ",")))?.preference == count
   })
 
+  check("many languages alone, which take their script from far before them", () => {
+    readers = parse_accept_language("{numbered("fr-v", ",")},he-Latn,{"iw,".repeat(count)}en")
+    tables.choose(readers, available)?.preference == 2 * count + 1
+  })
+
   check("many preferences for one language", () => {
     relatives = parse_accept_language(numbered("iw-v", ";q=0.5,"))
     tables.choose(relatives, available)?.index == 2
