@@ -90,6 +90,37 @@ test "choosing counts fallbacks of up to eight variants" {
   expect chosen("{eight}-1909-1910", "de {eight}-1909 {eight}") == eight
 }
 
+fn among_aliases(preferences: Str, available: Str) -> Text? {
+  tables = Tables.new([("mo", "ro"), ("und-BU", "und-MM"), ("zh-Hant", "zh-TW")], parents: [
+    ("ro-MD", "ro-RO"),
+    ("ro-UA", "ro-RO"),
+    ("gag", "ro"),
+  ])
+
+  "{(try tables.choose(tags(preferences), tags(available))).tag}"
+}
+
+test among_aliases {
+  // Of those with the same canonical tag, the one that's written as the preference is comes first.
+  "ro", "mo ro"                    => "ro"
+  "mo", "ro mo"                    => "mo"
+  "my-MM", "my-BU my-MM"           => "my-MM"
+  "ja mo ro", "ro mo"              => "mo"
+
+  // Then one whose language is, and then the first listed.
+  "ro-RO", "mo ro"                 => "ro"
+  "mo-MD", "ro mo"                 => "mo"
+  "ro-MM", "mo-MM ro-BU"           => "ro-BU"
+  "ro-MD", "ro mo-UA ro-UA"        => "ro-UA"
+  "my", "my-BU my-MM"              => "my-BU"
+  "gag", "mo ro"                   => "mo"
+
+  // Spelling doesn't pick among different tags, or outweigh a script that fits better.
+  "ro-MD", "ro mo-MD"              => "mo-MD"
+  "ro", "mo-MD ro-UA"              => "mo-MD"
+  "zh-Hant-US", "zh-US zh-Hant-US" => "zh-Hant-US"
+}
+
 fn for_header(header: Str, allow_other_scripts: Bool) -> (Text, Int, ScriptFit)? {
   tables = Tables.new(default_scripts: [("zh", "Hans"), ("zh-TW", "Hant")])
   choice = try tables.choose(parse_accept_language(header), tags("en zh-Hans"), allow_other_scripts)
