@@ -89,6 +89,24 @@ pub fn Tables.choose(
       }
   }
 
+  // A first preference that's on offer just as it was written is what the reader gets.
+  claim if preferences.first() is some(first)
+      and available.has(first)
+      and every tag in available { tag.is_well_formed() } {
+    result?.tag == first and result?.preference == 0
+  }
+
+  // None with the same canonical tag and script fit is written more like the preference, or is
+  // written as much like it and listed earlier.
+  claim if result is some(choice) and preferences.get(choice.preference) is some(asked) {
+    every index, tag in available {
+      @canonical(tag) != @canonical(choice.tag)
+        or @fit_at(preferences, choice.preference, tag, allow_other_scripts) != choice.script_fit
+        or (choice.tag != asked, choice.tag.language != asked.language, choice.index)
+          <= (tag != asked, tag.language != asked.language, index)
+    }
+  }
+
   wanted = @meanings_in_order(preferences, allow_other_scripts)
   offered = available.map(tag => @meaning_of(tag))
   prove every at, want in wanted {

@@ -256,6 +256,17 @@ fn Model.usable(
   )
 }
 
+fn Model.best_spelled(self, preference: Form, picked: Form, available: [Form]) -> Form {
+  var left = available.filter(
+    offer => @canonical(offer) == @canonical(picked)
+      and @fit(preference, offer) == @fit(preference, picked)
+  )
+
+  narrow(edit left, offer => offer.written() == preference.written())
+  narrow(edit left, offer => offer.language == preference.language)
+  left[0]
+}
+
 // The preferences, with the scripts that they take.
 fn Model.in_order(self, preferences: [Form], allow: Bool) -> List<Form> {
   List.filled_by(preferences.size, at => {
@@ -278,14 +289,16 @@ fn Model.choose(self, listed: [Form], available: [Form], allow: Bool) -> (Int, I
   for at, preference in preferences {
     suiting = @usable(preference, @canonical(preference).language, available, allow)
     if suiting.is_empty() { continue }
-    return (at, try available.find(@closest_or_relative(preferences[at..], suiting, allow)), false)
+    picked = @closest_or_relative(preferences[at..], suiting, allow)
+    return (at, try available.find(@best_spelled(preference, picked, available)), false)
   }
 
   for at, preference in preferences {
     for language in @languages(preference)[1..] {
       usable = @usable(preference, language, available, allow)
       if usable.is_empty() { continue }
-      return (at, try available.find(@closest(preferences[at..], usable, allow)), true)
+      picked = @closest(preferences[at..], usable, allow)
+      return (at, try available.find(@best_spelled(preference, picked, available)), true)
     }
   }
 
@@ -500,6 +513,29 @@ test "choices for languages alone after other preferences are the model's" (
 
   available = List.filled_by(4, _ => random_core(edit rng, ["aa", "bb", "cc"]))
   compare_choices(model, preferences, available, allow)
+}
+
+// Random forms seldom share a canonical tag, so these are the sides of the aliases.
+test "choices among old and new names are the model's" (seed: u64, allow: Bool) {
+  set_time_limit(120s)
+  var rng = random.new(seed)
+  model = random_model(edit rng).with_random_parents(edit rng)
+  var available = List<Form>()
+  for (from, _) in model.aliases.first_items(2) {
+    for language in ["aa", "bb"] {
+      form = Form { ..from, language }
+      for name in [form, model.canonical(form)] {
+        available.insert(rng.below(available.size + 1), name)
+      }
+    }
+  }
+
+  reader = rng.choice(available) else return
+  compare_choices(model, [reader], available, allow)
+
+  others = List.filled_by(2, _ => random_form(edit rng).tag())
+  choice = model.tables().choose([reader.tag()] + others, available.map(form => form.tag()), allow)
+  expect choice?.tag == reader.tag()
 }
 
 test "parents never move a reader out of a language that they asked for" (seed: u64, allow: Bool) {
