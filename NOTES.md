@@ -16,6 +16,7 @@
 13. A well-formed encoding never changes the tag that I get from a locale name.
 14. Any text that `parse` accepts, apart from `POSIX` in any case, gives the same tag from `parse_locale`.
 15. A program that adds the package can rely on what README.md calls proved, and still be released.
+16. If my first preference is on offer just as I wrote it, that's what I get.
 
 ## Other rules
 - Where SPEC.md is silent, the package follows RFC 5646.

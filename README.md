@@ -103,6 +103,8 @@ Unless that picks a fallback from before the reader's language alone, a *relativ
 
 Only if no translation suits any preference are the other languages in their lines tried, under the same rules on script and private use. So a reader of `nn` gets `nb` above, but a reader of `nn` and then `en` gets `en`.
 
+Last, several translations may have the same canonical tag and script fit as the one chosen. Of those, you get the one that's written as the deciding preference is, then one whose language is written as that preference's is, and then the first listed. "Written" means as parsed, before aliases. So with `("mo", "ro")` and both on offer, a reader of `ro-RO` gets `ro`, and a reader of `mo-MD` gets `mo`.
+
 NOTES.md has the finer rules.
 
 ## What's proved
@@ -147,7 +149,9 @@ In `choose`, the reader's tag is the one preference that the choice is made for.
 - Parents only add to a chain. The tags that it had without them are all still there, in the same order.
 - If any translation suits any preference, `choose` returns one that suits the earliest such preference.
 - Otherwise it returns one in another language of a preference's line that passes the rules on script and private use, for the earliest preference that has one. It returns none only if there's no such translation. `in_other_language` says truly which happened, and is never true with no parents.
-- Of those in the chosen language that pass those rules, it takes one in the reader's script before one whose script is unknown, and that before one in another script. `script_fit` says truly which it is. The order among those that fit equally is only tested, even that `en-GB` beats `en-US` for a reader of `en-GB`.
+- Of those in the chosen language that pass those rules, it takes one in the reader's script before one whose script is unknown, and that before one in another script. `script_fit` says truly which it is.
+- If the first preference is on offer just as it was parsed, that's the choice.
+- No translation with the same canonical tag and script fit as the choice is written more like the deciding preference, or is as like it and listed earlier. The rest of the order among those that fit equally is only tested, even that `en` beats `en-US` for a reader of `en-GB`.
 - Parents never move a reader out of a language that they asked for. One who'd get a translation without them gets one for the same preference, in the same language, whose script fits as well.
 
 **Every call** in the table above ends and never panics, and so does writing a tag out. That doesn't limit its time or memory. No rule rests on a check at run time.
@@ -164,7 +168,7 @@ In `choose`, the reader's tag is the one preference that the choice is made for.
   - The exact steps of a line, and their order.
   - Which tags follow the first in a chain of fallbacks, and their order.
   - Which of a line's other languages is chosen.
-  - Which translation is closest when several fit the script equally, and when a relative replaces it.
+  - Which canonical tag is closest when several fit the script equally, unless the first preference is on offer, and when a relative replaces it.
 - That with no parents, every answer is what it was before there were parents, beyond what's proved above. The model is compared both with parents and without.
 - Which Accept-Language headers are refused, which tags are read from one, and their order.
 - That a program which relies on the claims can be released. test/outside.sh releases two that use the chosen position, and slow/promises.sh, which you run by hand, releases one that uses the rest.

@@ -26,6 +26,9 @@ pub data Choice {
 // A relative, such as es-AR for a reader of es-MX if both have the parent es-419, then replaces any
 // pick but a fallback from a step before the reader's language alone.
 //
+// Of those with the pick's canonical tag and script fit, the choice is the one that's written as
+// the preference is, or else one whose language is, or else the first listed.
+//
 // Only if no translation suits any preference are the other languages in their lines tried, in the
 // order of the preferences and then of each line.
 pub fn Tables.choose(
@@ -133,8 +136,9 @@ pub fn Tables.choose(
   want = wanted[preference]
   prove @same_language(preferences[preference], preferences[preference])
     and @canonical(preferences[preference]) == want.tag
-  index = @closest(wanted[preference..], language, offered, allow_other_scripts)
+  pick = @closest(wanted[preference..], language, offered, allow_other_scripts)
     else panic("one translation serves the preference")
+  index = best_spelled(pick, preferences[preference], want.script, available, offered)
   Choice {
     tag: available[index],
     index,
@@ -434,6 +438,13 @@ fn Tables.closest(
           <= Int(script_fit(wanted[0].script, offer.script)))
   }
 
+  // Nothing is closer than the reader's own canonical tag in their own script.
+  claim if language == wanted[0].tag.language
+      and offered.has(wanted[0])
+      and every offer in offered { offer.tag.is_well_formed() } {
+    result is some(index) and offered[index].tag == wanted[0].tag
+  }
+
   want = wanted[0]
   ranks = @fallback_ranks(wanted, language, offered, allow_other_scripts)
   variants = Set.of(want.tag.variants)
@@ -444,6 +455,8 @@ fn Tables.closest(
         and can_use(want, language, offered[candidate.index], allow_other_scripts)
         and candidate.distance.script_fit
           == Int(script_fit(want.script, offered[candidate.index].script))
+        and candidate.tag == offered[candidate.index].tag
+        and candidate.distance.fallback_rank == (ranks.get(candidate.tag.written()) else ranks.size)
     }
 
     invariant every at in 0..index {
@@ -462,7 +475,60 @@ fn Tables.closest(
 
   pick = try candidates.min_by(candidate => candidate.distance)
   if language != want.tag.language { return pick.index }
+  proof if offered.has(want) and every offer in offered { offer.tag.is_well_formed() } {
+    prove any candidate in candidates { offered[candidate.index] == want }
+    prove starts_with_only(ranks, want.tag.written())
+    prove pick.distance.fallback_rank <= 0
+    prove pick.tag.written() == want.tag.written()
+    writing_is_unique(pick.tag, want.tag)
+    prove pick.tag == want.tag
+  }
+
   @relative_instead(pick, candidates, want, allow_other_scripts) else pick.index
+}
+
+// Of the translations with the pick's canonical tag and script fit, returns the position of the one
+// that's written most like the preference. `script` is the reader's.
+fn best_spelled(
+  pick: Size,
+  asked: Tag,
+  script: Text?,
+  available: [Tag],
+  offered: [Meaning],
+) -> Size {
+  require pick < offered.size, available.size == offered.size
+  claim result < offered.size and are_alike(offered[result], offered[pick], script)
+  claim every index, offer in offered {
+    not are_alike(offer, offered[pick], script)
+      or (spelling_distance(asked, available[result]), result)
+        <= (spelling_distance(asked, available[index]), index)
+  }
+
+  var best = pick
+  for index, offer in offered {
+    invariant best < offered.size and are_alike(offered[best], offered[pick], script)
+    invariant every done in 0..index {
+      not are_alike(offered[done], offered[pick], script)
+        or (spelling_distance(asked, available[best]), best)
+          <= (spelling_distance(asked, available[done]), done)
+    }
+
+    if are_alike(offer, offered[pick], script)
+        and (spelling_distance(asked, available[index]), index)
+          < (spelling_distance(asked, available[best]), best) {
+      best = index
+    }
+  }
+
+  best
+}
+
+fn are_alike(a: Meaning, b: Meaning, script: Text?) -> Bool {
+  a.tag == b.tag and script_fit(script, a.script) == script_fit(script, b.script)
+}
+
+fn spelling_distance(asked: Tag, given: Tag) -> Int {
+  if given == asked { 0 } else if given.language == asked.language { 1 } else { 2 }
 }
 
 // A translation that the reader can use: its position in the caller's list and its canonical tag.
@@ -481,6 +547,8 @@ fn Tables.relative_instead(
       relative.index == index and relative.distance.script_fit <= pick.distance.script_fit
     }
   }
+
+  claim if pick.tag == want.tag { result is none }
 
   near = Set.of(@regional_steps(want.tag))
   relatives = candidates.filter_map(candidate => {
@@ -511,22 +579,45 @@ fn Tables.fallback_ranks(
   offered: [Meaning],
   allow_other_scripts: Bool,
 ) -> Map<Text, Int> {
+  require not wanted.is_empty()
+
+  // The first preference's own tag comes before all the others, if it's on offer.
+  spec own = wanted[0].tag.written()
+  spec is_offered = language == wanted[0].tag.language and offered.has(wanted[0])
+  claim if is_offered { starts_with_only(result, own) }
+
   var regions = Set<Text?>(), ranks = Map<Text, Int>()
-  for offer in offered {
+  for at, offer in offered {
+    invariant every done in offered[..at] {
+      done.tag.language != language or regions.has(done.tag.region)
+    }
+
     if offer.tag.language == language { regions.add(offer.tag.region) }
   }
 
-  for want in wanted {
+  for at, want in wanted {
+    invariant if is_offered {
+      if at == 0 { ranks.is_empty() } else { starts_with_only(ranks, own) }
+    }
+
     if want.tag.language != language and @parents.is_empty() { continue }
     steps = @line_of(want.tag)
       .into_filtered(step => step.language == language and regions.has(step.region))
     if steps.is_empty() { continue }
-    for form in @ranked_forms(want, language, steps, allow_other_scripts) {
+    for f, form in @ranked_forms(want, language, steps, allow_other_scripts) {
+      invariant if is_offered {
+        if at == 0 and f == 0 { ranks.is_empty() } else { starts_with_only(ranks, own) }
+      }
+
       _ = ranks.get_or_insert("{form}", ranks.size)
     }
   }
 
   ranks
+}
+
+spec fn starts_with_only(ranks: Map<Text, Int>, first: [u8]) -> Bool {
+  ranks.get(first) == 0 and every form, rank in ranks { form == first or rank > 0 }
 }
 
 // The fallbacks for some steps, as choosing counts them. The canonical tag comes first, even if it

@@ -112,7 +112,7 @@ proof fn pieces_are_unique(a: Tag, a_order: [Extension], b: Tag, b_order: [Exten
   permutation_sorted(b.extensions, a.extensions, (x, y) => x.key < y.key)
 }
 
-proof fn spelling_is_unique(text: Str, a: Tag, b: Tag) {
+proof fn spelling_is_unique(text: [u8], a: Tag, b: Tag) {
   require a.is_well_formed(), spells(text, a), b.is_well_formed(), spells(text, b)
   claim a == b
 

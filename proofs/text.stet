@@ -29,6 +29,17 @@ proof fn writing_spells(tag: Tag) {
   prove pieces_of(written.join("-")) == tag.pieces(tag.extensions)
 }
 
+spec fn Tag.written(self) -> [u8] { @written_pieces().join("-") }
+
+proof fn writing_is_unique(a: Tag, b: Tag) {
+  require a.is_well_formed(), b.is_well_formed(), a.written() == b.written()
+  claim a == b
+
+  writing_spells(a)
+  writing_spells(b)
+  spelling_is_unique(a.written(), a, b)
+}
+
 spec fn is_alphanumeric(piece: [u8]) -> Bool {
   every c in piece { 'a' <= c <= 'z' or 'A' <= c <= 'Z' or '0' <= c <= '9' }
 }

@@ -220,6 +220,18 @@ pub fn choose(tables: Tables, preferences: [Tag], available: [Tag]) -> Choice? {
   tables.choose(preferences, available)
 }
 
+pub fn choose_own_tag(tables: Tables, text: Str, other: Str) -> Choice? {
+  claim if succeeds { result?.tag == parse(text) }
+
+  tables.choose([parse(text)], [parse(other), parse(text)])
+}
+
+pub fn choose_from_twins(tables: Tables, reader: Tag, tag: Tag) -> Choice? {
+  claim if result is some(choice) { choice.index == 0 }
+
+  tables.choose([reader], [tag, tag])
+}
+
 pub fn choose_for_one(tables: Tables, reader: Tag, available: [Tag]) -> Choice? {
   claim if result is some(choice) {
     not tables.scripts_differ(reader, choice.tag)

@@ -71,6 +71,15 @@ fn main() {
     tables.choose(relatives, available)?.index == 2
   })
 
+  check("many translations under an old name", () => {
+    tables.choose([parse("he-IL")], parse_accept_language("{"iw,".repeat(count)}he"))?.index
+      == count
+  })
+
+  check("an old and a new name with many variants", () => {
+    tables.choose([parse("he-IL-{pieces}")], [parse(variants), parse("he-IL-{pieces}")])?.index == 1
+  })
+
   check_parents(pieces)
   check_locales(pieces)
 }
