@@ -68,6 +68,31 @@ test refusal {
   [("abcde-XX", "en-abcde"), ("en-abcde", "abcde-XX")] => :endless
 }
 
+test "an alias from an old tag to its modern form is accepted, and changes nothing" {
+  tables = Tables.new([
+    ("i-klingon", "tlh"),
+    ("zh-min-nan", "nan"),
+    ("EN_gb_oed", "en-GB-oxendict"),
+    ("i-default", "en-x-i-default"),
+    ("iw", "he"),
+  ])
+
+  alone = Tables.new([("iw", "he")])
+  tags =
+    ["iw", "he", "i-klingon", "nan-TW", "en-GB-oed", "en", "i-default"].map(text => parse(text))
+  for tag in tags {
+    expect tables.canonical(tag) == alone.canonical(tag)
+    expect tables.fallbacks(tag) == alone.fallbacks(tag)
+    expect tables.choose([tag], tags) == alone.choose([tag], tags)
+  }
+}
+
+test "any other alias whose sides are read alike is refused" {
+  entry = each(("he", "he"), ("tlh", "i-klingon"), ("i-klingon", "i-klingon"), ("tlh", "tlh"))
+  expect refusal([entry]) == :replaces_nothing
+  expect refusal([("i-default", "en")]) == :has_extra_pieces
+}
+
 test "left sides that differ only in the order of their variants are the same alias" {
   expect refusal([("sl-rozaj-biske", "aa"), ("sl-biske-rozaj", "bb")]) == :conflict
   expect refusal([("sl-rozaj-biske", "aa"), ("sl-biske-rozaj", "aa")]) is none
