@@ -1,4 +1,5 @@
 import langtag { ParseError, TableError, TableProblem, Tables, parse }
+import ./sample { old_tags }
 
 const aliases: List<(Str, Str)> = [
   ("iw", "he"),
@@ -194,6 +195,38 @@ test "any table that's accepted takes every tag to a settled form" (picks: List<
     expect not entries.any(entry => parse(entry.0) == settled)
     expect "{tables.canonical(parse("{text}-x-aa-latn-xx"))}" == "{settled}-x-aa-latn-xx"
   }
+}
+
+// The refusal, or else the canonical form of each tag.
+fn outcome(entries: [(Str, Str)], tags: [Text]) -> Text {
+  tables = Tables.new(entries) catch error { return "{error}" }
+  tags.map(text => "{tables.canonical(parse(text))}").join(" ")
+}
+
+test "aliases to old tags' modern forms change no table, whether or not it's accepted" (
+  picks: List<(u8, u8)>,
+  added: List<(u8, u8)>,
+) {
+  tags: List<Text> = [
+    "aa", "en", "en-GB", "en-GB-oxendict", "tlh", "i-klingon", "nan", "sfb", "und-GB",
+  ]
+  entries = picks.first_items(4)
+    .map(((from, to)) => (tags[Int(from) % tags.size][..], tags[Int(to) % tags.size][..]))
+
+  var more = copy entries
+  for (old_tag, at) in added {
+    more.insert(Int(at) % (more.size + 1), old_tags[Int(old_tag) % old_tags.size])
+  }
+
+  expect outcome(more, tags) == outcome(entries, tags)
+}
+
+test "each old tag may have an alias to its modern form, in any spelling, but not to an old tag" {
+  (old_tag, modern) = each(old_tags)
+  from = each(Text(old_tag), old_tag.upper_ascii().replace("-", "_"))
+  to = each(Text(modern), modern.upper_ascii().replace("-", "_"))
+  expect refusal([(from, to)]) is none
+  expect refusal([(to, from)]) is not none and refusal([(from, from)]) is not none
 }
 
 fn pieces_only_in(text: Str, other: Str) -> List<Text> {

@@ -1,4 +1,5 @@
 import langtag { Extension, Problem, parse }
+import ./sample { old_tags }
 
 test "each piece is classified by its length, characters and position" {
   tag = parse("sl-Latn-IT-rozaj-1994")
@@ -110,27 +111,7 @@ test "the order of extensions makes no difference" {
 }
 
 test "an irregular tag is read as its modern form" {
-  (written, modern) = each(
-    ("en-GB-oed", "en-GB-oxendict"),
-    ("i-ami", "ami"),
-    ("i-bnn", "bnn"),
-    ("i-default", "en-x-i-default"),
-    ("i-enochian", "und-x-i-enochian"),
-    ("i-hak", "hak"),
-    ("I_KLINGON", "tlh"),
-    ("i-lux", "lb"),
-    ("i-mingo", "see-x-i-mingo"),
-    ("i-navajo", "nv"),
-    ("i-pwn", "pwn"),
-    ("i-tao", "tao"),
-    ("i-tay", "tay"),
-    ("i-tsu", "tsu"),
-    ("sgn-BE-FR", "sfb"),
-    ("sgn-BE-NL", "vgt"),
-    ("sgn-CH-DE", "sgg"),
-    ("zh-min-nan", "nan"),
-  )
-
+  (written, modern) = each(old_tags)
   expect spelling(written) == modern
 }
 

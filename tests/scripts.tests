@@ -157,14 +157,17 @@ test "an entry has to hold in the last region that isn't named, and in none if t
   letters = "ABCDEFGHIJKLMNOPQRSTUVWXYZ".char_list()
   regions = List.filled_by(1000, number => number.zero_pad(3))
     + letters.flat_map(first => letters.map(second => "{first}{second}"))
-  unnamed = each("000", "999", "AA", "ZZ", "")
+  unnamed = each("000", "999", "AA", "GB", "ZZ", "")
   names =
     regions.filter(region => region != unnamed and region != "ME").map(region => "en-{region}")
   entries = [("cnr", "Latn")] + names.map(name => (name[..], "Latn"))
+
+  // An alias from an old tag to its modern form names no region.
+  aliases = [("cnr", "sr-ME"), ("en-GB-oed", "en-GB-oxendict")]
   if unnamed == "" {
-    expect Tables.new([("cnr", "sr-ME")], entries).script_of(parse("cnr")) == "Latn"
+    expect Tables.new(aliases, entries).script_of(parse("cnr")) == "Latn"
   } else {
-    expect Tables.new([("cnr", "sr-ME")], entries) fails TableError {
+    expect Tables.new(aliases, entries) fails TableError {
       problem: :not_in_every_region,
       entry: ("cnr", "Latn"),
     }
