@@ -35,7 +35,7 @@
 - If several aliases apply, the one that names the most pieces goes first, and then the one listed first.
 - The order of the variants on an alias's left side makes no difference, so two that differ only in that have to agree.
 - An alias's new variants go where the first of those that it names was, or else at the front.
-- An alias has to replace some piece, so `zh-TW` to `zh-Hant-TW` is refused. That's what a default script is for.
+- An alias has to replace some piece, so `zh-TW` to `zh-Hant-TW` is refused. That's what a default script is for. The exception is one from an old tag to its modern form, each in any spelling. That's ignored, so it names no region and contradicts no other alias. One from an old tag to itself is still refused.
 - Aliases that put back each other's pieces are refused even if no one tag could go round them, such as `en-CA` to `en-US` with `fr-US` to `fr-CA`. The error says only that the entry might be in a loop.
 - Entries of default scripts are made canonical, so one for `iw` applies to `he`, and the two may not disagree. The script is made canonical as it would be in the entry's own tag, so an alias from `ur-Aran` to `ur-Arab` applies to an entry for `ur`, but one from `ur-Aran-PK` doesn't.
 - An entry for a language alone is checked once the aliases and default scripts are otherwise in order, and the first that doesn't hold in every region is reported. A region is named if it's on either side of an alias, or in the tag of a default script, but not by being in the parents.

@@ -80,7 +80,7 @@ These modifiers, and no others, give the tag's script, so `sr_RS@latin` is `sr-L
 
 Any other with the shape of a variant becomes the tag's last variant, so `ca_ES@valencia` is `ca-ES-valencia`. The rest are left off, such as `euro`, or even `Hant`. A modifier that gives a script or a variant is refused if the tag has no language. So is one that gives a script to a tag that has any, or a variant that the tag has already.
 
-**Aliases.** One applies to each tag that has all the pieces of its left side, and `und` stands for any language. It replaces those pieces, and fills in others that the tag lacks. So `("sh", "sr-Latn")` turns `sh-BA` into `sr-Latn-BA`, and `sh-Cyrl` into `sr-Cyrl`.
+**Aliases.** One applies to each tag that has all the pieces of its left side, and `und` stands for any language. It replaces those pieces, and fills in others that the tag lacks. So `("sh", "sr-Latn")` turns `sh-BA` into `sr-Latn-BA`, and `sh-Cyrl` into `sr-Cyrl`. One from an old tag to the modern form that it's already read as, such as the registry's `("i-klingon", "tlh")`, is accepted and changes nothing.
 
 **Default scripts.** A script is only known if the tag or your table gives it. Without the two entries above, nothing says that `zh` is wrong for a reader of `zh-TW`, so list each language that you have in more than one script. Here `und` means only `und`, unlike in aliases, so an entry for `und-TW` says nothing about `zh-TW`.
 
@@ -127,7 +127,7 @@ Your program can rely on them, as in test/callers and slow/promises.stet. Its re
 - Any other name with well-formed parts gives its tag as `parse` reads it. A modifier that's listed as giving a script sets the tag's script, and `ijekavianlatin` also adds `ijekavsk`. Any other with the shape of a variant becomes the last variant, and the rest change nothing. Those that give something are refused just when the tag has no language, or has a script and would get one, or has the variant already.
 
 **Tables**, if `Tables.new` accepts them
-- Every alias is kept. `canonical` applies the matching one that names the most pieces, or the earliest of those, until none matches. Each step takes away the pieces that the alias names, leaves the others, and adds those of its right side, except a language, script or region where the tag still has one. No alias changes private use or extensions.
+- Every alias is kept, unless it's from an irregular tag to a regular one that's parsed the same. Leaving all of those out is only tested. `canonical` applies the matching one that names the most pieces, or the earliest of those, until none matches. Each step takes away the pieces that the alias names, leaves the others, and adds those of its right side, except a language, script or region where the tag still has one. No alias changes private use or extensions.
 - Making a canonical tag canonical again changes nothing.
 - `script_of` gives the script that a tag names, unless an alias *overrules* that script. An alias does that if it puts another script in its place, in any language or region, or takes it from every tag.
 - If neither the tag nor an alias gives a script, `script_of` gives your entry for the canonical tag's language and region, or else your entry for its language, or else none. Aliases apply to the entry's script too.

@@ -26,3 +26,14 @@ table modern_form(text: Str) -> Str? {
   "zh-min-nan" => "nan"
   else         => none
 }
+
+// Leaves out each alias from an irregular tag to its modern form. The registry lists those, but
+// `parse` has applied them already.
+fn without_modern_forms(aliases: [(Str, Str)]) -> List<(Str, Str)> {
+  claim every entry in aliases {
+    result.has(entry)
+      or (is_irregular(entry.0) and not is_irregular(entry.1) and parse(entry.0) == parse(entry.1))
+  }
+
+  aliases.filter(entry => modern_form(spelling_of(entry.0)) != spelling_of(entry.1)[..])
+}

@@ -50,6 +50,9 @@ TableError is Shown {
 //     ("und-BU", "und-MM")   my-BU becomes my-MM
 //     ("sgn-BR", "bzs")      sgn-BR becomes bzs
 //
+// One from an old tag to the modern form that it's read as, such as ("i-klingon", "tlh"), is
+// ignored.
+//
 // A default script is for a language, or for a language in one region:
 //
 //     ("zh", "Hans"), ("zh-TW", "Hant")
@@ -66,7 +69,9 @@ pub fn Tables.new(
 ) -> Tables fails TableError {
   claim never panics
   claim terminates
-  claim if succeeds { are_read_from(result.aliases.listed, aliases) }
+
+  spec listed = without_modern_forms(aliases)
+  claim if succeeds { are_read_from(result.aliases.listed, listed) }
 
   // Each entry of default scripts is kept.
   claim if succeeds {
@@ -90,7 +95,7 @@ pub fn Tables.new(
       every region: Text {
         if parse(entry.0).region is none
             and is_region(region)
-            and not names_region(aliases, default_scripts, region) {
+            and not names_region(listed, default_scripts, region) {
           result.script_of(Tag { ..parse(entry.0), region }) == result.script_of(parse(entry.0))
         }
       }
@@ -124,18 +129,19 @@ pub fn Tables.new(
 
   // The parents have no say in the other two tables.
   claim if succeeds {
-    identical(result.aliases, Aliases.new(aliases))
+    identical(result.aliases, Aliases.new(listed))
       and identical(result.default_scripts, read_default_scripts(default_scripts, result.aliases))
   }
 
-  checked = Aliases.new(aliases)
+  kept = without_modern_forms(aliases)
+  checked = Aliases.new(kept)
   scripts = read_default_scripts(default_scripts, checked)
   var tables = Tables { aliases: checked, default_scripts: scripts, parents: Map() }
 
   // The regions that no entry names are all treated alike, so one of them stands for the rest.
-  if unnamed_region(aliases, default_scripts) is some(region) {
+  if unnamed_region(kept, default_scripts) is some(region) {
     tables.check_in_region(default_scripts, region)
-    proof one_region_stands_for_all(tables, aliases, default_scripts, region)
+    proof one_region_stands_for_all(tables, kept, default_scripts, region)
   }
 
   tables.parents = read_parents(parents, tables.aliases)
