@@ -36,7 +36,11 @@ fn Aliases.new(entries: [(Str, Str)]) -> Aliases fails TableError {
       fail refused(:adds_language, entry)
     }
 
-    if pieces_only_in(from, to).is_empty() { fail refused(:replaces_nothing, entry) }
+    replaced = pieces_only_in(from, to)
+    if replaced.is_empty() { fail refused(:replaces_nothing, entry) }
+
+    // This is the piece that an Alias has to need. A caller's release may not find it unaided.
+    prove from.has_piece(replaced[0]) and replaced[0] != (:language, "und")
 
     // An alias applies whatever the order of a tag's variants.
     named = Tag { ..from, variants: from.variants.sorted() }
