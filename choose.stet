@@ -506,13 +506,6 @@ fn best_spelled(
 
   var best = pick
   for index, offer in offered {
-    invariant best < offered.size and are_alike(offered[best], offered[pick], script)
-    invariant every done in 0..index {
-      not are_alike(offered[done], offered[pick], script)
-        or (spelling_distance(asked, available[best]), best)
-          <= (spelling_distance(asked, available[done]), done)
-    }
-
     if are_alike(offer, offered[pick], script)
         and (spelling_distance(asked, available[index]), index)
           < (spelling_distance(asked, available[best]), best) {

@@ -36,7 +36,7 @@ proof fn writing_is_unique(a: Tag, b: Tag) {
   claim a == b
 
   writing_spells(a)
-  writing_spells(b)
+  writing_spells(b)  // The one text spells both tags.
   spelling_is_unique(a.written(), a, b)
 }
 

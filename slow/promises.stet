@@ -45,6 +45,8 @@ pub proof fn case_and_order(a: Str, b: Str, order: [Extension]) {
   }
 
   if a.lower_ascii() == b.lower_ascii() { langtag.case_is_ignored(a, b) }
+
+  // Citing this makes the release prove it.
   langtag.extension_order_is_ignored(a, b, order)
 }
 
@@ -66,6 +68,8 @@ pub proof fn reading_back(tables: Tables, text: Str, tag: Tag) {
   }
 
   if tag.is_well_formed() { langtag.tag_reads_back(tag) }
+
+  // Citing this makes the release prove it.
   langtag.canonical_reads_back(tables, text)
 }
 
@@ -111,6 +115,7 @@ pub proof fn parts(name: Str) {
   spec front = name.cut('@').0
   claim langtag.has_locale_parts(name, front.cut('.').0, front.cut('.').1, name.cut('@').1)
 
+  // Citing this makes the release prove it.
   langtag.every_name_has_parts(name)
 }
 
@@ -153,6 +158,7 @@ pub fn canonical(tables: Tables, tag: Tag) -> Tag {
   claim if tables.canonical(result) returns again { again == result }
   claim if tag.is_well_formed() { result.is_well_formed() }
 
+  // Citing this makes the release prove it.
   proof langtag.canonical_is_settled(tables, tag)
   tables.canonical(tag)
 }
@@ -253,6 +259,7 @@ pub proof fn named_scripts(preferences: [Tag], available: [Tag]) {
     asked == given
   }
 
+  // Citing this makes the release prove it.
   if Tables.new() returns tables {
     langtag.named_scripts_never_mix(tables, preferences, available)
   }
@@ -287,6 +294,7 @@ pub proof fn parents_only_add(
     choice is some(after) and after.preference == before.preference
   }
 
+  // Citing this makes the release prove it.
   langtag.parents_change_no_tag(tables, plain, tag)
   langtag.parents_only_add_to_a_chain(tables, plain, tag, false, 8)
   langtag.parents_keep_the_language(tables, plain, preferences, available, false)
