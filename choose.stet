@@ -26,11 +26,11 @@ pub data Choice {
 // A relative, such as es-AR for a reader of es-MX if both have the parent es-419, then replaces any
 // pick but a fallback from a step before the reader's language alone.
 //
-// Of those with the pick's canonical tag and script fit, the choice is the one that's written as
-// the preference is, or else one whose language is, or else the first listed.
-//
 // Only if no translation suits any preference are the other languages in their lines tried, in the
 // order of the preferences and then of each line.
+//
+// Last, of those with the pick's canonical tag and script fit, the choice is the one that's written
+// as the preference is, or else one whose language is, or else the first listed.
 pub fn Tables.choose(
   self,
   preferences: [Tag],
@@ -134,8 +134,7 @@ pub fn Tables.choose(
 
   (preference, language) = try @first_served(wanted, offered, allow_other_scripts)
   want = wanted[preference]
-  prove @same_language(preferences[preference], preferences[preference])
-    and @canonical(preferences[preference]) == want.tag
+  prove @canonical(preferences[preference]) == want.tag
   pick = @closest(wanted[preference..], language, offered, allow_other_scripts)
     else panic("one translation serves the preference")
   index = best_spelled(pick, preferences[preference], want.script, available, offered)
@@ -286,27 +285,6 @@ fn Tables.meanings_in_order(self, preferences: [Tag], allow_other_scripts: Bool)
   }
 
   wanted
-}
-
-spec fn Tables.means(
-  self,
-  preferences: [Tag],
-  at: Int,
-  want: Meaning,
-  allow_other_scripts: Bool,
-) -> Bool {
-  require 0 <= at < preferences.size
-
-  taken = if allow_other_scripts { none } else { @script_taken(preferences, at) }
-  own = @reader_of(preferences[at])
-  @meaning_of(preferences[at]) returns _
-    and @meaning_of(preferences[at]) == own
-    and want.tag == own.tag
-    and want.script == (taken else own.script)
-}
-
-spec fn has_script(wanted: [Meaning], language: Text?, script: Text?) -> Bool {
-  any want in wanted { want.tag.language == language and want.script == script }
 }
 
 fn Tag.is_language_alone(self) -> Bool { self == Tag { language: @language } }
@@ -607,10 +585,6 @@ fn Tables.fallback_ranks(
   }
 
   ranks
-}
-
-spec fn starts_with_only(ranks: Map<Text, Int>, first: [u8]) -> Bool {
-  ranks.get(first) == 0 and every form, rank in ranks { form == first or rank > 0 }
 }
 
 // The fallbacks for some steps, as choosing counts them. The canonical tag comes first, even if it

@@ -14,7 +14,8 @@ part parents
 part parse
 part scripts
 part tables
-part proofs/aliases, proofs/locale, proofs/parents, proofs/parse, proofs/regions, proofs/text
+part proofs/aliases, proofs/choose, proofs/locale, proofs/parents, proofs/parse, proofs/regions
+part proofs/text
 
 // Tags come from strangers, so a release has to prove each index and sum.
 must only panic explicitly

@@ -5,9 +5,11 @@ part of langtag
 const encoding_characters = ascii_set_where(c => c.is_letter() or c.is_digit() or c is '-' | '_')
 const modifier_characters = ascii_set_where(c => c.is_letter() or c.is_digit())
 
-// The script that a modifier gives, if it's in lower case.
+// The script that a lower-case modifier gives.
 table modifier_script(modifier: Str) -> Str? {
-  "latin" or "latn" or "iqtelif" or "ijekavianlatin" => "Latn"
+  "latin" or "latn"    => "Latn"
+  "iqtelif"            => "Latn"
+  "ijekavianlatin"     => "Latn"
   "cyrillic" or "cyrl" => "Cyrl"
   "devanagari"         => "Deva"
   "shaw"               => "Shaw"
@@ -110,7 +112,7 @@ fn with_modifier(take tag: Tag, modifier: Str) -> Tag fails LocaleError {
 
 fn gives_script(modifier: Str) -> Bool { modifier_script(modifier.lower_ascii()) is not none }
 
-// The variant that a modifier gives, if it's in lower case.
+// The variant that a lower-case modifier gives.
 fn modifier_variant(piece: Str) -> Text? {
   proved require is_modifier(piece) and is_lower(piece)
 

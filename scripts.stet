@@ -29,6 +29,12 @@ fn Tables.meaning_of(self, tag: Tag) -> Meaning {
   Meaning { script: script else @known_script(settled), tag: settled }
 }
 
+// What `meaning_of` returns. A lemma can't take for granted that a call of that returns.
+spec fn Tables.reader_of(self, tag: Tag) -> Meaning {
+  settled = @aliases.settled(tag, tag.script)
+  Meaning { tag: settled.tag, script: settled.script else @known_script(settled.tag) }
+}
+
 // Its script could be written into its tag.
 spec fn Meaning.is_well_formed(self) -> Bool {
   @tag.is_well_formed()

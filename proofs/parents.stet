@@ -31,12 +31,6 @@ proof fn parents_change_no_first_script(
 // The rest of this file shows that parents only add to a chain. It says which forms a chain has for
 // the reader's own steps, and ranks them, both without looking at the parents.
 
-// What `meaning_of` returns. A lemma can't take for granted that a call of that returns.
-spec fn Tables.reader_of(self, tag: Tag) -> Meaning {
-  settled = @aliases.settled(tag, tag.script)
-  Meaning { tag: settled.tag, script: settled.script else @known_script(settled.tag) }
-}
-
 spec fn Tables.has_plain_chain(
   self,
   chain: [Tag],

@@ -1,0 +1,30 @@
+// Words for the claims on the helpers of `choose`.
+
+part of langtag
+
+// It's what the preference at the position means, with any script that it takes.
+spec fn Tables.means(
+  self,
+  preferences: [Tag],
+  at: Int,
+  want: Meaning,
+  allow_other_scripts: Bool,
+) -> Bool {
+  require 0 <= at < preferences.size
+
+  taken = if allow_other_scripts { none } else { @script_taken(preferences, at) }
+  own = @reader_of(preferences[at])
+  @meaning_of(preferences[at]) returns _
+    and @meaning_of(preferences[at]) == own
+    and want.tag == own.tag
+    and want.script == (taken else own.script)
+}
+
+spec fn has_script(wanted: [Meaning], language: Text?, script: Text?) -> Bool {
+  any want in wanted { want.tag.language == language and want.script == script }
+}
+
+// The first form ranks strictly before every other.
+spec fn starts_with_only(ranks: Map<Text, Int>, first: [u8]) -> Bool {
+  ranks.get(first) == 0 and every form, rank in ranks { form == first or rank > 0 }
+}
