@@ -57,7 +57,7 @@ fn main() {
   })
 
   check("as many translations, which suit only the last", () => {
-    readers = parse_accept_language("{numbered("he-Latn-v", ",")},iw;q=0.1")
+    readers = parse_accept_language("{numbered("he-Latn-v", ",")},iw-IL;q=0.1")
     tables.choose(readers, parse_accept_language(numbered("he-v", ",")))?.preference == count
   })
 
