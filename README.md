@@ -110,7 +110,7 @@ NOTES.md has the finer rules.
 ## What's proved
 These hold for every text and every table. grammar.stet and alias_rules.stet define the words that the claims use, and proofs/ has their lemmas.
 
-Your program can rely on them, as in test/callers and slow/promises.stet. Its release proves those that it needs again, which can take a few minutes the first time.
+Your program can rely on them, as those in callers/ do. Adding the package and releasing prove them again, which can take a few minutes the first time. Your program may say `must only panic explicitly`, but not `must not panic`, which refuses even the package's `panic` calls that are proved never to be reached.
 
 **Parsing**
 - `parse` accepts exactly the texts that spell a well-formed tag, and the 18 irregular ones such as `i-klingon`. Apart from those, the tag has the text's own pieces, each in the part where the grammar puts it. None is dropped or added, and only the extensions are reordered, by key.
@@ -171,5 +171,5 @@ In `choose`, the reader's tag is the one preference that the choice is made for.
   - Which canonical tag is closest when several fit the script equally, unless the first preference is on offer, and when a relative replaces it.
 - That with no parents, every answer is what it was before there were parents, beyond what's proved above. The model is compared both with parents and without.
 - Which Accept-Language headers are refused, which tags are read from one, and their order.
-- That a program which relies on the claims can be released. test/outside.sh releases two that use the chosen position, and slow/promises.sh, which you run by hand, releases one that uses the rest.
+- That a program which relies on the claims can be released. test/outside.sh releases one that looks up the chosen position. slow/outside.sh, which is run by hand, releases all those in callers/.
 - That megabytes of hostile input take only seconds, as locale names, preferences or the tags of translations. The tables are taken to be your own, and the time for each tag grows with the length of its line. The lines that are tested have up to seven steps.

@@ -1,30 +1,13 @@
 #!/bin/sh
-# Releases programs that rely on the package's claims, each in a project of its own that adds the
-# package as README.md says. A release proves those claims again, without proofs/found, and can
-# refuse one that's proved here.
-#
-# The programs are the arguments, or else those in test/callers. Each has to print "fr".
+# The part of slow/outside.sh that's quick enough for the gate. `stet add` takes two minutes to
+# check the package's own `must` line, which `stet prove` has done, so this adds a copy without it.
 set -eu
 
-package=$PWD
-scratch=$(mktemp -d)
-trap 'rm -rf "$scratch"' EXIT
-[ $# -gt 0 ] || set -- test/callers/*.stet
+copy=$(mktemp -d)
+trap 'rm -rf "$copy"' EXIT
+mkdir "$copy/proofs"
+cp ./*.stet "$copy"
+cp proofs/*.stet "$copy/proofs"
+sed '/^must only panic explicitly$/d' langtag.stet > "$copy/langtag.stet"
 
-for program; do
-  name=$(basename "$program" .stet)
-  cd "$scratch"
-  stet new "$name" tool empty > /dev/null
-  cd "$name"
-  stet add "$package" vendor/langtag > /dev/null
-  sed 's|^import langtag|import vendor/langtag|' "$package/$program" > src/main.stet
-  stet release -o out/caller
-
-  printed=$(out/caller)
-  if [ "$printed" != fr ]; then
-    echo "$program printed \"$printed\"" >&2
-    exit 1
-  fi
-
-  echo "ok: $program"
-done
+callers/release.sh "$copy" callers/index.stet

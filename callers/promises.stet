@@ -1,5 +1,5 @@
-// Relies on what README.md calls proved, as far as a caller can name it. promises.sh releases this
-// from outside the package. A new public claim or lemma needs a use here.
+// Relies on what README.md calls proved, as far as a caller can name it. slow/outside.sh releases
+// this from outside the package. A new public claim or lemma needs a use here.
 
 import langtag { Choice, Extension, Tables, Tag, parse, parse_locale }
 

@@ -1,4 +1,0 @@
-#!/bin/sh
-# Releases a program that relies on all the package's promises. Run it from the package's top after
-# changing a claim, a spec function or a lemma. It takes a few minutes, so the gate doesn't run it.
-exec test/outside.sh slow/promises.stet
