@@ -25,7 +25,7 @@
 - Where SPEC.md is silent, the package follows RFC 5646.
 - An underscore counts as a hyphen. Nothing else in a tag is forgiven, so spaces are refused, and only `parse_locale` reads the rest of a locale name, as in `en_US.UTF-8` or `sr@latin`.
 - A locale name is a tag, then optionally `.` and an encoding, then optionally `@` and a modifier, all in any case. The first part that's wrong is reported. A modifier that's wrong in several ways is reported for the lack of a language, then for the script, and then for the variant.
-- A script that a modifier gives is the tag's own, so an alias can overrule it like any other. Only a written script makes such a modifier wrong, so `sr_latin@latin` is `sr-Latn-latin`.
+- A script that a modifier gives is the tag's own, so an alias can overrule it like any other. A variant that's spelled like the modifier doesn't clash with it, so `sr_latin@latin` is `sr-Latn-latin`.
 - `C` and `POSIX` give no tag, even with a modifier that gives a script or a variant. That's only when they're the whole tag, so `posix_US` is the tag `posix-US`, and `C_US` is refused.
 - Only a tag that's all private has no language, so `und@valencia` is `und-valencia`. A modifier is added to an old tag's modern form, so `en-GB-oed@oxendict` repeats a variant.
 - Pieces are checked for shape, and not against the registry, so `qq-Abcd-ZZ` is a tag.

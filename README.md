@@ -97,7 +97,7 @@ A tag's *line* starts with its language and region, and follows the parents. Whe
 
 **Choosing.** A translation *suits* a preference if it's in the same language, isn't known to be in another script, and has either no private use or the preference's own. The earliest preference that any translation suits decides. A translation in its script beats one whose script is unknown. Then come its fallbacks in order, then those of later preferences, and then other forms of the language, such as `en-US` for a reader of `en-GB`.
 
-Browsers add `zh` after `zh-TW` by themselves. So in choosing, a preference that's a language alone, both as written and once canonical, *takes* the script of the first earlier preference in that language whose script is known. Above, `zh-TW, zh, en` gets `en` rather than `zh`. A reader who wants both scripts has to list a tag such as `zh-Hans` or `zh-CN`. No script is taken if you allow other scripts.
+Browsers add `zh` after `zh-TW` by themselves. So in choosing, a preference that's a language alone, both as written and once canonical, *takes* the script of the first earlier preference in that language whose script is known. With the tables above and only `zh` and `en` on offer, `zh-TW, zh, en` gets `en`. A reader who wants both scripts has to list a tag such as `zh-Hans` or `zh-CN`. No script is taken if you allow other scripts.
 
 Unless that picks a fallback from before the reader's language alone, a *relative* whose script fits as well replaces it. That's a translation that suits, is in another region, has no script, variant or extension that wasn't asked for, and whose line meets the reader's before either reaches the language alone. So above, a reader of `es-MX` gets `es-AR`, and would even if `es` were offered.
 
@@ -138,7 +138,7 @@ Your program can rely on them, as those in callers/ do. Adding the package and r
 
 **Fallbacks and choosing**
 
-In `choose`, the reader's tag is the one preference that the choice is made for. Each preference is in the script that it takes from an earlier one, or else in the one that `script_of` gives it. So with the first example's tables, `zh-TW, zh` never gets `zh-Hans`, but `zh-TW, zh-CN` can.
+In `choose`, the reader's tag is the one preference that the choice is made for. Each preference is in the script that it takes from an earlier one, or else in the one that `script_of` gives it. So with the first example's tables, `zh-TW, zh` doesn't get `zh-Hans` unless you allow it, but `zh-TW, zh-CN` can.
 
 - Unless you allow it, neither `fallbacks` nor `choose` gives a tag that's known to be in a different script from the reader's. Unless it's taken, a script is known only if `script_of` gives it, so the variant in the tag `sr-latin` doesn't count without an alias.
 - So a reader whose tag names one script isn't given a translation that names another, unless you allow it or an alias overrules one of the two.
