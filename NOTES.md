@@ -1,8 +1,5 @@
 # Notes
 
-## Open questions
-- **Should a program with `must not panic` be able to use the package?** Here it can't, since that line refuses the package's `panic` calls, though they're proved never to be reached. Rule 15 could be read as asking for it, but the owner left that case (14 in REVIEWS.md) as built. Such a program can put `claim never panics` on its own functions.
-
 ## Rules that must always hold
 1. Tags that differ only in case, or in the order of their extensions, have the same canonical form.
 2. Everything after the private-use marker stays private. It's never read as a script, a region, a variant or an extension, and no alias changes it. In a locale name it ends where the tag does, so a modifier isn't part of it.

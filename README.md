@@ -110,7 +110,7 @@ NOTES.md has the finer rules.
 ## What's proved
 These hold for every text and every table. grammar.stet and alias_rules.stet define the words that the claims use, and proofs/ has their lemmas.
 
-Your program can rely on them, as those in callers/ do. Adding the package and releasing prove them again, which can take a few minutes the first time. Your program may say `must only panic explicitly`, but not `must not panic`, which refuses even the package's `panic` calls that are proved never to be reached.
+Your program can rely on them, as those in callers/ do. Adding the package and releasing prove them again, which can take a few minutes the first time.
 
 **Parsing**
 - `parse` accepts exactly the texts that spell a well-formed tag, and the 18 irregular ones such as `i-klingon`. Apart from those, the tag has the text's own pieces, each in the part where the grammar puts it. None is dropped or added, and only the extensions are reordered, by key.
