@@ -1,5 +1,6 @@
 import langtag { ParseError, TableError, TableProblem, Tables, parse }
-import ./sample { old_tags }
+import ./helpers { refusal }
+import ./old_tags { old_tags }
 
 const aliases: List<(Str, Str)> = [
   ("iw", "he"),
@@ -47,11 +48,6 @@ test "of two aliases that name as many pieces, the earlier is applied first" {
 
 test "an alias that replaces no variant puts its own first" {
   expect Tables([("aa", "bb-1901")]).canonical(parse("aa-1996")) == parse("bb-1901-1996")
-}
-
-fn refusal(entries: [(Str, Str)]) -> TableProblem? {
-  _ = Tables.new(entries) catch e { return e.problem }
-  none
 }
 
 test refusal {

@@ -1,124 +1,112 @@
-import langtag { Choice, ScriptFit, Tables, Tag, parse, parse_accept_language }
-import ./sample { sample_tables }
-
-fn tags(list: Str) -> List<Tag> { list.words().map(word => parse(word)) }
-
-fn chosen(preferences: Str, available: Str) -> Text? {
-  choice = try sample_tables().choose(tags(preferences), tags(available))
-  "{choice.tag}"
-}
+import langtag { Choice, ScriptFit, Tables, parse, parse_accept_language }
+import ./helpers { chosen, tags }
+import ./sample_tables { sample }
 
 test chosen {
   // The closest fallback wins.
-  "en-GB", "en en-US en-GB"                        => "en-GB"
-  "en-GB", "en-US en"                              => "en"
-  "en-US", "en-Latn-US en-US"                      => "en-US"
-  "ca-ES-valencia", "ca ca-valencia"               => "ca-valencia"
-  "de-u-co-phonebk", "de de-u-co-phonebk"          => "de-u-co-phonebk"
+  sample, "en-GB", "en en-US en-GB"                        => "en-GB"
+  sample, "en-GB", "en-US en"                              => "en"
+  sample, "en-US", "en-Latn-US en-US"                      => "en-US"
+  sample, "ca-ES-valencia", "ca ca-valencia"               => "ca-valencia"
+  sample, "de-u-co-phonebk", "de de-u-co-phonebk"          => "de-u-co-phonebk"
 
   // Aliases apply to both lists.
-  "iw-IL", "en he"                                 => "he"
-  "he", "en iw"                                    => "iw"
-  "sh", "sr sr-Latn"                               => "sr-Latn"
+  sample, "iw-IL", "en he"                                 => "he"
+  sample, "he", "en iw"                                    => "iw"
+  sample, "sh", "sr sr-Latn"                               => "sr-Latn"
 
   // The earliest preference decides the language, and later ones can narrow it.
-  "fr-CA en", "en fr"                              => "fr"
-  "ja en", "fr en"                                 => "en"
-  "en-GB fr", "fr en-US"                           => "en-US"
-  "en-GB fr en-AU", "fr en-US en-AU"               => "en-AU"
+  sample, "fr-CA en", "en fr"                              => "fr"
+  sample, "ja en", "fr en"                                 => "en"
+  sample, "en-GB fr", "fr en-US"                           => "en-US"
+  sample, "en-GB fr en-AU", "fr en-US en-AU"               => "en-AU"
 
   // Among other forms, the reader's region comes first, then the plainest, then the first listed.
-  "pt", "pt-PT pt-BR"                              => "pt-PT"
-  "de-CH", "de-DE de-CH-1996"                      => "de-CH-1996"
-  "en", "en-fonipa en-t-ja en-US"                  => "en-US"
-  "fr", "fr-Brai fr-FR"                            => "fr-FR"
+  sample, "pt", "pt-PT pt-BR"                              => "pt-PT"
+  sample, "de-CH", "de-DE de-CH-1996"                      => "de-CH-1996"
+  sample, "en", "en-fonipa en-t-ja en-US"                  => "en-US"
+  sample, "fr", "fr-Brai fr-FR"                            => "fr-FR"
 
   // A variant, an extension or a script that the reader asked for doesn't count against a form.
-  "de-1996", "de-AT-1901 de-CH-1996"               => "de-CH-1996"
-  "de-u-co-trad", "de-AT-u-co-eor de-CH-u-co-trad" => "de-CH-u-co-trad"
-  "en-GB", "en-Latn-US en-AU"                      => "en-Latn-US"
+  sample, "de-1996", "de-AT-1901 de-CH-1996"               => "de-CH-1996"
+  sample, "de-u-co-trad", "de-AT-u-co-eor de-CH-u-co-trad" => "de-CH-u-co-trad"
+  sample, "en-GB", "en-Latn-US en-AU"                      => "en-Latn-US"
 
   // Scripts.
-  "zh-TW", "zh zh-Hant"                            => "zh-Hant"
-  "zh-Hant", "zh-CN zh-TW"                         => "zh-TW"
-  "zh-HK", "zh zh-TW"                              => "zh-TW"
-  "zh-TW", "zh zh-CN zh-Hans-TW"                   => none
-  "zh-TW en", "zh en"                              => "en"
-  "sr-ME", "sr sr-RS"                              => none
-  "uz-Cyrl", "uz uz-Cyrl-UZ"                       => "uz-Cyrl-UZ"
-  "uz-Cyrl", "uz-Latn uz"                          => "uz"
+  sample, "zh-TW", "zh zh-Hant"                            => "zh-Hant"
+  sample, "zh-Hant", "zh-CN zh-TW"                         => "zh-TW"
+  sample, "zh-HK", "zh zh-TW"                              => "zh-TW"
+  sample, "zh-TW", "zh zh-CN zh-Hans-TW"                   => none
+  sample, "zh-TW en", "zh en"                              => "en"
+  sample, "sr-ME", "sr sr-RS"                              => none
+  sample, "uz-Cyrl", "uz uz-Cyrl-UZ"                       => "uz-Cyrl-UZ"
+  sample, "uz-Cyrl", "uz-Latn uz"                          => "uz"
 
   // A private translation is only for a reader who asks for it.
-  "en", "en-x-pirate"                              => none
-  "en-x-ninja", "en-x-pirate en"                   => "en"
-  "en-US-x-pirate", "en en-x-pirate"               => "en-x-pirate"
-  "x-pirate", "en x-ninja x-pirate"                => "x-pirate"
-  "x-en", "en"                                     => none
-  "zh-x-Hant", "zh-Hant zh-Hans"                   => "zh-Hans"
+  sample, "en", "en-x-pirate"                              => none
+  sample, "en-x-ninja", "en-x-pirate en"                   => "en"
+  sample, "en-US-x-pirate", "en en-x-pirate"               => "en-x-pirate"
+  sample, "x-pirate", "en x-ninja x-pirate"                => "x-pirate"
+  sample, "x-en", "en"                                     => none
+  sample, "zh-x-Hant", "zh-Hant zh-Hans"                   => "zh-Hans"
 
-  "", "en"                                         => none
-  "en", ""                                         => none
-  "und", "en"                                      => none
+  sample, "", "en"                                         => none
+  sample, "en", ""                                         => none
+  sample, "und", "en"                                      => none
 }
 
 test "a choice says where it came from" {
-  expect sample_tables().choose(tags("ja he-IL"), tags("en fr iw"))
+  expect sample.choose(tags("ja he-IL"), tags("en fr iw"))
     == Choice { tag: parse("iw"), index: 2, preference: 1, script_fit: :same }
   expect Tables.new().choose(tags("zh-Hant"), tags("zh"))?.script_fit == :unknown
 }
 
 test "another script is used if it's allowed, but only when there's nothing better" {
-  tables = sample_tables()
-  expect tables.choose(tags("zh-TW en"), tags("en zh"), allow_other_scripts: true)
+  expect sample.choose(tags("zh-TW en"), tags("en zh"), allow_other_scripts: true)
     == Choice { tag: parse("zh"), index: 1, preference: 0, script_fit: :different }
-  expect tables.choose(tags("zh-TW"), tags("zh zh-HK"), allow_other_scripts: true)?.index == 1
+  expect sample.choose(tags("zh-TW"), tags("zh zh-HK"), allow_other_scripts: true)?.index == 1
 }
 
 test "a fallback in another script beats a relative in that script" {
-  expect sample_tables().choose(tags("zh-TW"), tags("zh-CN zh"), allow_other_scripts: true)?.tag
+  expect sample.choose(tags("zh-TW"), tags("zh-CN zh"), allow_other_scripts: true)?.tag
     == parse("zh")
 }
 
 test "a later preference's fallback in another script counts only if that's allowed" {
   allow = each(false, true)
-  choice = sample_tables().choose(tags("zh-HK zh-Hans-TW"), tags("zh-Hant-MO zh-TW"), allow)
+  choice = sample.choose(tags("zh-HK zh-Hans-TW"), tags("zh-Hant-MO zh-TW"), allow)
   expect choice?.tag == parse(if allow { "zh-TW" } else { "zh-Hant-MO" })
 }
 
 test "choosing counts fallbacks of up to eight variants" {
   eight = "de-1901-1902-1903-1904-1905-1906-1907-1908"
-  expect chosen("{eight}-1909-1910", "de {eight}-1909 {eight}") == eight
+  expect chosen(sample, "{eight}-1909-1910", "de {eight}-1909 {eight}") == eight
 }
 
-fn among_aliases(preferences: Str, available: Str) -> Text? {
-  tables = Tables.new([("mo", "ro"), ("und-BU", "und-MM"), ("zh-Hant", "zh-TW")], parents: [
-    ("ro-MD", "ro-RO"),
-    ("ro-UA", "ro-RO"),
-    ("gag", "ro"),
-  ])
+const old_names: Tables = Tables.new(
+  aliases: [("mo", "ro"), ("und-BU", "und-MM"), ("zh-Hant", "zh-TW")],
+  parents: [("ro-MD", "ro-RO"), ("ro-UA", "ro-RO"), ("gag", "ro")],
+)
 
-  "{(try tables.choose(tags(preferences), tags(available))).tag}"
-}
-
-test among_aliases {
+test chosen {
   // Of those with the same canonical tag, the one that's written as the preference is comes first.
-  "ro", "mo ro"                    => "ro"
-  "mo", "ro mo"                    => "mo"
-  "my-MM", "my-BU my-MM"           => "my-MM"
-  "ja mo ro", "ro mo"              => "mo"
+  old_names, "ro", "mo ro"                    => "ro"
+  old_names, "mo", "ro mo"                    => "mo"
+  old_names, "my-MM", "my-BU my-MM"           => "my-MM"
+  old_names, "ja mo ro", "ro mo"              => "mo"
 
   // Then one whose language is, and then the first listed.
-  "ro-RO", "mo ro"                 => "ro"
-  "mo-MD", "ro mo"                 => "mo"
-  "ro-MM", "mo-MM ro-BU"           => "ro-BU"
-  "ro-MD", "ro mo-UA ro-UA"        => "ro-UA"
-  "my", "my-BU my-MM"              => "my-BU"
-  "gag", "mo ro"                   => "mo"
+  old_names, "ro-RO", "mo ro"                 => "ro"
+  old_names, "mo-MD", "ro mo"                 => "mo"
+  old_names, "ro-MM", "mo-MM ro-BU"           => "ro-BU"
+  old_names, "ro-MD", "ro mo-UA ro-UA"        => "ro-UA"
+  old_names, "my", "my-BU my-MM"              => "my-BU"
+  old_names, "gag", "mo ro"                   => "mo, in another language"
 
   // Spelling doesn't pick among different tags, or outweigh a script that fits better.
-  "ro-MD", "ro mo-MD"              => "mo-MD"
-  "ro", "mo-MD ro-UA"              => "mo-MD"
-  "zh-Hant-US", "zh-US zh-Hant-US" => "zh-Hant-US"
+  old_names, "ro-MD", "ro mo-MD"              => "mo-MD"
+  old_names, "ro", "mo-MD ro-UA"              => "mo-MD"
+  old_names, "zh-Hant-US", "zh-US zh-Hant-US" => "zh-Hant-US"
 }
 
 fn for_header(header: Str, allow_other_scripts: Bool) -> (Text, Int, ScriptFit)? {
@@ -220,7 +208,7 @@ test "a choice agrees with what the tags mean" (
   available: List<Known>,
   allow: Bool,
 ) {
-  choice = sample_tables().choose(
+  choice = sample.choose(
     preferences.map(known => parse(known.written)),
     available.map(known => parse(known.written)),
     allow,

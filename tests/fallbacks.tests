@@ -1,33 +1,29 @@
-import langtag { Tables, Tag, parse }
-import ./sample { sample_tables }
-
-fn written(tags: [Tag]) -> Text { tags.map(tag => "{tag}").join(" ") }
-
-fn chain(text: Str) -> Text { written(sample_tables().fallbacks(parse(text))) }
+import langtag { Tables, parse }
+import ./helpers { chain, written }
+import ./sample_tables { sample }
 
 test chain {
-  "fr"                           => "fr"
-  "en-GB"                        => "en-GB en-Latn-GB en en-Latn"
-  "iw-IL"                        => "he-IL he-Hebr-IL he he-Hebr"
-  "zh-TW"                        => "zh-TW zh-Hant-TW zh-Hant"
-  "zh-Hant-TW"                   => "zh-Hant-TW zh-TW zh-Hant"
-  "zh-Hans-TW"                   => "zh-Hans-TW zh-Hans zh"
-  "sh-YU"                        => "sr-Latn-RS sr-Latn"
-  "pa-PK"                        => "pa-PK pa-Arab-PK pa-Arab pa"
-  "uz-Cyrl-UZ"                   => "uz-Cyrl-UZ uz-Cyrl uz-UZ uz"
-  "zh-yue-HK"                    => "zh-yue-HK zh-yue"
-  "ca-ES-valencia"               => "ca-ES-valencia ca-ES ca-valencia ca"
-  "sl-rozaj-biske"               => "sl-rozaj-biske sl-rozaj sl"
-  "de-1901-u-co-trad-a-aa-x-b-c" => "de-1901-a-aa-u-co-trad-x-b-c de-1901-a-aa-u-co-trad de-1901 de"
-  "fr-x-Hant-TW"                 => "fr-x-hant-tw fr"
-  "x-en-US"                      => "x-en-us"
+  sample, "fr"                           => "fr"
+  sample, "en-GB"                        => "en-GB en-Latn-GB en en-Latn"
+  sample, "iw-IL"                        => "he-IL he-Hebr-IL he he-Hebr"
+  sample, "zh-TW"                        => "zh-TW zh-Hant-TW zh-Hant"
+  sample, "zh-Hant-TW"                   => "zh-Hant-TW zh-TW zh-Hant"
+  sample, "zh-Hans-TW"                   => "zh-Hans-TW zh-Hans zh"
+  sample, "sh-YU"                        => "sr-Latn-RS sr-Latn"
+  sample, "pa-PK"                        => "pa-PK pa-Arab-PK pa-Arab pa"
+  sample, "uz-Cyrl-UZ"                   => "uz-Cyrl-UZ uz-Cyrl uz-UZ uz"
+  sample, "zh-yue-HK"                    => "zh-yue-HK zh-yue"
+  sample, "ca-ES-valencia"               => "ca-ES-valencia ca-ES ca-valencia ca"
+  sample, "sl-rozaj-biske"               => "sl-rozaj-biske sl-rozaj sl"
+  sample, "de-1901-u-co-trad-a-aa-x-b-c" => "de-1901-a-aa-u-co-trad-x-b-c de-1901-a-aa-u-co-trad de-1901 de"
+  sample, "fr-x-Hant-TW"                 => "fr-x-hant-tw fr"
+  sample, "x-en-US"                      => "x-en-us"
 }
 
 test "other scripts come last, if they're allowed" {
-  tables = sample_tables()
-  expect written(tables.fallbacks(parse("zh-TW"), allow_other_scripts: true))
+  expect written(sample.fallbacks(parse("zh-TW"), allow_other_scripts: true))
     == "zh-TW zh-Hant-TW zh-Hant zh"
-  expect written(tables.fallbacks(parse("zh-Hans-TW"), allow_other_scripts: true))
+  expect written(sample.fallbacks(parse("zh-Hans-TW"), allow_other_scripts: true))
     == "zh-Hans-TW zh-Hans zh zh-TW"
 }
 

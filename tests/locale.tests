@@ -1,4 +1,5 @@
 import langtag { LocaleError, ParseError, Tables, Tag, parse, parse_accept_language, parse_locale }
+import ./helpers { tags }
 
 fn tag_of(name: Str) -> Text? { "{try parse_locale(name)}" }
 
@@ -106,22 +107,20 @@ test "the other calls don't read locale names" {
   expect parse("POSIX").language == "posix"
 }
 
-fn chosen(tables: Tables, name: Str, available: Str) -> Text? {
-  reader = try parse_locale(name)
-  choice = try tables.choose([reader], available.words().map(word => parse(word)))
-  "{choice.tag}"
-}
+fn locales(names: Str) -> List<Tag> { names.words().filter_map(name => parse_locale(name)) }
 
 test "a locale's tag is ready for choosing" {
   catalan = each("ca_ES@valencia", "ca_ES.UTF-8@Valencia")
-  expect chosen(Tables.new(), catalan, "es ca ca-valencia") == "ca-valencia"
-  expect chosen(Tables.new(aliases: [("iw", "he")]), "iw_IL.UTF-8", "en he") == "he"
+  expect Tables.new().choose(locales(catalan), tags("es ca ca-valencia"))?.tag
+    == parse("ca-valencia")
+  expect Tables.new(aliases: [("iw", "he")]).choose(locales("iw_IL.UTF-8"), tags("en he"))?.tag
+    == parse("he")
 }
 
 test "a reader gets the script that their modifier gives" {
   tables = Tables.new(default_scripts: [("sr", "Cyrl")])
-  expect chosen(tables, "sr_RS.UTF-8@latin", "sr sr-Latn") == "sr-Latn"
-  expect chosen(tables, "sr_RS.UTF-8@latin", "sr") is none
+  expect tables.choose(locales("sr_RS.UTF-8@latin"), tags("sr sr-Latn"))?.tag == parse("sr-Latn")
+  expect tables.choose(locales("sr_RS.UTF-8@latin"), tags("sr")) is none
 }
 
 test "a translation is in the script that its modifier gives" {
@@ -130,8 +129,6 @@ test "a translation is in the script that its modifier gives" {
   expect tables.choose(locales("sr_RS.UTF-8@latin"), serbian)?.index == 2
   expect tables.choose(locales("sr_RS"), locales("sr@latin en")) is none
 }
-
-fn locales(names: Str) -> List<Tag> { names.words().filter_map(name => parse_locale(name)) }
 
 test "in a tag, latin is only a variant, unless an alias makes it a script" {
   tag = parse("sr-latin")

@@ -1,5 +1,5 @@
 import langtag { Extension, Problem, parse }
-import ./sample { old_tags }
+import ./old_tags { old_tags }
 
 test "each piece is classified by its length, characters and position" {
   tag = parse("sl-Latn-IT-rozaj-1994")

@@ -1,7 +1,8 @@
-import langtag { TableError, TableProblem, Tables, parse }
-import ./sample { sample_tables }
+import langtag { TableError, Tables, parse }
+import ./helpers { refusal }
+import ./sample_tables { sample }
 
-fn script_of(text: Str) -> Text? { sample_tables().script_of(parse(text)) }
+fn script_of(text: Str) -> Text? { sample.script_of(parse(text)) }
 
 test script_of {
   "zh"           => "Hans"
@@ -19,32 +20,28 @@ test script_of {
   "x-en"         => none
 }
 
-fn refusal(default_scripts: [(Str, Str)]) -> TableProblem? {
-  aliases = [
-    ("iw", "he"),
-    ("sh", "sr-Latn"),
-    ("und-Zzzz", "und"),
-    ("art-lojban", "jbo"),
-    ("val", "ca-valencia"),
-  ]
-  _ = Tables.new(aliases, default_scripts) catch e { return e.problem }
-  none
-}
+const some_aliases: List<(Str, Str)> = [
+  ("iw", "he"),
+  ("sh", "sr-Latn"),
+  ("und-Zzzz", "und"),
+  ("art-lojban", "jbo"),
+  ("val", "ca-valencia"),
+]
 
 test refusal {
-  [("zh-Hant", "Hant")]            => :has_extra_pieces
-  [("de-1901", "Latf")]            => :has_extra_pieces
-  [("art-lojban", "Latn")]         => :has_extra_pieces
-  [("val", "Latn")]                => :has_extra_pieces
-  [("x-pirate", "Latn")]           => :has_extra_pieces
-  [("zh", "TW")]                   => :not_a_script
-  [("zh", "Hanst")]                => :not_a_script
-  [("zh", "1901")]                 => :not_a_script
-  [("zh", "Zzzz")]                 => :not_a_script
-  [("zh", "Hans"), ("ZH", "Hant")] => :conflict
-  [("he", "Hebr"), ("iw", "Latn")] => :conflict
-  [("sh", "Cyrl")]                 => :conflict
-  [("he", "Hebr"), ("iw", "HEBR")] => none
+  some_aliases, [("zh-Hant", "Hant")]            => :has_extra_pieces
+  some_aliases, [("de-1901", "Latf")]            => :has_extra_pieces
+  some_aliases, [("art-lojban", "Latn")]         => :has_extra_pieces
+  some_aliases, [("val", "Latn")]                => :has_extra_pieces
+  some_aliases, [("x-pirate", "Latn")]           => :has_extra_pieces
+  some_aliases, [("zh", "TW")]                   => :not_a_script
+  some_aliases, [("zh", "Hanst")]                => :not_a_script
+  some_aliases, [("zh", "1901")]                 => :not_a_script
+  some_aliases, [("zh", "Zzzz")]                 => :not_a_script
+  some_aliases, [("zh", "Hans"), ("ZH", "Hant")] => :conflict
+  some_aliases, [("he", "Hebr"), ("iw", "Latn")] => :conflict
+  some_aliases, [("sh", "Cyrl")]                 => :conflict
+  some_aliases, [("he", "Hebr"), ("iw", "HEBR")] => none
 }
 
 const chinese: List<(Str, Str)> = [("zh", "Hans"), ("zh-TW", "Hant")]
