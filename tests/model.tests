@@ -1,11 +1,11 @@
-// Compares aliases, default scripts, parents, fallbacks and choosing with a plain reading of
-// README.md and NOTES.md. The model shares no code with the package, and never parses a tag.
+// A plain reading of what README.md and NOTES.md say of aliases, default scripts, parents,
+// fallbacks and choosing. It shares no code with the package, and model_comparisons.tests compares
+// the two.
 
-import langtag { TableError, Tables, Tag, parse }
-import random
+import langtag { Tables, Tag, parse }
 
 // A tag, where "" stands for a part that's missing.
-data Form {
+pub data Form {
   language: Text,
   script: Text = "",
   region: Text = "",
@@ -16,39 +16,21 @@ data Form {
   taken: Text = "",
 }
 
-fn Form.written(self) -> Text {
+pub fn Form.written(self) -> Text {
   ([@language, @script, @region] + @variants + [@extension, @private])
     .filter(part => part != "")
     .join("-")
 }
-
-fn Form.tag(self) -> Tag { parse(@written()) }
 
 // The pieces that an alias from this form names. No two kinds are spelled alike in these tests.
 fn Form.named(self) -> List<Text> {
   ([@language, @script, @region] + @variants).filter(piece => piece != "" and piece != "und")
 }
 
-data Model {
+pub data Model {
   aliases: List<(Form, Form)> = [],
   scripts: List<(Form, Text)> = [],
   parents: List<(Form, Form)> = [],
-}
-
-fn Model.tables(self) -> Tables {
-  aliases = @aliases.map(((from, to)) => (from.written(), to.written()))
-  scripts = @scripts.map(((form, script)) => (form.written(), script))
-  parents = @parents.map(((child, parent)) => (child.written(), parent.written()))
-  Tables.new(
-    aliases.map(entry => (entry.0[..], entry.1[..])),
-    scripts.map(entry => (entry.0[..], entry.1[..])),
-    parents.map(entry => (entry.0[..], entry.1[..])),
-  )
-}
-
-fn Model.is_accepted(self) -> Bool {
-  _ = @tables() catch _ { return false }
-  true
 }
 
 fn Model.next_alias(self, form: Form) -> (Form, Form)? {
@@ -80,7 +62,7 @@ fn replaced(form: Form, from: Form, to: Form) -> Form {
   out
 }
 
-fn Model.canonical(self, form: Form) -> Form {
+pub fn Model.canonical(self, form: Form) -> Form {
   var current = Form { ..form, taken: "" }
   for _ in 0..100 {
     (from, to) = @next_alias(current) else return current
@@ -103,7 +85,7 @@ fn Model.own_script(self, form: Form) -> Text {
   script
 }
 
-fn Model.script_of(self, form: Form) -> Text {
+pub fn Model.script_of(self, form: Form) -> Text {
   if form.taken != "" { return form.taken }
   settled = @canonical(form)
   if @own_script(form) != "" { return @own_script(form) }
@@ -123,7 +105,7 @@ fn Model.script_of(self, form: Form) -> Text {
 }
 
 // 0 for the same script, 1 if either is unknown, and 2 for different ones.
-fn Model.fit(self, a: Form, b: Form) -> Int {
+pub fn Model.fit(self, a: Form, b: Form) -> Int {
   scripts = [@script_of(a), @script_of(b)]
   if scripts.has("") { 1 } else if scripts[0] == scripts[1] { 0 } else { 2 }
 }
@@ -152,7 +134,7 @@ fn Model.languages(self, form: Form) -> List<Text> {
   languages
 }
 
-fn Model.fallbacks(self, form: Form, allow: Bool, max_variants: Size = 8) -> List<Form> {
+pub fn Model.fallbacks(self, form: Form, allow: Bool, max_variants: Size = 8) -> List<Form> {
   full = @canonical(form)
   var shorter: List<Form> = [full, Form { ..full, private: "" }]
   for kept in reverse 0..=full.variants.size {
@@ -268,7 +250,7 @@ fn Model.best_spelled(self, preference: Form, picked: Form, available: [Form]) -
 }
 
 // The preferences, with the scripts that they take.
-fn Model.in_order(self, preferences: [Form], allow: Bool) -> List<Form> {
+pub fn Model.in_order(self, preferences: [Form], allow: Bool) -> List<Form> {
   List.filled_by(preferences.size, at => {
     form = preferences[at]
     settled = @canonical(form)
@@ -284,7 +266,7 @@ fn Model.in_order(self, preferences: [Form], allow: Bool) -> List<Form> {
 }
 
 // Returns the positions of the preference and of the translation, and whether its language differs.
-fn Model.choose(self, listed: [Form], available: [Form], allow: Bool) -> (Int, Int, Bool)? {
+pub fn Model.choose(self, listed: [Form], available: [Form], allow: Bool) -> (Int, Int, Bool)? {
   preferences = @in_order(listed, allow)
   for at, preference in preferences {
     suiting = @usable(preference, @canonical(preference).language, available, allow)
@@ -305,77 +287,8 @@ fn Model.choose(self, listed: [Form], available: [Form], allow: Bool) -> (Int, I
   none
 }
 
-// With so few pieces, tags and entries often overlap. A choice that's listed twice is likelier.
-fn pick(edit rng: random.Rng, choices: [Str]) -> Text { choices[rng.below(choices.size)] }
-
-fn random_core(edit rng: random.Rng, languages: [Str]) -> Form {
-  Form {
-    language: pick(edit rng, languages),
-    script: pick(edit rng, ["", "", "", "Latn", "Cyrl"]),
-    region: pick(edit rng, ["", "", "XX", "YY", "ZZ"]),
-    variants: pick(edit rng, ["", "", "", "", "1901", "1996", "1996 1901", "1606 1901 1996"])
-      .words()
-      .map(word => Text(word)),
-  }
-}
-
-fn random_form(edit rng: random.Rng) -> Form {
-  Form {
-    ..random_core(edit rng, ["aa", "aa", "aa", "aa", "bb", "bb", "und"]),
-    extension: pick(edit rng, ["", "", "", "u-aa", "u-bb"]),
-    private: pick(edit rng, ["", "", "", "", "x-aa", "x-latn"]),
-  }
-}
-
-// Keeps each entry that the package accepts.
-fn random_model(edit rng: random.Rng) -> Model {
-  var model = Model {}
-  for _ in 0..rng.below(10) {
-    from = random_core(edit rng, ["aa", "bb", "und"])
-    model.aliases.push((from, random_core(edit rng, [from.language, "aa", "bb"])))
-    if not model.is_accepted() { _ = model.aliases.pop() }
-  }
-
-  for _ in 0..rng.below(6) {
-    language = pick(edit rng, ["aa", "aa", "bb"])
-    region = pick(edit rng, ["", "XX", "YY"])
-    model.scripts.push((Form { language, region }, pick(edit rng, ["Latn", "Cyrl"])))
-    if not model.is_accepted() { _ = model.scripts.pop() }
-  }
-
-  model
-}
-
-fn random_step(edit rng: random.Rng) -> Form {
-  Form {
-    language: pick(edit rng, ["aa", "aa", "aa", "bb", "bb", "cc"]),
-    region: pick(edit rng, ["", "XX", "YY", "ZZ"]),
-  }
-}
-
-fn Model.with_random_parents(take self, edit rng: random.Rng) -> Model {
-  var model = self
-  for _ in 0..rng.below(16) {
-    model.parents.push((random_step(edit rng), random_step(edit rng)))
-    if not model.is_accepted() { _ = model.parents.pop() }
-  }
-
-  model
-}
-
-test "canonical forms and scripts are the model's" (seed: u64) {
-  var rng = random.new(seed)
-  model = random_model(edit rng)
-  tables = model.tables()
-  for _ in 0..10 {
-    form = random_form(edit rng)
-    expect "{tables.canonical(form.tag())}" == model.canonical(form).written()
-    expect (tables.script_of(form.tag()) else "") == model.script_of(form)
-  }
-}
-
-// The first entry for a language alone that doesn't hold in QQ, which no table here names.
-fn Model.first_unkept(self) -> (Text, Text)? {
+// The first entry for a language alone that doesn't hold in QQ, which no random table names.
+pub fn Model.first_unkept(self) -> (Text, Text)? {
   (form, script) = try @scripts.first_where(
     ((form, _)) => form.region == ""
       and @script_of(Form { ..form, region: "QQ" }) != @script_of(form)
@@ -383,38 +296,7 @@ fn Model.first_unkept(self) -> (Text, Text)? {
   (form.written(), script)
 }
 
-test "tables are refused over regions just when the model can't keep an entry" (seed: u64) {
-  var rng = random.new(seed)
-  var model = Model {}
-  for _ in 0..1 + rng.below(4) {
-    from = Form {
-      language: pick(edit rng, ["aa", "aa", "bb"]),
-      script: pick(edit rng, ["", "", "", "Latn"]),
-      region: pick(edit rng, ["", "", "XX"]),
-    }
-
-    model.aliases.push((from, Form { ..random_core(edit rng, ["bb", "cc"]), variants: [] }))
-    if not model.is_accepted() { _ = model.aliases.pop() }
-  }
-
-  for _ in 0..1 + rng.below(4) {
-    form = Form {
-      language: pick(edit rng, ["aa", "bb", "cc"]),
-      region: pick(edit rng, ["", "", "XX"]),
-    }
-
-    model.scripts.push((form, pick(edit rng, ["Latn", "Latn", "Cyrl"])))
-  }
-
-  _ = model.tables() catch TableError(error) {
-    if error.problem is :not_in_every_region { expect model.first_unkept() == error.entry }
-    return
-  }
-
-  expect model.first_unkept() is none
-}
-
-fn Model.first_bad_parent(self) -> (Text, Text)? {
+pub fn Model.first_bad_parent(self) -> (Text, Text)? {
   for at, (child, parent) in @parents {
     is_plain = [child, parent, @canonical(child), @canonical(parent)].all(
       side => side.language != "und"
@@ -434,156 +316,16 @@ fn Model.first_bad_parent(self) -> (Text, Text)? {
   none
 }
 
-test "parents are refused just when the model finds a bad entry" (seed: u64) {
-  var rng = random.new(seed)
-  var model = random_model(edit rng).with_random_parents(edit rng)
-  for _ in 0..rng.below(3) {
-    sides = List.filled_by(2, _ => {
-      if rng.below(4) == 0 { random_form(edit rng) } else { random_step(edit rng) }
-    })
+// These two hand the model's values to the package. Nothing above calls them.
+pub fn Form.tag(self) -> Tag { parse(@written()) }
 
-    model.parents.insert(rng.below(model.parents.size + 1), (sides[0], sides[1]))
-  }
-
-  _ = model.tables() catch TableError(error) {
-    expect model.first_bad_parent() == error.entry
-    return
-  }
-
-  expect model.first_bad_parent() is none
-}
-
-test "chains of fallbacks are the model's" (seed: u64, allow: Bool) {
-  var rng = random.new(seed)
-  var model = random_model(edit rng)
-  if each(false, true) { model = model.with_random_parents(edit rng) }
-  form = random_form(edit rng)
-  max_variants = rng.below(4)
-  expect model.tables().fallbacks(form.tag(), allow, max_variants).map(tag => "{tag}")
-    == model.fallbacks(form, allow, max_variants).map(fallback => fallback.written())
-}
-
-test "parents only add to a chain" (seed: u64, allow: Bool) {
-  var rng = random.new(seed)
-  model = random_model(edit rng)
-  tag = random_form(edit rng).tag()
-  before = model.tables().fallbacks(tag, allow)
-  after = model.with_random_parents(edit rng).tables().fallbacks(tag, allow)
-  expect after.filter(fallback => before.has(fallback)) == before
-}
-
-// Taking each choice away in turn compares the whole ranking, and not just its top.
-fn compare_choices(model: Model, preferences: [Form], take available: List<Form>, allow: Bool) {
-  tables = model.tables()
-  loop {
-    choice =
-      tables.choose(preferences.map(form => form.tag()), available.map(form => form.tag()), allow)
-    expect choice.map(made => (made.preference, made.index, made.in_other_language))
-      == model.choose(preferences, available, allow)
-
-    made = choice else break
-    reader = model.in_order(preferences, allow)[made.preference]
-    expect Int(made.script_fit) == model.fit(reader, available[made.index])
-    available.remove(made.index)
-  }
-}
-
-test "choices are the model's" (seed: u64, allow: Bool) {
-  set_time_limit(120s)
-  var rng = random.new(seed)
-  var model = random_model(edit rng)
-  if each(false, true) { model = model.with_random_parents(edit rng) }
-  preferences = List.filled_by(1 + rng.below(3), _ => random_form(edit rng))
-  compare_choices(model, preferences, List.filled_by(8, _ => random_form(edit rng)), allow)
-}
-
-// Random forms are seldom a language alone.
-test "choices for languages alone after other preferences are the model's" (
-  seed: u64,
-  allow: Bool,
-) {
-  set_time_limit(120s)
-  var rng = random.new(seed)
-  var model = random_model(edit rng)
-  if each(false, true) { model = model.with_random_parents(edit rng) }
-  preferences = List.filled_by(2 + rng.below(3), _ => {
-    form = random_form(edit rng)
-    if rng.below(2) == 0 { form } else { Form { language: form.language } }
-  })
-
-  available = List.filled_by(4, _ => random_core(edit rng, ["aa", "bb", "cc"]))
-  compare_choices(model, preferences, available, allow)
-}
-
-// Random forms seldom share a canonical tag, so these are the sides of the aliases.
-test "choices among old and new names are the model's" (seed: u64, allow: Bool) {
-  set_time_limit(120s)
-  var rng = random.new(seed)
-  model = random_model(edit rng).with_random_parents(edit rng)
-  var available = List<Form>()
-  for (from, _) in model.aliases.first_items(2) {
-    for language in ["aa", "bb"] {
-      form = Form { ..from, language }
-      for name in [form, model.canonical(form)] {
-        available.insert(rng.below(available.size + 1), name)
-      }
-    }
-  }
-
-  reader = rng.choice(available) else return
-  compare_choices(model, [reader], available, allow)
-
-  others = List.filled_by(2, _ => random_form(edit rng).tag())
-  choice = model.tables().choose([reader.tag()] + others, available.map(form => form.tag()), allow)
-  expect choice?.tag == reader.tag()
-}
-
-test "parents never move a reader out of a language that they asked for" (seed: u64, allow: Bool) {
-  var rng = random.new(seed)
-  model = random_model(edit rng)
-  preferences = List.filled_by(1 + rng.below(3), _ => random_form(edit rng).tag())
-  available = List.filled_by(4, _ => random_form(edit rng).tag())
-  before = model.tables().choose(preferences, available, allow) else return
-  tables = model.with_random_parents(edit rng).tables()
-  after = tables.choose(preferences, available, allow) else panic("the translation was lost")
-  expect after.preference == before.preference and after.script_fit == before.script_fit
-  expect tables.canonical(after.tag).language == tables.canonical(before.tag).language
-  expect not before.in_other_language and not after.in_other_language
-}
-
-// No translation is written in the readers' language, so most have to go on to another.
-test "choices in other languages are the model's" (seed: u64, allow: Bool) {
-  set_time_limit(120s)
-  var rng = random.new(seed)
-  model = random_model(edit rng).with_random_parents(edit rng)
-  preferences =
-    List.filled_by(1 + rng.below(3), _ => Form { ..random_form(edit rng), language: "aa" })
-  available =
-    List.filled_by(6, _ => Form { ..random_form(edit rng), language: pick(edit rng, ["bb", "cc"]) })
-  compare_choices(model, preferences, available, allow)
-}
-
-// Random forms are seldom plain enough to be relatives, and aliases leave few regions to relate.
-test "choices among close regions are the model's" (seed: u64, allow: Bool) {
-  set_time_limit(120s)
-  var rng = random.new(seed)
-  var model = Model { scripts: random_model(edit rng).scripts }
-  if not model.is_accepted() { model.scripts = [] }
-  for _ in 0..2 + rng.below(6) {
-    model.parents.push((random_region(edit rng), random_region(edit rng)))
-    if not model.is_accepted() { _ = model.parents.pop() }
-  }
-
-  preferences = List.filled_by(1 + rng.below(2), _ => random_regional_form(edit rng))
-  compare_choices(model, preferences, List.filled_by(8, _ => random_regional_form(edit rng)), allow)
-}
-
-fn random_region(edit rng: random.Rng) -> Form {
-  Form { language: "aa", region: pick(edit rng, ["", "VV", "WW", "XX", "YY", "ZZ"]) }
-}
-
-fn random_regional_form(edit rng: random.Rng) -> Form {
-  step = random_region(edit rng)
-  if rng.below(3) > 0 { return step }
-  Form { ..random_form(edit rng), language: step.language, region: step.region }
+pub fn Model.tables(self) -> Tables {
+  aliases = @aliases.map(((from, to)) => (from.written(), to.written()))
+  scripts = @scripts.map(((form, script)) => (form.written(), script))
+  parents = @parents.map(((child, parent)) => (child.written(), parent.written()))
+  Tables.new(
+    aliases.map(entry => (entry.0[..], entry.1[..])),
+    scripts.map(entry => (entry.0[..], entry.1[..])),
+    parents.map(entry => (entry.0[..], entry.1[..])),
+  )
 }
