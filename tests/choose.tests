@@ -164,6 +164,12 @@ test "a language has to be alone both as it's written and once it's canonical" {
   expect tables.choose(tags("bzs-Latn sgn-BR"), tags("bzs-Sgnw"))?.preference == 1
 }
 
+test "an extended language alone takes a script only from the same extended language" {
+  expect Tables.new().choose(tags("zh-yue-Hant zh-yue"), tags("zh-yue-Hans")) is none
+  expect Tables.new().choose(tags("zh-Hant zh-yue"), tags("zh-yue-Hans"))
+    == Choice { tag: parse("zh-yue-Hans"), index: 0, preference: 1, script_fit: :unknown }
+}
+
 // What each tag means under the sample tables, written out by hand.
 table Known   | written: Str | language: Str | script: Str | private: Str {
   zh          | "zh"         | "zh"          | "Hans"      | ""

@@ -64,26 +64,30 @@ fn refusal(name: Str) -> LocaleError? {
 }
 
 test refusal {
-  ""                     => :bad_tag(ParseError { problem: :empty, piece: "", index: 0 })
-  ".UTF-8"               => :bad_tag(ParseError { problem: :empty, piece: "", index: 0 })
-  "@"                    => :bad_tag(ParseError { problem: :empty, piece: "", index: 0 })
-  "en_US_GB."            => :bad_tag(ParseError { problem: :repeated(:region), piece: "GB", index: 2 })
-  "C_US"                 => :bad_tag(ParseError { problem: :not_a_language, piece: "C", index: 0 })
-  "en_US."               => :bad_encoding("")
-  "C."                   => :bad_encoding("")
-  "en_US.UTF 8"          => :bad_encoding("UTF 8")
-  "en_US.@"              => :bad_encoding("")
-  "en_US.UTF.8"          => :bad_encoding("UTF.8")
-  "en_US.ÜTF-8"          => :bad_encoding("ÜTF-8")
-  "en_US@"               => :bad_modifier("", :malformed)
-  "C@"                   => :bad_modifier("", :malformed)
-  "de_DE@euro.UTF-8"     => :bad_modifier("euro.UTF-8", :malformed)
-  "de_DE@euro@euro"      => :bad_modifier("euro@euro", :malformed)
-  "sl@rozaj-biske"       => :bad_modifier("rozaj-biske", :malformed)
-  "ca_valencia@valencia" => :bad_modifier("valencia", :repeated)
-  "sl_rozaj_biske@ROZAJ" => :bad_modifier("ROZAJ", :repeated)
-  "en-GB-oed@oxendict"   => :bad_modifier("oxendict", :repeated)
-  "x-a@valencia"         => :bad_modifier("valencia", :needs_language)
+  ""                                => :bad_tag(ParseError { problem: :empty, piece: "", index: 0 })
+  ".UTF-8"                          => :bad_tag(ParseError { problem: :empty, piece: "", index: 0 })
+  "@"                               => :bad_tag(ParseError { problem: :empty, piece: "", index: 0 })
+  "en_US_GB."                       => :bad_tag(ParseError { problem: :repeated(:region), piece: "GB", index: 2 })
+  "C_US"                            => :bad_tag(ParseError { problem: :not_a_language, piece: "C", index: 0 })
+  "en_US."                          => :bad_encoding("")
+  "C."                              => :bad_encoding("")
+  "en_US.UTF 8"                     => :bad_encoding("UTF 8")
+  "en_US.@"                         => :bad_encoding("")
+  "en_US.UTF.8"                     => :bad_encoding("UTF.8")
+  "en_US.ÜTF-8"                     => :bad_encoding("ÜTF-8")
+  "en_US@"                          => :bad_modifier("", :malformed)
+  "C@"                              => :bad_modifier("", :malformed)
+  "de_DE@euro.UTF-8"                => :bad_modifier("euro.UTF-8", :malformed)
+  "de_DE@euro@euro"                 => :bad_modifier("euro@euro", :malformed)
+  "sl@rozaj-biske"                  => :bad_modifier("rozaj-biske", :malformed)
+  "ca_valencia@valencia"            => :bad_modifier("valencia", :repeated)
+  "sl_rozaj_biske@ROZAJ"            => :bad_modifier("ROZAJ", :repeated)
+  "en-GB-oed@oxendict"              => :bad_modifier("oxendict", :repeated)
+  "x-a@valencia"                    => :bad_modifier("valencia", :needs_language)
+
+  // The lack of a language is reported first, then the script, and then the variant.
+  "x-a@ijekavianlatin"              => :bad_modifier("ijekavianlatin", :needs_language)
+  "sr_Latn_ijekavsk@ijekavianlatin" => :bad_modifier("ijekavianlatin", :has_script)
 }
 
 fn message(name: Str) -> Text? { "{try refusal(name)}" }
@@ -128,6 +132,12 @@ test "a translation is in the script that its modifier gives" {
   serbian = locales("sr sr@ijekavianlatin sr@latin")
   expect tables.choose(locales("sr_RS.UTF-8@latin"), serbian)?.index == 2
   expect tables.choose(locales("sr_RS"), locales("sr@latin en")) is none
+}
+
+test "an alias can overrule the script that a modifier gives" {
+  tables = Tables.new([("sr-Latn", "sr-Cyrl")])
+  choice = tables.choose(locales("sr_RS@latin"), tags("en sr-Cyrl"))
+  expect choice?.tag == parse("sr-Cyrl") and choice?.script_fit == :same
 }
 
 test "in a tag, latin is only a variant, unless an alias makes it a script" {
