@@ -12,6 +12,7 @@ part irregular
 part locale
 part parents
 part parse
+part regions
 part scripts
 part tables
 part proofs/aliases, proofs/choose, proofs/locale, proofs/parents, proofs/parse, proofs/regions
