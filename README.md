@@ -108,7 +108,7 @@ Last, several translations may have the same canonical tag and script fit as the
 NOTES.md has the finer rules.
 
 ## What's proved
-These hold for every text and every table. grammar.stet and alias_rules.stet define the words that the claims use, and proofs/ has their lemmas.
+These hold for every text and every table. words/ defines the words that the claims use, and proofs/ has their lemmas.
 
 Your program can rely on them, as those in callers/ do. Adding the package and releasing prove them again, which can take a few minutes the first time.
 

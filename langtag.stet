@@ -2,21 +2,17 @@
 
 pub module
 
-part accept_language
-part alias_rules
-part aliases
-part choose
-part fallbacks
-part grammar
-part irregular
-part locale
-part parents
-part parse
-part regions
-part scripts
-part tables
-part proofs/aliases, proofs/choose, proofs/locale, proofs/parents, proofs/parse, proofs/regions
-part proofs/text
+part accept_language, irregular, locale, parse
+part aliases, parents, regions, scripts, tables
+part choose, fallbacks
+
+// words/ defines the words that the package's promises use, in a file for each subject.
+part words/aliases, words/grammar, words/locale
+part words/regions, words/scripts, words/tables
+
+// proofs/ has the lemmas, and the words that only proofs use.
+part proofs/aliases, proofs/choose, proofs/locale, proofs/parents
+part proofs/parse, proofs/regions, proofs/scripts, proofs/text
 
 // Tags come from strangers, so a release has to prove each index and sum.
 must only panic explicitly

@@ -225,19 +225,6 @@ pub proof fn locale_gives_its_tag(name: Str, tag: Str, encoding: Str?, modifier:
   cuts_find_the_parts(name, tag, encoding, modifier)
 }
 
-// The script that a name's modifier gives, if it has one that does.
-pub spec fn script_in_modifier(name: Str) -> Str? {
-  modifier = (try name.cut('@').1).lower_ascii()
-  if fits(modifier) { modifier_script(modifier) } else { none }
-}
-
-// The variants that it gives, of which there's one at most.
-pub spec fn variants_in_modifier(name: Str) -> [Text] {
-  modifier = (name.cut('@').1 else "").lower_ascii()
-  if modifier == "ijekavianlatin" { return ["ijekavsk"] }
-  if script_in_modifier(name) is none and is_variant(modifier) { [modifier] } else { [] }
-}
-
 // A reader isn't given a translation that's known to be in another script than the one that their
 // modifier gives, unless an alias overrules that script.
 pub proof fn modifier_script_is_kept(

@@ -29,18 +29,6 @@ fn Tables.meaning_of(self, tag: Tag) -> Meaning {
   Meaning { script: script else @known_script(settled), tag: settled }
 }
 
-// What `meaning_of` returns. A lemma can't take for granted that a call of that returns.
-spec fn Tables.reader_of(self, tag: Tag) -> Meaning {
-  settled = @aliases.settled(tag, tag.script)
-  Meaning { tag: settled.tag, script: settled.script else @known_script(settled.tag) }
-}
-
-// Its script could be written into its tag.
-spec fn Meaning.is_well_formed(self) -> Bool {
-  @tag.is_well_formed()
-    and if @script is some(script) { @tag.language is not none and is_script(script) } else { true }
-}
-
 // The tag has to be canonical already.
 fn Tables.known_script(self, tag: Tag) -> Text? {
   if tag.script is some(script) { return script }
@@ -100,53 +88,6 @@ fn Aliases.current_script(self, tag: Tag, script: Text) -> Text? {
   @replace_all(Tag { language: any_language, script }).script
 }
 
-// What the two sides of an entry mean, once aliases are replaced.
-spec fn Aliases.meaning_named(self, name: Str) -> Meaning? { @replace_all(try tag_named(name)) }
-
-spec fn Aliases.script_named(self, entry: (Str, Str)) -> Text? {
-  if not fits(entry.1) { return none }
-  @current_script(try tag_named(entry.0), title_case(entry.1))
-}
-
-// A tag's script, as it would be found by searching the caller's entries.
-spec fn Aliases.listed_script(self, entries: [(Str, Str)], tag: Tag) -> Text? {
-  settled = @replace_all(tag)
-  settled.script
-    else @listed_default(entries, settled.tag.language, settled.tag.region)
-    else @listed_default(entries, settled.tag.language, none)
-}
-
-spec fn Aliases.listed_default(
-  self,
-  entries: [(Str, Str)],
-  language: Text?,
-  region: Text?,
-) -> Text? {
-  entry = entries.last() else return none
-  if @meaning_named(entry.0)?.tag is some(key)
-      and key.language == language
-      and key.script is none
-      and key.region == region {
-    return @script_named(entry)
-  }
-
-  @listed_default(entries[..entries.size - 1], language, region)
-}
-
-// The map holds just what the entries say, and no entry is overruled.
-spec fn Aliases.agree(self, entries: [(Str, Str)], scripts: DefaultScripts) -> Bool {
-  (every key, script in scripts { key.0 is not none and is_script(script) })
-    and (every key: (Text?, Text?) { scripts.get(key) == @listed_default(entries, key.0, key.1) })
-    and every entry in entries {
-      @meaning_named(entry.0) is some(key)
-        and @script_named(entry) is some(script)
-        and (key.script == script
-          or (key.script is none
-            and key.tag.script is none
-            and scripts.get((key.tag.language, key.tag.region)) == script))
-    }
-}
-
 // How a translation's script compares with the reader's, best first. It's unknown if either is.
 pub type ScriptFit = same | unknown | different
 
@@ -154,29 +95,3 @@ fn script_fit(wanted: Text?, offered: Text?) -> ScriptFit {
   if wanted is none or offered is none { return :unknown }
   if wanted == offered { :same } else { :different }
 }
-
-// The harm that the claims on `fallbacks` and `choose` rule out.
-pub spec fn Tables.scripts_differ(self, a: Tag, b: Tag) -> Bool {
-  @script_of(a) is some(first) and @script_of(b) is some(second) and first != second
-}
-
-// Writing the script into the tag leaves it in the same script, if it leaves it in its language.
-spec fn Tables.may_spell_out(self, tag: Tag, script: Text) -> Bool {
-  require fits(script)
-
-  spelled = Tag { ..tag, script }
-  @canonical(spelled).language != @canonical(tag).language or @script_of(spelled) == @script_of(tag)
-}
-
-pub spec fn Tables.fit_of(self, a: Tag, b: Tag) -> ScriptFit {
-  if @script_of(a) is none or @script_of(b) is none { return :unknown }
-  if @scripts_differ(a, b) { :different } else { :same }
-}
-
-spec fn names_region(aliases: [(Str, Str)], default_scripts: [(Str, Str)], region: Text) -> Bool {
-  (any entry in aliases {
-    region_named(entry.0) == region or region_named(entry.1) == region
-  }) or any entry in default_scripts { region_named(entry.0) == region }
-}
-
-spec fn region_named(side: Str) -> Text? { tag_named(side)?.region }

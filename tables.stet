@@ -180,15 +180,6 @@ fn refused(problem: TableProblem, entry: (Str, Str)) -> TableError {
   TableError { problem, entry: (Text(entry.0), Text(entry.1)) }
 }
 
-pub spec fn entries_fit(entries: [(Str, Str)]) -> Bool {
-  fits(entries) and every entry in entries { fits(entry.0) and fits(entry.1) }
-}
-
-spec fn tag_named(side: Str) -> Tag? {
-  if not fits(side) { return none }
-  parse(side) catch _ { return none }
-}
-
 // Reads one side of an entry. Tables have no say over extensions or private use.
 fn read_side(side: Str, entry: (Str, Str)) -> Tag fails TableError {
   claim if succeeds {

@@ -99,3 +99,19 @@ proof fn alias_lightens(alias: Alias, before: Tag, after: Tag, pieces: [Piece]) 
 
   claim after.weight(pieces) < before.weight(pieces)
 }
+
+// Each alias is filed under a piece that it requires, and nothing else is filed.
+spec fn are_filed(aliases: [Alias], by_piece: Map<Piece, List<Alias>>) -> Bool {
+  (every alias in aliases {
+    any piece: Piece {
+      alias.requires(piece) and by_piece.get(piece) is some(filed) and filed.has(alias)
+    }
+  })
+    and every _, filed in by_piece {
+      every alias in filed { aliases.has(alias) }
+    }
+}
+
+spec fn Aliases.are_numbered(self) -> Bool {
+  every at, alias in @listed { alias.position == at }
+}

@@ -17,14 +17,6 @@ spec fn Aliases.name_region(self, region: Text) -> Bool {
   any alias in @listed { alias.from.region == region or alias.to.region == region }
 }
 
-spec fn Aliases.are_numbered(self) -> Bool {
-  every at, alias in @listed { alias.position == at }
-}
-
-spec fn Aliases.is_canonical(self, tag: Tag) -> Bool {
-  every alias in @listed { not alias.matches(tag) }
-}
-
 // The two tags differ only in their regions, and no alias names either of those.
 spec fn Aliases.cannot_tell_apart(self, a: Tag, b: Tag) -> Bool {
   (a.region is some(first) and not @name_region(first))

@@ -5,9 +5,12 @@ set -eu
 
 copy=$(mktemp -d)
 trap 'rm -rf "$copy"' EXIT
-mkdir "$copy/proofs"
 cp ./*.stet "$copy"
-cp proofs/*.stet "$copy/proofs"
+for folder in words proofs; do
+  mkdir "$copy/$folder"
+  cp "$folder"/*.stet "$copy/$folder"
+done
+
 sed '/^must only panic explicitly$/d' langtag.stet > "$copy/langtag.stet"
 
 callers/release.sh "$copy" callers/index.stet

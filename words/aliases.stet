@@ -27,6 +27,10 @@ spec fn Alias.matches(self, tag: Tag) -> Bool {
   every piece: Piece { not @requires(piece) or tag.has_piece(piece) }
 }
 
+spec fn Aliases.is_canonical(self, tag: Tag) -> Bool {
+  every alias in @listed { not alias.matches(tag) }
+}
+
 // The tag keeps each piece that the alias doesn't name.
 spec fn Alias.spares(self, tag: Tag, piece: Piece) -> Bool {
   tag.has_piece(piece) and not @requires(piece)
@@ -78,16 +82,4 @@ spec fn are_read_from(aliases: [Alias], entries: [(Str, Str)]) -> Bool {
       and alias.from == tag_named(entries[at].0)
       and alias.to == tag_named(entries[at].1)
   }
-}
-
-// Each alias is filed under a piece that it requires, and nothing else is filed.
-spec fn are_filed(aliases: [Alias], by_piece: Map<Piece, List<Alias>>) -> Bool {
-  (every alias in aliases {
-    any piece: Piece {
-      alias.requires(piece) and by_piece.get(piece) is some(filed) and filed.has(alias)
-    }
-  })
-    and every _, filed in by_piece {
-      every alias in filed { aliases.has(alias) }
-    }
 }

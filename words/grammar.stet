@@ -1,6 +1,5 @@
 // What the claims mean by a well-formed tag, and by a text that spells one. This follows RFC 5646,
-// section 2.1, and shares no code with the parser that it judges. The words for locale names are
-// last.
+// section 2.1, and shares no code with the parser that it judges.
 
 part of langtag
 
@@ -143,29 +142,4 @@ spec fn is_run(piece: [u8], low: u8, high: u8) -> Bool {
 
 spec fn is_lower(piece: [u8]) -> Bool {
   every c in piece { not ('A' <= c <= 'Z') }
-}
-
-// The name is the tag's text, then a dot and any encoding, then an @ and any modifier. Each text
-// divides like this in just one way, whether or not the parts are well formed.
-pub spec fn has_locale_parts(name: [u8], tag: [u8], encoding: Str?, modifier: Str?) -> Bool {
-  name == tag + marked('.', encoding) + marked('@', modifier)
-    and not tag.has('.')
-    and not tag.has('@')
-    and not marked('.', encoding).has('@')
-}
-
-spec fn marked(marker: u8, part: Str?) -> [u8] {
-  if part is some(text) { [marker] + text.bytes } else { [] }
-}
-
-pub spec fn names_no_language(tag: [u8]) -> Bool {
-  tag.lower_ascii() == "c" or tag.lower_ascii() == "posix"
-}
-
-pub spec fn is_encoding(text: [u8]) -> Bool {
-  not text.is_empty() and every c in text { c is 'a'..='z' | 'A'..='Z' | '0'..='9' | '-' | '_' }
-}
-
-pub spec fn is_modifier(text: [u8]) -> Bool {
-  not text.is_empty() and every c in text { c is 'a'..='z' | 'A'..='Z' | '0'..='9' }
 }
