@@ -329,19 +329,3 @@ fn shortenings(tag: Tag, max_variants: Size) -> List<Tag> {
 
   forms
 }
-
-// What's true of each of the reader's fallbacks, in any language.
-spec fn Tables.is_form_for(self, reader: Meaning, form: Tag, allow_other_scripts: Bool) -> Bool {
-  (form == reader.tag
-      or (@aliases.best_for(form) is none
-        and (form.script is none or form.script == reader.script)))
-    and (form.private_use.is_empty() or form.private_use == reader.tag.private_use)
-    and (form.language == reader.tag.language or form.variants.is_empty())
-    and (allow_other_scripts or script_fit(reader.script, @known_script(form)) != :different)
-}
-
-spec fn Tag.generalizes(self, tag: Tag) -> Bool {
-  @language == tag.language
-    and @variants.size <= tag.variants.size
-    and (@private_use.is_empty() or @private_use == tag.private_use)
-}

@@ -7,11 +7,11 @@ part aliases, parents, regions, scripts, tables
 part choose, fallbacks
 
 // words/ defines the words that the package's promises use, in a file for each subject.
-part words/aliases, words/grammar, words/locale
-part words/regions, words/scripts, words/tables
+part words/aliases, words/choose, words/fallbacks, words/grammar, words/locale
+part words/parents, words/regions, words/scripts, words/tables
 
 // proofs/ has the lemmas, and the words that only proofs use.
-part proofs/aliases, proofs/choose, proofs/locale, proofs/parents
+part proofs/aliases, proofs/choose, proofs/fallbacks, proofs/locale, proofs/parents
 part proofs/parse, proofs/regions, proofs/scripts, proofs/text
 
 // Tags come from strangers, so a release has to prove each index and sum.

@@ -9,11 +9,6 @@ type Parents = Map<Step, Step>
 
 fn Tag.step(self) -> Step { Step { language: @language, region: @region } }
 
-spec fn Step.is_well_formed(self) -> Bool {
-  (@language is some(language) and is_language_name(language))
-    and if @region is some(region) { is_region(region) } else { true }
-}
-
 // Returns the steps that a reader of the canonical tag falls back through, each of them once:
 //
 //     en-AT, en-150, en, en-US     if en-AT's parent is en-150, and en's is en-US
@@ -85,15 +80,6 @@ fn Tables.line_of(self, tag: Tag) -> List<Step> {
   }
 }
 
-spec fn Tables.leads_to(self, step: Step, next: Step) -> Bool {
-  @parents.get(step) == next or next == Step { language: step.language }
-}
-
-// It's one of the steps that the tag's line has even without parents.
-spec fn Step.is_own(self, tag: Tag) -> Bool {
-  @language == tag.language and (@region is none or @region == tag.region)
-}
-
 // The steps of the canonical tag's line that come before its language alone.
 fn Tables.regional_steps(self, tag: Tag) -> List<Step> {
   var line = @line_of(tag)
@@ -139,37 +125,6 @@ fn check_step(tag: Tag, entry: (Str, Str)) fails TableError {
   }
 
   if tag.language == any_language { fail refused(:needs_language, entry) }
-}
-
-// The step that one side of an entry means, if it's fit for the table of parents.
-spec fn Aliases.step_named(self, side: Str) -> Step? {
-  written = try tag_named(side)
-  settled = (try @meaning_named(side)).tag
-  if written.is_step() and settled.is_step() { settled.step() } else { none }
-}
-
-spec fn Tag.is_step(self) -> Bool {
-  @language != "und" and self == Tag { language: @language, region: @region }
-}
-
-// The map holds just what the entries say.
-spec fn Aliases.give_parents(self, entries: [(Str, Str)], parents: Parents) -> Bool {
-  (every entry in entries {
-    @step_named(entry.0) is some(child)
-      and @step_named(entry.1) is some(parent)
-      and child != parent
-      and parents.get(child) == parent
-  })
-    and every child, _ in parents {
-      any entry in entries { @step_named(entry.0) == child }
-    }
-}
-
-// These are the other tables with some parents added, and the other tables have none.
-pub spec fn Tables.adds_parents_to(self, plain: Tables) -> Bool {
-  identical(@aliases, plain.aliases)
-    and identical(@default_scripts, plain.default_scripts)
-    and plain.parents.is_empty()
 }
 
 // That's how the tables that a caller makes with parents compare with those made without.

@@ -28,3 +28,14 @@ spec fn has_script(wanted: [Meaning], language: Text?, script: Text?) -> Bool {
 spec fn starts_with_only(ranks: Map<Text, Int>, first: [u8]) -> Bool {
   ranks.get(first) == 0 and every form, rank in ranks { form == first or rank > 0 }
 }
+
+spec fn is_served(
+  want: Meaning,
+  language: Text?,
+  offered: [Meaning],
+  allow_other_scripts: Bool,
+) -> Bool {
+  require fits(language else "")
+
+  any offer in offered { can_use(want, language, offer, allow_other_scripts) }
+}
