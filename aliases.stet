@@ -107,12 +107,18 @@ fn endless_aliases(aliases: [Alias]) -> (List<Alias>, ProofOnly<List<Piece>>) {
   }
 }
 
-// A canonical tag, and the script that it's known to be in. That's kept beside the tag, because an
-// alias such as zh-Hant to zh-TW changes how a tag is spelled, and not what its reader can read.
-type Meaning { tag: Tag, script: Text? }
+// What the aliases make of a tag.
+type Settled {
+  // The canonical tag.
+  tag: Tag,
+  // The script that the tag or an alias names, and never a default. It's kept beside the tag,
+  // because an alias such as zh-Hant to zh-TW changes how a tag is spelled, and not what its reader
+  // can read.
+  named_script: Text?,
+}
 
-// The script is the one that the tag or an alias names. Default scripts are left to the caller.
-fn Aliases.replace_all(self, tag: Tag) -> Meaning {
+// Applies the best alias, again and again until there's none.
+fn Aliases.replace_all(self, tag: Tag) -> Settled {
   claim never panics
   claim terminates
   claim if tag.is_well_formed() { result.tag.is_well_formed() }
@@ -120,12 +126,12 @@ fn Aliases.replace_all(self, tag: Tag) -> Meaning {
   claim @best_for(result.tag) is none
   claim @is_canonical(result.tag)
   claim (result.tag.language is none) == (tag.language is none)
-  claim if @best_for(tag) is none { result.tag == tag and result.script == tag.script }
+  claim if @best_for(tag) is none { result.tag == tag and result.named_script == tag.script }
   claim result == @settled(tag, tag.script)
-  claim if tag.script is some(own) and not @overrules(own) { result.script == own }
-  claim if tag.is_well_formed() and result.script is some(script) { is_script(script) }
-  claim result.tag.script is none or result.script is not none
-  claim if @drop_no_script() { result.script == result.tag.script }
+  claim if tag.script is some(own) and not @overrules(own) { result.named_script == own }
+  claim if tag.is_well_formed() and result.named_script is some(script) { is_script(script) }
+  claim result.tag.script is none or result.named_script is not none
+  claim if @drop_no_script() { result.named_script == result.tag.script }
   claim if result.tag.region is some(region) { tag.region == region or @name_region(region) }
 
   var current = copy tag, script = copy tag.script
@@ -143,7 +149,7 @@ fn Aliases.replace_all(self, tag: Tag) -> Meaning {
     proof alias_lightens(alias, before, current, @heaviest_first)
   }
 
-  Meaning { tag: current, script }
+  Settled { tag: current, named_script: script }
 }
 
 // Of the aliases that apply, returns the one that names the most pieces, and then the earliest.

@@ -9,7 +9,7 @@ pub data Choice {
   // The position of the preference that it was chosen for.
   preference: Size,
   script_fit: ScriptFit,
-  // Parents led to it from the preference's language, which you may want to tell the reader.
+  // Parents led to it from the preference's language, which you may reader to tell the reader.
   in_other_language: Bool = false,
 }
 
@@ -110,40 +110,40 @@ pub fn Tables.choose(
     }
   }
 
-  wanted = @meanings_in_order(preferences, allow_other_scripts)
+  readers = @readers_for(preferences, allow_other_scripts)
   offered = available.map(tag => @meaning_of(tag))
-  prove every at, want in wanted {
+  prove every at, reader in readers {
     every i, offer in offered {
       @fit_at(preferences, at, available[i], allow_other_scripts)
-        == script_fit(want.script, offer.script)
+        == script_fit(reader.script, offer.script)
     }
   }
 
-  prove every at, want in wanted {
+  prove every at, reader in readers {
     every i, offer in offered {
       @can_read_at(preferences, at, available[i], allow_other_scripts)
-        == can_use(want, offer.tag.language, offer, allow_other_scripts)
+        == can_use(reader, offer.tag.language, offer, allow_other_scripts)
     }
   }
 
-  prove every at, want in wanted {
+  prove every at, reader in readers {
     if not allow_other_scripts and @script_taken(preferences, at) is not none {
-      want.tag.private_use.is_empty()
+      reader.tag.private_use.is_empty()
     }
   }
 
-  (preference, language) = try @first_served(wanted, offered, allow_other_scripts)
-  want = wanted[preference]
-  prove @canonical(preferences[preference]) == want.tag
-  pick = @closest(wanted[preference..], language, offered, allow_other_scripts)
+  (preference, language) = try @first_served(readers, offered, allow_other_scripts)
+  reader = readers[preference]
+  prove @canonical(preferences[preference]) == reader.tag
+  pick = @closest(readers[preference..], language, offered, allow_other_scripts)
     else panic("one translation serves the preference")
-  index = best_spelled(pick, preferences[preference], want.script, available, offered)
+  index = written_most_like(pick, preferences[preference], reader.script, available, offered)
   Choice {
     tag: available[index],
     index,
     preference,
-    script_fit: script_fit(want.script, offered[index].script),
-    in_other_language: language != want.tag.language,
+    script_fit: script_fit(reader.script, offered[index].script),
+    in_other_language: language != reader.tag.language,
   }
 }
 
@@ -160,114 +160,120 @@ pub proof fn named_scripts_never_mix(tables: Tables, preferences: [Tag], availab
 }
 
 // What each preference means, given those that come before it.
-fn Tables.meanings_in_order(self, preferences: [Tag], allow_other_scripts: Bool) -> List<Meaning> {
+fn Tables.readers_for(self, preferences: [Tag], allow_other_scripts: Bool) -> List<Reader> {
   claim result.size == preferences.size
-  claim every at, want in result { @means(preferences, at, want, allow_other_scripts) }
-  claim every at, want in result {
+  claim every at, reader in result { @means(preferences, at, reader, allow_other_scripts) }
+  claim every at, reader in result {
     allow_other_scripts
       or @script_taken(preferences, at) is none
-      or has_script(result[..at], want.tag.language, want.script)
+      or has_script(result[..at], reader.tag.language, reader.script)
   }
 
-  var wanted = List<Meaning>(), first_scripts = Map<Text?, Text>()
+  var readers = List<Reader>(), first_scripts = Map<Text?, Text>()
   for at, preference in preferences {
-    invariant wanted.size == at
-    invariant every done, want in wanted { @means(preferences, done, want, allow_other_scripts) }
-    invariant every language, script in first_scripts { has_script(wanted, language, script) }
-    invariant every done, want in wanted {
+    invariant readers.size == at
+    invariant every done, reader in readers {
+      @means(preferences, done, reader, allow_other_scripts)
+    }
+
+    invariant every language, script in first_scripts { has_script(readers, language, script) }
+    invariant every done, reader in readers {
       allow_other_scripts
         or @script_taken(preferences, done) is none
-        or has_script(wanted[..done], want.tag.language, want.script)
+        or has_script(readers[..done], reader.tag.language, reader.script)
     }
 
     invariant every language: Text? {
       first_scripts.get(language) == @first_script(preferences[..at], language)
     }
 
-    var want = @meaning_of(preference)
-    if first_scripts.get(want.tag.language) is some(first) {
+    var reader = @meaning_of(preference)
+    if first_scripts.get(reader.tag.language) is some(first) {
       if not allow_other_scripts
           and preference.is_language_alone()
-          and want.tag.is_language_alone() {
-        want.script = first
+          and reader.tag.is_language_alone() {
+        reader.script = first
       }
-    } else if want.script is some(script) {
-      first_scripts[want.tag.language] = script
+    } else if reader.script is some(script) {
+      first_scripts[reader.tag.language] = script
     }
 
-    wanted.push(want)
+    readers.push(reader)
   }
 
-  wanted
+  readers
 }
 
 fn Tag.is_language_alone(self) -> Bool { self == Tag { language: @language } }
 
-fn can_use(want: Meaning, language: Text?, offer: Meaning, allow_other_scripts: Bool) -> Bool {
+fn can_use(reader: Reader, language: Text?, offer: Meaning, allow_other_scripts: Bool) -> Bool {
   offer.tag.language == language
-    and (allow_other_scripts or script_fit(want.script, offer.script) != :different)
-    and (offer.tag.private_use.is_empty() or offer.tag.private_use == want.tag.private_use)
+    and (allow_other_scripts or script_fit(reader.script, offer.script) != :different)
+    and (offer.tag.private_use.is_empty() or offer.tag.private_use == reader.tag.private_use)
 }
 
 // Returns the position of the preference that decides, and the language that it's served in.
 fn Tables.first_served(
   self,
-  wanted: [Meaning],
+  readers: [Reader],
   offered: [Meaning],
   allow_other_scripts: Bool,
 ) -> (Size, Text?)? {
   claim if result is some((at, language)) {
-    at < wanted.size
-      and is_served(wanted[at], language, offered, allow_other_scripts)
-      and (language == wanted[at].tag.language
-        or any step in @line_of(wanted[at].tag) { step.language == language })
+    at < readers.size
+      and is_served(readers[at], language, offered, allow_other_scripts)
+      and (language == readers[at].tag.language
+        or any step in @line_of(readers[at].tag) { step.language == language })
   }
 
   claim if @parents.is_empty() and result is some((at, language)) {
-    language == wanted[at].tag.language
+    language == readers[at].tag.language
   }
 
-  spec is_suited =
-    result is some((first, served)) and first < wanted.size and served == wanted[first].tag.language
-  claim every at, want in wanted {
+  spec is_suited = result is some((first, served))
+    and first < readers.size
+    and served == readers[first].tag.language
+  claim every at, reader in readers {
     if not is_suited or at < (result?.0 else 0) {
-      not is_served(want, want.tag.language, offered, allow_other_scripts)
+      not is_served(reader, reader.tag.language, offered, allow_other_scripts)
     }
   }
 
-  claim every at in 0..(result?.0 else wanted.size) {
-    is_suited or every step in @line_of(wanted[at].tag) {
-      not is_served(wanted[at], step.language, offered, allow_other_scripts)
+  claim every at in 0..(result?.0 else readers.size) {
+    is_suited or every step in @line_of(readers[at].tag) {
+      not is_served(readers[at], step.language, offered, allow_other_scripts)
     }
   }
 
   offers = Offers.new(offered)
-  prove every want in wanted {
+  prove every reader in readers {
     every language: Text? {
-      offers.serve(want, language, allow_other_scripts)
-        == is_served(want, language, offered, allow_other_scripts)
+      offers.serve(reader, language, allow_other_scripts)
+        == is_served(reader, language, offered, allow_other_scripts)
     }
   }
 
-  for at, want in wanted {
-    if offers.serve(want, want.tag.language, allow_other_scripts) { return (at, want.tag.language) }
+  for at, reader in readers {
+    if offers.serve(reader, reader.tag.language, allow_other_scripts) {
+      return (at, reader.tag.language)
+    }
   }
 
   if @parents.is_empty() { return none }
-  for at, want in wanted {
+  for at, reader in readers {
     invariant every earlier in 0..at {
-      @line_of(wanted[earlier].tag) returns _ and every step in @line_of(wanted[earlier].tag) {
-        not is_served(wanted[earlier], step.language, offered, allow_other_scripts)
+      @line_of(readers[earlier].tag) returns _ and every step in @line_of(readers[earlier].tag) {
+        not is_served(readers[earlier], step.language, offered, allow_other_scripts)
       }
     }
 
-    line = @line_of(want.tag)
+    line = @line_of(reader.tag)
     for s, step in line {
       invariant every tried in line[..s] {
-        not is_served(want, tried.language, offered, allow_other_scripts)
+        not is_served(reader, tried.language, offered, allow_other_scripts)
       }
 
-      if offers.serve(want, step.language, allow_other_scripts) { return (at, step.language) }
+      if offers.serve(reader, step.language, allow_other_scripts) { return (at, step.language) }
     }
   }
 
@@ -288,12 +294,12 @@ fn Offers.new(offered: [Meaning]) -> Offers {
 }
 
 // Says whether the reader can use some translation in the language.
-fn Offers.serve(self, want: Meaning, language: Text?, allow_other_scripts: Bool) -> Bool {
-  [List<Text>(), want.tag.private_use].any(private_use => {
-    if allow_other_scripts or want.script is none {
+fn Offers.serve(self, reader: Reader, language: Text?, allow_other_scripts: Bool) -> Bool {
+  [List<Text>(), reader.tag.private_use].any(private_use => {
+    if allow_other_scripts or reader.script is none {
       @in_any_script.has((language, private_use))
     } else {
-      @by_script.has((language, private_use, want.script))
+      @by_script.has((language, private_use, reader.script))
         or @by_script.has((language, private_use, none))
     }
   })
@@ -302,75 +308,75 @@ fn Offers.serve(self, want: Meaning, language: Text?, allow_other_scripts: Bool)
 // Returns the position of the translation in the language that's best for the first preference.
 fn Tables.closest(
   self,
-  wanted: [Meaning],
+  readers: [Reader],
   language: Text?,
   offered: [Meaning],
   allow_other_scripts: Bool,
 ) -> Size? {
-  require not wanted.is_empty()
+  require not readers.is_empty()
   claim if result is some(index) {
-    index < offered.size and can_use(wanted[0], language, offered[index], allow_other_scripts)
+    index < offered.size and can_use(readers[0], language, offered[index], allow_other_scripts)
   }
 
   claim every offer in offered {
-    not can_use(wanted[0], language, offer, allow_other_scripts)
+    not can_use(readers[0], language, offer, allow_other_scripts)
       or (result is some(index)
-        and Int(script_fit(wanted[0].script, offered[index].script))
-          <= Int(script_fit(wanted[0].script, offer.script)))
+        and Int(script_fit(readers[0].script, offered[index].script))
+          <= Int(script_fit(readers[0].script, offer.script)))
   }
 
   // Nothing is closer than the reader's own canonical tag in their own script.
-  claim if language == wanted[0].tag.language
-      and offered.has(wanted[0])
+  claim if language == readers[0].tag.language
+      and offered.has(readers[0])
       and every offer in offered { offer.tag.is_well_formed() } {
-    result is some(index) and offered[index].tag == wanted[0].tag
+    result is some(index) and offered[index].tag == readers[0].tag
   }
 
-  want = wanted[0]
-  ranks = @fallback_ranks(wanted, language, offered, allow_other_scripts)
-  variants = Set.of(want.tag.variants)
+  reader = readers[0]
+  ranks = @fallback_ranks(readers, language, offered, allow_other_scripts)
+  variants = Set.of(reader.tag.variants)
   var candidates = List<Candidate>()
   for index, offer in offered {
     invariant every candidate in candidates {
       candidate.index < index
-        and can_use(want, language, offered[candidate.index], allow_other_scripts)
+        and can_use(reader, language, offered[candidate.index], allow_other_scripts)
         and candidate.distance.script_fit
-          == Int(script_fit(want.script, offered[candidate.index].script))
+          == Int(script_fit(reader.script, offered[candidate.index].script))
         and candidate.tag == offered[candidate.index].tag
         and candidate.distance.fallback_rank == (ranks.get(candidate.tag.written()) else ranks.size)
     }
 
     invariant every at in 0..index {
-      not can_use(want, language, offered[at], allow_other_scripts)
+      not can_use(reader, language, offered[at], allow_other_scripts)
         or any candidate in candidates { candidate.index == at }
     }
 
-    if can_use(want, language, offer, allow_other_scripts) {
+    if can_use(reader, language, offer, allow_other_scripts) {
       candidates.push(Candidate {
         index,
         tag: offer.tag,
-        distance: distance(want, offer, ranks, variants),
+        distance: distance(reader, offer, ranks, variants),
       })
     }
   }
 
   pick = try candidates.min_by(candidate => candidate.distance)
-  if language != want.tag.language { return pick.index }
-  proof if offered.has(want) and every offer in offered { offer.tag.is_well_formed() } {
-    prove any candidate in candidates { offered[candidate.index] == want }
-    prove starts_with_only(ranks, want.tag.written())
+  if language != reader.tag.language { return pick.index }
+  proof if offered.has(reader) and every offer in offered { offer.tag.is_well_formed() } {
+    prove any candidate in candidates { offered[candidate.index] == reader }
+    prove starts_with_only(ranks, reader.tag.written())
     prove pick.distance.fallback_rank <= 0
-    prove pick.tag.written() == want.tag.written()
-    writing_is_unique(pick.tag, want.tag)
-    prove pick.tag == want.tag
+    prove pick.tag.written() == reader.tag.written()
+    writing_is_unique(pick.tag, reader.tag)
+    prove pick.tag == reader.tag
   }
 
-  @relative_instead(pick, candidates, want, allow_other_scripts) else pick.index
+  @relative_instead(pick, candidates, reader, allow_other_scripts) else pick.index
 }
 
 // Of the translations with the pick's canonical tag and script fit, returns the position of the one
 // that's written most like the preference. `script` is the reader's.
-fn best_spelled(
+fn written_most_like(
   pick: Size,
   asked: Tag,
   script: Text?,
@@ -381,15 +387,15 @@ fn best_spelled(
   claim result < offered.size and are_alike(offered[result], offered[pick], script)
   claim every index, offer in offered {
     not are_alike(offer, offered[pick], script)
-      or (spelling_distance(asked, available[result]), result)
-        <= (spelling_distance(asked, available[index]), index)
+      or (unlikeness(asked, available[result]), result)
+        <= (unlikeness(asked, available[index]), index)
   }
 
   var best = pick
   for index, offer in offered {
     if are_alike(offer, offered[pick], script)
-        and (spelling_distance(asked, available[index]), index)
-          < (spelling_distance(asked, available[best]), best) {
+        and (unlikeness(asked, available[index]), index)
+          < (unlikeness(asked, available[best]), best) {
       best = index
     }
   }
@@ -401,7 +407,7 @@ fn are_alike(a: Meaning, b: Meaning, script: Text?) -> Bool {
   a.tag == b.tag and script_fit(script, a.script) == script_fit(script, b.script)
 }
 
-fn spelling_distance(asked: Tag, given: Tag) -> Int {
+fn unlikeness(asked: Tag, given: Tag) -> Int {
   if given == asked { 0 } else if given.language == asked.language { 1 } else { 2 }
 }
 
@@ -413,7 +419,7 @@ fn Tables.relative_instead(
   self,
   pick: Candidate,
   candidates: [Candidate],
-  want: Meaning,
+  reader: Reader,
   allow_other_scripts: Bool,
 ) -> Size? {
   claim if result is some(index) {
@@ -422,11 +428,11 @@ fn Tables.relative_instead(
     }
   }
 
-  claim if pick.tag == want.tag { result is none }
+  claim if pick.tag == reader.tag { result is none }
 
-  near = Set.of(@regional_steps(want.tag))
+  near = Set.of(@regional_steps(reader.tag))
   relatives = candidates.filter_map(candidate => {
-    if candidate.tag.region == want.tag.region
+    if candidate.tag.region == reader.tag.region
         or candidate.distance.is_specialized
         or candidate.distance.script_fit > pick.distance.script_fit {
       return none
@@ -439,8 +445,8 @@ fn Tables.relative_instead(
 
   (_, _, index) = try relatives.min()
   step = pick.tag.step()
-  is_close =
-    near.has(step) and @ranked_forms(want, step.language, [step], allow_other_scripts).has(pick.tag)
+  is_close = near.has(step)
+    and @ranked_forms(reader, step.language, [step], allow_other_scripts).has(pick.tag)
   if is_close { none } else { index }
 }
 
@@ -448,16 +454,16 @@ fn Tables.relative_instead(
 // long, so this leaves out the steps that no translation is in.
 fn Tables.fallback_ranks(
   self,
-  wanted: [Meaning],
+  readers: [Reader],
   language: Text?,
   offered: [Meaning],
   allow_other_scripts: Bool,
 ) -> Map<Text, Int> {
-  require not wanted.is_empty()
+  require not readers.is_empty()
 
   // The first preference's own tag comes before all the others, if it's on offer.
-  spec own = wanted[0].tag.written()
-  spec is_offered = language == wanted[0].tag.language and offered.has(wanted[0])
+  spec own = readers[0].tag.written()
+  spec is_offered = language == readers[0].tag.language and offered.has(readers[0])
   claim if is_offered { starts_with_only(result, own) }
 
   var regions = Set<Text?>(), ranks = Map<Text, Int>()
@@ -469,16 +475,16 @@ fn Tables.fallback_ranks(
     if offer.tag.language == language { regions.add(offer.tag.region) }
   }
 
-  for at, want in wanted {
+  for at, reader in readers {
     invariant if is_offered {
       if at == 0 { ranks.is_empty() } else { starts_with_only(ranks, own) }
     }
 
-    if want.tag.language != language and @parents.is_empty() { continue }
-    steps = @line_of(want.tag)
+    if reader.tag.language != language and @parents.is_empty() { continue }
+    steps = @line_of(reader.tag)
       .into_filtered(step => step.language == language and regions.has(step.region))
     if steps.is_empty() { continue }
-    for f, form in @ranked_forms(want, language, steps, allow_other_scripts) {
+    for f, form in @ranked_forms(reader, language, steps, allow_other_scripts) {
       invariant if is_offered {
         if at == 0 and f == 0 { ranks.is_empty() } else { starts_with_only(ranks, own) }
       }
@@ -494,12 +500,12 @@ fn Tables.fallback_ranks(
 // has lost its script, since a translation's may have done the same.
 fn Tables.ranked_forms(
   self,
-  want: Meaning,
+  reader: Reader,
   language: Text?,
   steps: [Step],
   allow_other_scripts: Bool,
 ) -> List<Tag> {
-  [want.tag] + @chain_for(want, language, steps, allow_other_scripts, default_max_variants)
+  [reader.tag] + @chain_for(reader, language, steps, allow_other_scripts, default_max_variants)
 }
 
 // Distances compare field by field, and the smaller is the closer.
@@ -508,13 +514,18 @@ type Distance { script_fit: Int, fallback_rank: Int, lacks_region: Bool, is_spec
 Distance is Ordered
 
 // `variants` are the reader's.
-fn distance(want: Meaning, offer: Meaning, ranks: Map<Text, Int>, variants: Set<Text>) -> Distance {
+fn distance(
+  reader: Reader,
+  offer: Meaning,
+  ranks: Map<Text, Int>,
+  variants: Set<Text>,
+) -> Distance {
   Distance {
-    script_fit: Int(script_fit(want.script, offer.script)),
+    script_fit: Int(script_fit(reader.script, offer.script)),
     fallback_rank: ranks.get("{offer.tag}") else ranks.size,
-    lacks_region: want.tag.region is none or offer.tag.region != want.tag.region,
+    lacks_region: reader.tag.region is none or offer.tag.region != reader.tag.region,
     is_specialized: offer.tag.variants.any(variant => not variants.has(variant))
-      or offer.tag.extensions.any(extension => not want.tag.extensions.has(extension))
-      or (offer.tag.script is not none and offer.tag.script != want.script),
+      or offer.tag.extensions.any(extension => not reader.tag.extensions.has(extension))
+      or (offer.tag.script is not none and offer.tag.script != reader.script),
   }
 }

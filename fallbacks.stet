@@ -68,13 +68,13 @@ pub fn Tables.fallbacks(
   claim result.size <= (4 * max_variants + 16) * (@parents.size + 1) + 1
 
   // The forms for the reader's own region and for their language alone don't depend on the parents.
-  claim @has_plain_chain(result, @reader_of(tag), allow_other_scripts, max_variants)
+  claim @has_plain_chain(result, @spec_meaning_of(tag), allow_other_scripts, max_variants)
   claim if @parents.is_empty() {
-    every fallback in result { fallback.step().is_own(@reader_of(tag).tag) }
+    every fallback in result { fallback.step().is_own(@spec_meaning_of(tag).tag) }
   }
 
   reader = @meaning_of(tag)
-  prove reader == @reader_of(tag)
+  prove reader == @spec_meaning_of(tag)
   line = @line_of(reader.tag)
   own = line.filter(step => step.language == reader.tag.language)
   others = line.filter(step => step.language != reader.tag.language)
@@ -106,7 +106,7 @@ pub proof fn parents_only_add_to_a_chain(
 
   if tables.fallbacks(tag, allow_other_scripts, max_variants) returns after
       and plain.fallbacks(tag, allow_other_scripts, max_variants) returns before {
-    spec reader = plain.reader_of(tag)
+    spec reader = plain.spec_meaning_of(tag)
     plain_chains_agree(tables, plain, after, before, reader, allow_other_scripts, max_variants)
   }
 }
@@ -114,7 +114,7 @@ pub proof fn parents_only_add_to_a_chain(
 // Returns the reader's fallbacks for steps in other languages, with each language's together.
 fn Tables.chains_by_language(
   self,
-  reader: Meaning,
+  reader: Reader,
   steps: [Step],
   allow_other_scripts: Bool,
   max_variants: Size,
@@ -163,7 +163,7 @@ fn Tables.chains_by_language(
 // Returns the reader's fallbacks in one language, for some of their line's steps in it.
 fn Tables.chain_for(
   self,
-  reader: Meaning,
+  reader: Reader,
   language: Text?,
   steps: [Step],
   allow_other_scripts: Bool,
@@ -201,16 +201,15 @@ fn Tables.chain_for(
     @has_plain_chain(result, reader, allow_other_scripts, max_variants)
   }
 
-  Meaning { tag: wanted, script: known } = reader
-  is_own = language == wanted.language
+  is_own = language == reader.tag.language
   shortened = if is_own {
-    shortenings(wanted, max_variants)
+    shortenings(reader.tag, max_variants)
   } else {
-    shortenings(Tag { ..wanted, language, variants: [] }, max_variants)
+    shortenings(Tag { ..reader.tag, language, variants: [] }, max_variants)
   }
 
-  var forms = spellings(reader, shortened, steps)
-  spec is_plain = is_own and has_own_steps(steps, wanted)
+  var forms = forms_in_steps(reader, shortened, steps)
+  spec is_plain = is_own and has_own_steps(steps, reader.tag)
   prove if is_well_formed {
     every form in forms { form.is_well_formed() }
   }
@@ -220,31 +219,31 @@ fn Tables.chain_for(
   }
 
   prove every form in forms {
-    form.private_use.is_empty() or form.private_use == wanted.private_use
+    form.private_use.is_empty() or form.private_use == reader.tag.private_use
   }
 
   prove if is_plain {
     every form: Tag {
-      if form.step().is_own(wanted) {
+      if form.step().is_own(reader.tag) {
         forms.has(form)
-          == (Tag { ..form, script: wanted.script, region: wanted.region }.shortens(
-            wanted, max_variants,
-          ) and (form.script is none or form.script == known))
+          == (Tag { ..form, script: reader.tag.script, region: reader.tag.region }.shortens(
+            reader.tag, max_variants,
+          ) and (form.script is none or form.script == reader.script))
       }
     }
   }
 
   // Spelling out a script or changing the region can make a form that an alias says not to use.
-  forms.retain(form => form != wanted and @aliases.best_for(form) is none)
+  forms.retain(form => form != reader.tag and @aliases.best_for(form) is none)
   prove if is_plain { are_placed(forms, reader) }
-  if is_own { forms.insert(0, wanted) }
+  if is_own { forms.insert(0, reader.tag) }
   allowed = forms.filter(
-    form => allow_other_scripts or script_fit(known, @known_script(form)) != :different
+    form => allow_other_scripts or script_fit(reader.script, @known_script(form)) != :different
   )
   prove if is_plain { are_listed(allowed, reader) }
   prove if is_plain {
     every form: Tag {
-      if form.step().is_own(wanted) {
+      if form.step().is_own(reader.tag) {
         allowed.has(form) == @is_plain_fallback(form, reader, allow_other_scripts, max_variants)
       }
     }
@@ -255,17 +254,17 @@ fn Tables.chain_for(
   }
 
   spec unsorted = allowed
-  chain = allowed.sorted_by(form => Int(script_fit(known, @known_script(form))))
+  chain = allowed.sorted_by(form => Int(script_fit(reader.script, @known_script(form))))
   prove every form in chain { unsorted.has(form) }
   chain
 }
 
 // Puts each of the shortened forms in each step's region, with the reader's script and without.
-fn spellings(reader: Meaning, shortened: [Tag], steps: [Step]) -> List<Tag> {
+fn forms_in_steps(reader: Reader, shortened: [Tag], steps: [Step]) -> List<Tag> {
   claim result.size <= 2 * shortened.size * steps.size
-  claim every form in result { is_spelling(form, reader, shortened, steps) }
+  claim every form in result { is_form_in_steps(form, reader, shortened, steps) }
   claim every step in steps {
-    every short in shortened { has_spellings(result, reader, short, step) }
+    every short in shortened { has_forms_in_step(result, reader, short, step) }
   }
 
   spec are_ordered = has_own_steps(steps, reader.tag) and get_shorter(shortened)
@@ -277,17 +276,17 @@ fn spellings(reader: Meaning, shortened: [Tag], steps: [Step]) -> List<Tag> {
   var forms = List<Tag>()
   for at, step in steps {
     invariant forms.size <= 2 * shortened.size * at
-    invariant every form in forms { is_spelling(form, reader, shortened, steps[..at]) }
+    invariant every form in forms { is_form_in_steps(form, reader, shortened, steps[..at]) }
 
     spec earlier = forms
 
     for f, short in shortened {
       invariant every form in earlier { forms.has(form) }
       invariant every form in forms {
-        earlier.has(form) or is_spelling(form, reader, shortened[..f], [step])
+        earlier.has(form) or is_form_in_steps(form, reader, shortened[..f], [step])
       }
 
-      invariant every done in shortened[..f] { has_spellings(forms, reader, done, step) }
+      invariant every done in shortened[..f] { has_forms_in_step(forms, reader, done, step) }
       invariant if are_ordered { are_placed(forms, reader) }
 
       forms.push(Tag { ..short, script: usual, region: step.region })

@@ -35,5 +35,5 @@ fn without_modern_forms(aliases: [(Str, Str)]) -> List<(Str, Str)> {
       or (is_irregular(entry.0) and not is_irregular(entry.1) and parse(entry.0) == parse(entry.1))
   }
 
-  aliases.filter(entry => modern_form(spelling_of(entry.0)) != spelling_of(entry.1)[..])
+  aliases.filter(entry => modern_form(normalized(entry.0)) != normalized(entry.1)[..])
 }

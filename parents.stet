@@ -176,7 +176,7 @@ pub proof fn parents_keep_the_language(
         tables,
         plain,
         preferences[..at],
-        plain.reader_of(preferences[at]).tag.language,
+        plain.spec_meaning_of(preferences[at]).tag.language,
       )
     }
 

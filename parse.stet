@@ -100,13 +100,14 @@ fn split_pieces(text: Str) -> List<Text> {
     result.size == text.bytes.count(c => separators.has(c)) + 1
   }
 
-  spelling = spelling_of(text)
+  spelling = normalized(text)
   proof separators_are_counted(text)
   proof if modern_form(spelling) is some(modern) { modern_is_accepted(spelling, modern) }
   (modern_form(spelling) else spelling).split('-').map(piece => Text(piece))
 }
 
-fn spelling_of(text: Str) -> Text { text.lower_ascii().replace("_", "-") }
+// The text in lower case, with hyphens for its underscores.
+fn normalized(text: Str) -> Text { text.lower_ascii().replace("_", "-") }
 
 fn with_sorted_extensions(take tag: Tag) -> Tag {
   proved require tag.has_valid_parts()

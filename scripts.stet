@@ -22,11 +22,19 @@ pub fn Tables.script_of(self, tag: Tag) -> Text? {
   @meaning_of(tag).script
 }
 
+// What the tables make of a tag: its canonical form, and the script that it's in. That's the one
+// that it or an alias names, or else its default.
+type Meaning { tag: Tag, script: Text? }
+
+// The meaning of a tag that's asked for. In choosing, its script may be one that it takes from an
+// earlier preference, in place of its own.
+type Reader = Meaning
+
 fn Tables.meaning_of(self, tag: Tag) -> Meaning {
   claim if tag.is_well_formed() { result.is_well_formed() }
 
-  Meaning { tag: settled, script } = @aliases.replace_all(tag)
-  Meaning { script: script else @known_script(settled), tag: settled }
+  Settled { tag: settled, named_script } = @aliases.replace_all(tag)
+  Meaning { script: named_script else @known_script(settled), tag: settled }
 }
 
 // The tag has to be canonical already.
@@ -48,7 +56,7 @@ fn read_default_scripts(entries: [(Str, Str)], aliases: Aliases) -> DefaultScrip
     (key, script) = read_default_script(entry, aliases)
 
     // An alias such as sh to sr-Latn settles the script itself, and says nothing about plain sr.
-    if key.script is some(settled) and settled != script { fail refused(:conflict, entry) }
+    if key.named_script is some(settled) and settled != script { fail refused(:conflict, entry) }
     if key.tag.script is none
         and scripts.get_or_insert((key.tag.language, key.tag.region), script) != script {
       fail refused(:conflict, entry)
@@ -58,9 +66,9 @@ fn read_default_scripts(entries: [(Str, Str)], aliases: Aliases) -> DefaultScrip
   scripts
 }
 
-fn read_default_script(entry: (Str, Str), aliases: Aliases) -> (Meaning, Text) fails TableError {
+fn read_default_script(entry: (Str, Str), aliases: Aliases) -> (Settled, Text) fails TableError {
   claim if succeeds {
-    aliases.meaning_named(entry.0) == result.0
+    aliases.settled_side(entry.0) == result.0
       and aliases.script_named(entry) == result.1
       and result.0.tag.language is not none
       and is_script(result.1)
@@ -84,14 +92,14 @@ fn read_default_script(entry: (Str, Str), aliases: Aliases) -> (Meaning, Text) f
 // language says nothing about this one, so then only the aliases for any language count.
 fn Aliases.current_script(self, tag: Tag, script: Text) -> Text? {
   spelled = @replace_all(Tag { ..tag, script })
-  if spelled.tag.language == @replace_all(tag).tag.language { return spelled.script }
-  @replace_all(Tag { language: any_language, script }).script
+  if spelled.tag.language == @replace_all(tag).tag.language { return spelled.named_script }
+  @replace_all(Tag { language: any_language, script }).named_script
 }
 
 // How a translation's script compares with the reader's, best first. It's unknown if either is.
 pub type ScriptFit = same | unknown | different
 
-fn script_fit(wanted: Text?, offered: Text?) -> ScriptFit {
-  if wanted is none or offered is none { return :unknown }
-  if wanted == offered { :same } else { :different }
+fn script_fit(a: Text?, b: Text?) -> ScriptFit {
+  if a is none or b is none { return :unknown }
+  if a == b { :same } else { :different }
 }

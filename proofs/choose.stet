@@ -7,21 +7,21 @@ spec fn Tables.means(
   self,
   preferences: [Tag],
   at: Int,
-  want: Meaning,
+  reader: Reader,
   allow_other_scripts: Bool,
 ) -> Bool {
   require 0 <= at < preferences.size
 
   taken = if allow_other_scripts { none } else { @script_taken(preferences, at) }
-  own = @reader_of(preferences[at])
+  own = @spec_meaning_of(preferences[at])
   @meaning_of(preferences[at]) returns _
     and @meaning_of(preferences[at]) == own
-    and want.tag == own.tag
-    and want.script == (taken else own.script)
+    and reader.tag == own.tag
+    and reader.script == (taken else own.script)
 }
 
-spec fn has_script(wanted: [Meaning], language: Text?, script: Text?) -> Bool {
-  any want in wanted { want.tag.language == language and want.script == script }
+spec fn has_script(readers: [Reader], language: Text?, script: Text?) -> Bool {
+  any reader in readers { reader.tag.language == language and reader.script == script }
 }
 
 // The first form ranks strictly before every other.
@@ -30,12 +30,12 @@ spec fn starts_with_only(ranks: Map<Text, Int>, first: [u8]) -> Bool {
 }
 
 spec fn is_served(
-  want: Meaning,
+  reader: Reader,
   language: Text?,
   offered: [Meaning],
   allow_other_scripts: Bool,
 ) -> Bool {
   require fits(language else "")
 
-  any offer in offered { can_use(want, language, offer, allow_other_scripts) }
+  any offer in offered { can_use(reader, language, offer, allow_other_scripts) }
 }

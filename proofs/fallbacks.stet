@@ -3,7 +3,7 @@
 part of langtag
 
 // What's true of each of the reader's fallbacks, in any language.
-spec fn Tables.is_form_for(self, reader: Meaning, form: Tag, allow_other_scripts: Bool) -> Bool {
+spec fn Tables.is_form_for(self, reader: Reader, form: Tag, allow_other_scripts: Bool) -> Bool {
   (form == reader.tag
       or (@aliases.best_for(form) is none
         and (form.script is none or form.script == reader.script)))
@@ -38,7 +38,7 @@ spec fn has_own_steps(steps: [Step], tag: Tag) -> Bool {
     }
 }
 
-spec fn is_spelling(form: Tag, reader: Meaning, shortened: [Tag], steps: [Step]) -> Bool {
+spec fn is_form_in_steps(form: Tag, reader: Reader, shortened: [Tag], steps: [Step]) -> Bool {
   (form.script is none or form.script == reader.script)
     and (any step in steps { step.region == form.region })
     and any short in shortened {
@@ -46,12 +46,12 @@ spec fn is_spelling(form: Tag, reader: Meaning, shortened: [Tag], steps: [Step])
     }
 }
 
-spec fn has_spellings(forms: [Tag], reader: Meaning, short: Tag, step: Step) -> Bool {
+spec fn has_forms_in_step(forms: [Tag], reader: Reader, short: Tag, step: Step) -> Bool {
   forms.has(Tag { ..short, script: none, region: step.region })
     and forms.has(Tag { ..short, script: reader.script, region: step.region })
 }
 
-spec fn are_placed(forms: [Tag], reader: Meaning) -> Bool {
+spec fn are_placed(forms: [Tag], reader: Reader) -> Bool {
   every j in 0..forms.size {
     every i in 0..j {
       not are_own(forms[i], forms[j], reader) or forms[i].place(reader) < forms[j].place(reader)
@@ -59,7 +59,7 @@ spec fn are_placed(forms: [Tag], reader: Meaning) -> Bool {
   }
 }
 
-spec fn are_listed(forms: [Tag], reader: Meaning) -> Bool {
+spec fn are_listed(forms: [Tag], reader: Reader) -> Bool {
   every j in 0..forms.size {
     every i in 0..j {
       not are_own(forms[i], forms[j], reader) or is_listed_before(forms[i], forms[j], reader)
@@ -91,7 +91,7 @@ proof fn others_come_after(
   tables: Tables,
   first: [Tag],
   rest: [Tag],
-  reader: Meaning,
+  reader: Reader,
   allow_other_scripts: Bool,
   max_variants: Int,
 ) {
@@ -106,7 +106,7 @@ proof fn plain_chains_agree(
   plain: Tables,
   after: [Tag],
   before: [Tag],
-  reader: Meaning,
+  reader: Reader,
   allow_other_scripts: Bool,
   max_variants: Int,
 ) {

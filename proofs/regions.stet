@@ -54,7 +54,7 @@ proof fn settle_alike(aliases: Aliases, a: Tag, b: Tag, script: Text?) {
   require aliases.is_canonical(aliases.settled(b, script).tag)
   decreases a.weight(aliases.heaviest_first)
 
-  claim aliases.settled(a, script).script == aliases.settled(b, script).script
+  claim aliases.settled(a, script).named_script == aliases.settled(b, script).named_script
   claim aliases.cannot_tell_apart(aliases.settled(a, script).tag, aliases.settled(b, script).tag)
   claim aliases.settled(a, script).tag.region == a.region
   claim aliases.settled(b, script).tag.region == b.region

@@ -13,10 +13,10 @@ spec fn Aliases.agree(self, entries: [(Str, Str)], scripts: DefaultScripts) -> B
   (every key, script in scripts { key.0 is not none and is_script(script) })
     and (every key: (Text?, Text?) { scripts.get(key) == @listed_default(entries, key.0, key.1) })
     and every entry in entries {
-      @meaning_named(entry.0) is some(key)
+      @settled_side(entry.0) is some(key)
         and @script_named(entry) is some(script)
-        and (key.script == script
-          or (key.script is none
+        and (key.named_script == script
+          or (key.named_script is none
             and key.tag.script is none
             and scripts.get((key.tag.language, key.tag.region)) == script))
     }

@@ -238,7 +238,7 @@ fn Model.usable(
   )
 }
 
-fn Model.best_spelled(self, preference: Form, picked: Form, available: [Form]) -> Form {
+fn Model.written_most_like(self, preference: Form, picked: Form, available: [Form]) -> Form {
   var left = available.filter(
     offer => @canonical(offer) == @canonical(picked)
       and @fit(preference, offer) == @fit(preference, picked)
@@ -272,7 +272,7 @@ pub fn Model.choose(self, listed: [Form], available: [Form], allow: Bool) -> (In
     suiting = @usable(preference, @canonical(preference).language, available, allow)
     if suiting.is_empty() { continue }
     picked = @closest_or_relative(preferences[at..], suiting, allow)
-    return (at, try available.find(@best_spelled(preference, picked, available)), false)
+    return (at, try available.find(@written_most_like(preference, picked, available)), false)
   }
 
   for at, preference in preferences {
@@ -280,7 +280,7 @@ pub fn Model.choose(self, listed: [Form], available: [Form], allow: Bool) -> (In
       usable = @usable(preference, language, available, allow)
       if usable.is_empty() { continue }
       picked = @closest(preferences[at..], usable, allow)
-      return (at, try available.find(@best_spelled(preference, picked, available)), true)
+      return (at, try available.find(@written_most_like(preference, picked, available)), true)
     }
   }
 

@@ -64,7 +64,7 @@ spec fn Aliases.drop_no_script(self) -> Bool {
 }
 
 // The tag after the best alias has been applied, again and again until there's none.
-spec fn Aliases.settled(self, tag: Tag, script: Text?) -> Meaning {
+spec fn Aliases.settled(self, tag: Tag, script: Text?) -> Settled {
   require fits(script else "")
   decreases tag.weight(@heaviest_first)
 
@@ -73,7 +73,7 @@ spec fn Aliases.settled(self, tag: Tag, script: Text?) -> Meaning {
     return @settled(next, alias.script_after(script))
   }
 
-  Meaning { tag, script }
+  Settled { tag, named_script: script }
 }
 
 spec fn are_read_from(aliases: [Alias], entries: [(Str, Str)]) -> Bool {

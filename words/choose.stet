@@ -45,7 +45,7 @@ pub spec fn Tables.script_taken(self, preferences: [Tag], at: Int) -> Text? {
 spec fn Tables.first_script(self, tags: [Tag], language: Text?) -> Text? {
   last = tags.last() else return none
   if @first_script(tags[..tags.size - 1], language) is some(script) { return script }
-  meaning = @reader_of(last)
+  meaning = @spec_meaning_of(last)
   if meaning.tag.language == language { meaning.script } else { none }
 }
 

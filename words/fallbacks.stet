@@ -7,7 +7,7 @@ part of langtag
 spec fn Tables.has_plain_chain(
   self,
   chain: [Tag],
-  reader: Meaning,
+  reader: Reader,
   allow_other_scripts: Bool,
   max_variants: Int,
 ) -> Bool {
@@ -20,7 +20,7 @@ spec fn Tables.has_plain_chain(
 spec fn Tables.is_plain_fallback(
   self,
   form: Tag,
-  reader: Meaning,
+  reader: Reader,
   allow_other_scripts: Bool,
   max_variants: Int,
 ) -> Bool {
@@ -43,7 +43,7 @@ spec fn Tag.shortens(self, tag: Tag, max_variants: Int) -> Bool {
           and (@variants.size == tag.variants.size or @variants.size <= max_variants))))
 }
 
-spec fn Tables.are_ranked(self, forms: [Tag], reader: Meaning) -> Bool {
+spec fn Tables.are_ranked(self, forms: [Tag], reader: Reader) -> Bool {
   every j in 0..forms.size {
     every i in 0..j {
       not are_own(forms[i], forms[j], reader) or @is_ranked_before(forms[i], forms[j], reader)
@@ -51,27 +51,27 @@ spec fn Tables.are_ranked(self, forms: [Tag], reader: Meaning) -> Bool {
   }
 }
 
-spec fn are_own(a: Tag, b: Tag, reader: Meaning) -> Bool {
+spec fn are_own(a: Tag, b: Tag, reader: Reader) -> Bool {
   a.step().is_own(reader.tag) and b.step().is_own(reader.tag)
 }
 
 // The script that fits better comes first, then the canonical tag, and then the earlier place.
-spec fn Tables.is_ranked_before(self, a: Tag, b: Tag, reader: Meaning) -> Bool {
+spec fn Tables.is_ranked_before(self, a: Tag, b: Tag, reader: Reader) -> Bool {
   @fit_rank(a, reader) < @fit_rank(b, reader)
     or (@fit_rank(a, reader) == @fit_rank(b, reader) and is_listed_before(a, b, reader))
 }
 
-spec fn Tables.fit_rank(self, form: Tag, reader: Meaning) -> Int {
+spec fn Tables.fit_rank(self, form: Tag, reader: Reader) -> Int {
   Int(script_fit(reader.script, @known_script(form)))
 }
 
-spec fn is_listed_before(a: Tag, b: Tag, reader: Meaning) -> Bool {
+spec fn is_listed_before(a: Tag, b: Tag, reader: Reader) -> Bool {
   b != reader.tag and (a == reader.tag or a.place(reader) < b.place(reader))
 }
 
 // A form with a region comes first, then the one with more detail, and then the one that shows or
 // hides its script as the canonical tag does.
-spec fn Tag.place(self, reader: Meaning) -> (Int, Int, Int) {
+spec fn Tag.place(self, reader: Reader) -> (Int, Int, Int) {
   (Int(@region is none), -@detail(), Int((@script is none) != (reader.tag.script is none)))
 }
 

@@ -46,7 +46,7 @@ spec fn Aliases.give_parents(self, entries: [(Str, Str)], parents: Parents) -> B
 // The step that one side of an entry means, if it's fit for the table of parents.
 spec fn Aliases.step_named(self, side: Str) -> Step? {
   written = try tag_named(side)
-  settled = (try @meaning_named(side)).tag
+  settled = (try @settled_side(side)).tag
   if written.is_step() and settled.is_step() { settled.step() } else { none }
 }
 

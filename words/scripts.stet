@@ -12,10 +12,10 @@ pub spec fn Tables.fit_of(self, a: Tag, b: Tag) -> ScriptFit {
   if @scripts_differ(a, b) { :different } else { :same }
 }
 
-// What `meaning_of` returns. A lemma can't take for granted that a call of that returns.
-spec fn Tables.reader_of(self, tag: Tag) -> Meaning {
+// The spec of `meaning_of`. A lemma can't take for granted that a call of that returns.
+spec fn Tables.spec_meaning_of(self, tag: Tag) -> Meaning {
   settled = @aliases.settled(tag, tag.script)
-  Meaning { tag: settled.tag, script: settled.script else @known_script(settled.tag) }
+  Meaning { tag: settled.tag, script: settled.named_script else @known_script(settled.tag) }
 }
 
 // Writing the script into the tag leaves it in the same script, if it leaves it in its language.
@@ -35,7 +35,7 @@ spec fn Aliases.script_named(self, entry: (Str, Str)) -> Text? {
 // A tag's script, as it would be found by searching the caller's entries.
 spec fn Aliases.listed_script(self, entries: [(Str, Str)], tag: Tag) -> Text? {
   settled = @replace_all(tag)
-  settled.script
+  settled.named_script
     else @listed_default(entries, settled.tag.language, settled.tag.region)
     else @listed_default(entries, settled.tag.language, none)
 }
@@ -47,7 +47,7 @@ spec fn Aliases.listed_default(
   region: Text?,
 ) -> Text? {
   entry = entries.last() else return none
-  if @meaning_named(entry.0)?.tag is some(key)
+  if @settled_side(entry.0)?.tag is some(key)
       and key.language == language
       and key.script is none
       and key.region == region {

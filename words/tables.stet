@@ -12,4 +12,4 @@ spec fn tag_named(side: Str) -> Tag? {
 }
 
 // What one side of an entry means, once aliases are replaced.
-spec fn Aliases.meaning_named(self, name: Str) -> Meaning? { @replace_all(try tag_named(name)) }
+spec fn Aliases.settled_side(self, side: Str) -> Settled? { @replace_all(try tag_named(side)) }
