@@ -159,7 +159,6 @@ In `choose`, the reader's tag is the one preference that the choice is made for.
 ## What's only tested
 - Which piece and which problem a `ParseError` names, and the wording of all errors. The piece is compared with a plain reading of RFC 5646's grammar.
 - The text that a `LocaleError` quotes for an encoding or a modifier.
-- Which modifiers give a script, and the script of each.
 - Which tags are irregular, and the modern form of each.
 - Which tables `Tables.new` accepts, and why it refuses the others. The proofs would allow it to refuse too many. Refusals over regions and over parents are compared with the plain model in tests/model.tests.
 - These, which are compared with the same model:

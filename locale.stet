@@ -5,17 +5,6 @@ part of langtag
 const encoding_characters = ascii_set_where(c => c.is_letter() or c.is_digit() or c is '-' | '_')
 const modifier_characters = ascii_set_where(c => c.is_letter() or c.is_digit())
 
-// The script that a lower-case modifier gives.
-table modifier_script(modifier: Str) -> Str? {
-  "latin" or "latn"    => "Latn"
-  "iqtelif"            => "Latn"
-  "ijekavianlatin"     => "Latn"
-  "cyrillic" or "cyrl" => "Cyrl"
-  "devanagari"         => "Deva"
-  "shaw"               => "Shaw"
-  else                 => none
-}
-
 pub type ModifierProblem =
   | malformed
   | repeated        // It gives a variant that the tag has.
@@ -91,9 +80,7 @@ fn is_made_of(text: Str, characters: AsciiSet) -> Bool {
 fn with_modifier(take tag: Tag, modifier: Str) -> Tag fails LocaleError {
   proved require is_modifier(modifier)
 
-  piece = modifier.lower_ascii()
-  script = modifier_script(piece)
-  variant = modifier_variant(piece)
+  Additions { script, variant } = additions_of(modifier)
   if script is none and variant is none { return tag }
   if tag.language is none { fail LocaleError.bad_modifier(modifier, :needs_language) }
 
@@ -110,16 +97,23 @@ fn with_modifier(take tag: Tag, modifier: Str) -> Tag fails LocaleError {
   tag
 }
 
-fn gives_script(modifier: Str) -> Bool { modifier_script(modifier.lower_ascii()) is not none }
+// What a modifier adds to a tag.
+type Additions { script: Text? = none, variant: Text? = none }
 
-// The variant that a lower-case modifier gives.
-fn modifier_variant(piece: Str) -> Text? {
-  proved require is_modifier(piece) and is_lower(piece)
-
-  if piece == "ijekavianlatin" { return "ijekavsk" }
-  if modifier_script(piece) is not none or piece.size > max_piece_size { return none }
-  if kind_of(piece, "") is :variant { piece } else { none }
+fn additions_of(modifier: Str) -> Additions {
+  piece = modifier.lower_ascii()
+  match piece {
+    "latin" | "latn" | "iqtelif" => Additions { script: "Latn" }
+    "ijekavianlatin" => Additions { script: "Latn", variant: "ijekavsk" }
+    "cyrillic" | "cyrl" => Additions { script: "Cyrl" }
+    "devanagari" => Additions { script: "Deva" }
+    "shaw" => Additions { script: "Shaw" }
+    _ if has_variant_shape(piece) => Additions { variant: piece }
+    else => Additions {}
+  }
 }
+
+fn gives_script(modifier: Str) -> Bool { additions_of(modifier).script is not none }
 
 // Whatever `parse` accepts is a locale name with the same tag, except for POSIX.
 pub proof fn tag_is_a_locale_name(text: Str) {

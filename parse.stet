@@ -310,10 +310,14 @@ fn kind_of(piece: Str, language: Str) -> Kind? {
     3 if piece.bytes.all(c => c.is_digit()) => :region
     3 if is_letters(piece) and language.size <= 3 => :extended_language
     4 if is_letters(piece) => :script
-    4 if piece[0].is_digit() => :variant
-    5..=8 => :variant
+    _ if has_variant_shape(piece) => :variant
     else => none
   }
+}
+
+// The piece has to be made of letters and digits.
+fn has_variant_shape(piece: Str) -> Bool {
+  piece.size is 5..=8 or (piece.size == 4 and piece[0].is_digit())
 }
 
 fn is_letters(piece: Str) -> Bool { piece.bytes.all(c => c.is_letter()) }

@@ -29,8 +29,13 @@ pub spec fn is_modifier(text: [u8]) -> Bool {
 
 // The script that a name's modifier gives, if it has one that does.
 pub spec fn script_in_modifier(name: Str) -> Str? {
-  modifier = (try name.cut('@').1).lower_ascii()
-  if fits(modifier) { modifier_script(modifier) } else { none }
+  match (try name.cut('@').1).lower_ascii() {
+    "latin" | "latn" | "iqtelif" | "ijekavianlatin" => "Latn"
+    "cyrillic" | "cyrl" => "Cyrl"
+    "devanagari" => "Deva"
+    "shaw" => "Shaw"
+    else => none
+  }
 }
 
 // The variants that it gives, of which there's one at most.
