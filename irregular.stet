@@ -27,13 +27,17 @@ table modern_form(text: Str) -> Str? {
   else         => none
 }
 
-// Leaves out each alias from an irregular tag to its modern form. The registry lists those, but
-// `parse` has applied them already.
-fn without_modern_forms(aliases: [(Str, Str)]) -> List<(Str, Str)> {
+// Returns all the aliases but those that `parse` has applied already.
+fn kept_aliases(aliases: [(Str, Str)]) -> List<(Str, Str)> {
   claim every entry in aliases {
     result.has(entry)
       or (is_irregular(entry.0) and not is_irregular(entry.1) and parse(entry.0) == parse(entry.1))
   }
 
-  aliases.filter(entry => modern_form(normalized(entry.0)) != normalized(entry.1)[..])
+  aliases.filter(((from, to)) => not is_applied_by_parse(from, to))
+}
+
+// The alias is from an irregular tag to its modern form, as the registry's i-klingon to tlh is.
+fn is_applied_by_parse(from: Str, to: Str) -> Bool {
+  modern_form(normalized(from)) is some(modern) and modern == normalized(to)
 }

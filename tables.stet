@@ -70,8 +70,8 @@ pub fn Tables.new(
   claim never panics
   claim terminates
 
-  spec listed = without_modern_forms(aliases)
-  claim if succeeds { are_read_from(result.aliases.listed, listed) }
+  // The aliases are the caller's, in the same order.
+  claim if succeeds { are_read_from(result.aliases.listed, kept_aliases(aliases)) }
 
   // Each entry of default scripts is kept.
   claim if succeeds {
@@ -95,7 +95,7 @@ pub fn Tables.new(
       every region: Text {
         if parse(entry.0).region is none
             and is_region(region)
-            and not names_region(listed, default_scripts, region) {
+            and not names_region(kept_aliases(aliases), default_scripts, region) {
           result.script_of(Tag { ..parse(entry.0), region }) == result.script_of(parse(entry.0))
         }
       }
@@ -129,11 +129,11 @@ pub fn Tables.new(
 
   // The parents have no say in the other two tables.
   claim if succeeds {
-    identical(result.aliases, Aliases.new(listed))
+    identical(result.aliases, Aliases.new(kept_aliases(aliases)))
       and identical(result.default_scripts, read_default_scripts(default_scripts, result.aliases))
   }
 
-  kept = without_modern_forms(aliases)
+  kept = kept_aliases(aliases)
   checked = Aliases.new(kept)
   scripts = read_default_scripts(default_scripts, checked)
   var tables = Tables { aliases: checked, default_scripts: scripts, parents: Map() }
