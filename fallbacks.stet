@@ -169,10 +169,23 @@ fn Tables.chain_for(
   allow_other_scripts: Bool,
   max_variants: Size,
 ) -> List<Tag> {
+  // Each form is one that the reader may be given, and there are only so many for each step.
   claim every form in result {
     form.language == language and @is_form_for(reader, form, allow_other_scripts)
   }
 
+  claim every form in result {
+    form == reader.tag or any step in steps { step.region == form.region }
+  }
+
+  claim if are_well_formed(reader, language, steps) {
+    every form in result { form.is_well_formed() }
+  }
+
+  claim result.size <= (2 * max_variants + 8) * steps.size + Int(language == reader.tag.language)
+
+  // In the reader's own language, the canonical tag is first unless it has lost their script, and
+  // nothing that they'd have without parents is lost.
   claim if language == reader.tag.language and @known_script(reader.tag) == reader.script {
     result.first() == reader.tag
   }
@@ -183,80 +196,92 @@ fn Tables.chain_for(
     result.has(reader.tag)
   }
 
-  spec is_well_formed = reader.is_well_formed() and not steps.is_empty() and every step in steps {
-    step.language == language and (step.is_own(reader.tag) or step.is_well_formed())
-  }
-
-  claim if is_well_formed {
-    every form in result { form.is_well_formed() }
-  }
-
-  claim result.size <= (2 * max_variants + 8) * steps.size + Int(language == reader.tag.language)
-
-  claim every form in result {
-    form == reader.tag or any step in steps { step.region == form.region }
-  }
-
   claim if language == reader.tag.language and has_own_steps(steps, reader.tag) {
     @has_plain_chain(result, reader, allow_other_scripts, max_variants)
   }
 
-  is_own = language == reader.tag.language
-  shortened = if is_own {
+  forms = possible_forms(reader, language, steps, max_variants)
+  canonical = @canonical_forms(forms, reader, language)
+  @by_script_fit(canonical, reader, allow_other_scripts)
+}
+
+// Shortens the reader's tag in each way, and writes each of those for each step.
+fn possible_forms(reader: Reader, language: Text?, steps: [Step], max_variants: Size) -> List<Tag> {
+  claim result.size <= (2 * max_variants + 8) * steps.size
+  claim every form in result {
+    form.language == language
+      and (any step in steps { step.region == form.region })
+      and (form.script is none or form.script == reader.script)
+      and (form.private_use.is_empty() or form.private_use == reader.tag.private_use)
+      and (language == reader.tag.language or form.variants.is_empty())
+  }
+
+  claim if are_well_formed(reader, language, steps) {
+    every form in result { form.is_well_formed() }
+  }
+
+  claim if language == reader.tag.language and has_own_steps(steps, reader.tag) {
+    has_own_forms(result, reader, max_variants) and are_placed(result, reader)
+  }
+
+  // A variant belongs to its language, so it isn't carried into another.
+  shortened = if language == reader.tag.language {
     shortenings(reader.tag, max_variants)
   } else {
     shortenings(Tag { ..reader.tag, language, variants: [] }, max_variants)
   }
 
-  var forms = forms_in_steps(reader, shortened, steps)
-  spec is_plain = is_own and has_own_steps(steps, reader.tag)
-  prove if is_well_formed {
-    every form in forms { form.is_well_formed() }
-  }
+  forms_in_steps(reader, shortened, steps)
+}
 
-  prove every form in forms {
-    form.language == language and (is_own or form.variants.is_empty())
-  }
-
-  prove every form in forms {
-    form.private_use.is_empty() or form.private_use == reader.tag.private_use
-  }
-
-  prove if is_plain {
-    every form: Tag {
-      if form.step().is_own(reader.tag) {
-        forms.has(form)
-          == (Tag { ..form, script: reader.tag.script, region: reader.tag.region }.shortens(
-            reader.tag, max_variants,
-          ) and (form.script is none or form.script == reader.script))
+// Drops the forms that an alias says not to use, which spelling out a script or changing the region
+// can make. In the reader's own language, their canonical tag goes first.
+fn Tables.canonical_forms(
+  self,
+  take forms: List<Tag>,
+  reader: Reader,
+  language: Text?,
+) -> List<Tag> {
+  claim result.size <= (old forms).size + Int(language == reader.tag.language)
+  claim if language == reader.tag.language { result.first() == reader.tag }
+  claim if are_placed(old forms, reader) { are_listed(result, reader) }
+  claim every form: Tag {
+    result.has(form)
+      == if form == reader.tag {
+        language == reader.tag.language
+      } else {
+        (old forms).has(form) and @aliases.is_canonical(form)
       }
-    }
   }
 
-  // Spelling out a script or changing the region can make a form that an alias says not to use.
   forms.retain(form => form != reader.tag and @aliases.best_for(form) is none)
-  prove if is_plain { are_placed(forms, reader) }
-  if is_own { forms.insert(0, reader.tag) }
+  if language == reader.tag.language { forms.insert(0, reader.tag) }
+  forms
+}
+
+// Puts the forms in the reader's script first, and drops those in another unless they're allowed.
+fn Tables.by_script_fit(
+  self,
+  forms: [Tag],
+  reader: Reader,
+  allow_other_scripts: Bool,
+) -> List<Tag> {
+  claim result.size <= forms.size
+  claim if are_listed(forms, reader) { @are_ranked(result, reader) }
+  claim if forms.first() is some(first) and @known_script(first) == reader.script {
+    result.first() == first
+  }
+
+  claim every form: Tag {
+    result.has(form)
+      == (forms.has(form)
+        and (allow_other_scripts or script_fit(reader.script, @known_script(form)) != :different))
+  }
+
   allowed = forms.filter(
     form => allow_other_scripts or script_fit(reader.script, @known_script(form)) != :different
   )
-  prove if is_plain { are_listed(allowed, reader) }
-  prove if is_plain {
-    every form: Tag {
-      if form.step().is_own(reader.tag) {
-        allowed.has(form) == @is_plain_fallback(form, reader, allow_other_scripts, max_variants)
-      }
-    }
-  }
-
-  prove every form in allowed {
-    form.language == language and @is_form_for(reader, form, allow_other_scripts)
-  }
-
-  spec unsorted = allowed
-  chain = allowed.sorted_by(form => Int(script_fit(reader.script, @known_script(form))))
-  prove every form in chain { unsorted.has(form) }
-  chain
+  allowed.sorted_by(form => Int(script_fit(reader.script, @known_script(form))))
 }
 
 // Puts each of the shortened forms in each step's region, with the reader's script and without.

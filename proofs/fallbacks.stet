@@ -38,6 +38,24 @@ spec fn has_own_steps(steps: [Step], tag: Tag) -> Bool {
     }
 }
 
+// The reader's tag can be put in the language, and in each step's region, and still be well formed.
+spec fn are_well_formed(reader: Reader, language: Text?, steps: [Step]) -> Bool {
+  reader.is_well_formed() and not steps.is_empty() and every step in steps {
+    step.language == language and (step.is_own(reader.tag) or step.is_well_formed())
+  }
+}
+
+// The forms for the reader's own steps are just their tag's shortenings, with and without a script.
+spec fn has_own_forms(forms: [Tag], reader: Reader, max_variants: Int) -> Bool {
+  every form: Tag {
+    not form.step().is_own(reader.tag)
+      or forms.has(form)
+        == (Tag { ..form, script: reader.tag.script, region: reader.tag.region }.shortens(
+          reader.tag, max_variants,
+        ) and (form.script is none or form.script == reader.script))
+  }
+}
+
 spec fn is_form_in_steps(form: Tag, reader: Reader, shortened: [Tag], steps: [Step]) -> Bool {
   (form.script is none or form.script == reader.script)
     and (any step in steps { step.region == form.region })
