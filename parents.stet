@@ -80,13 +80,6 @@ fn Tables.line_of(self, tag: Tag) -> List<Step> {
   }
 }
 
-// The steps of the canonical tag's line that come before its language alone.
-fn Tables.regional_steps(self, tag: Tag) -> List<Step> {
-  var line = @line_of(tag)
-  line.truncate(line.find_where(step => step.region is none) else line.size)
-  line
-}
-
 // Entries are made canonical, so that one written with an old name still applies.
 fn read_parents(entries: [(Str, Str)], aliases: Aliases) -> Parents fails TableError {
   claim if succeeds { aliases.give_parents(entries, result) }

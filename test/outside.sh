@@ -6,7 +6,7 @@ set -eu
 copy=$(mktemp -d)
 trap 'rm -rf "$copy"' EXIT
 cp ./*.stet "$copy"
-for folder in words proofs; do
+for folder in choose words proofs; do
   mkdir "$copy/$folder"
   cp "$folder"/*.stet "$copy/$folder"
 done
