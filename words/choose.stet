@@ -1,4 +1,5 @@
-// What the claims mean by a translation that a reader can use.
+// What the claims mean by a translation that a reader can use. A word that ends in `_at` is about
+// the preference at a position in a list, where it may take its script from an earlier one.
 
 part of langtag
 
@@ -26,7 +27,45 @@ pub spec fn Tables.can_read(
   allow_other_scripts: Bool,
 ) -> Bool {
   (allow_other_scripts or not @scripts_differ(preference, translation))
-    and (translation.private_use.is_empty() or translation.private_use == preference.private_use)
+    and private_use_suits(preference, translation)
+}
+
+pub spec fn Tables.can_read_at(
+  self,
+  preferences: [Tag],
+  at: Int,
+  translation: Tag,
+  allow_other_scripts: Bool,
+) -> Bool {
+  require 0 <= at < preferences.size
+
+  fit = @fit_at(preferences, at, translation, allow_other_scripts)
+  (allow_other_scripts or fit != :different) and private_use_suits(preferences[at], translation)
+}
+
+spec fn private_use_suits(preference: Tag, translation: Tag) -> Bool {
+  translation.private_use.is_empty() or translation.private_use == preference.private_use
+}
+
+pub spec fn Tables.fit_at(
+  self,
+  preferences: [Tag],
+  at: Int,
+  translation: Tag,
+  allow_other_scripts: Bool,
+) -> ScriptFit {
+  require 0 <= at < preferences.size
+
+  spec_script_fit(@script_at(preferences, at, allow_other_scripts), @script_of(translation))
+}
+
+// A preference is in the script that it takes, or else in its own. None is taken if other scripts
+// are allowed.
+spec fn Tables.script_at(self, preferences: [Tag], at: Int, allow_other_scripts: Bool) -> Text? {
+  require 0 <= at < preferences.size
+
+  own = @script_of(preferences[at])
+  if allow_other_scripts { own } else { @script_taken(preferences, at) else own }
 }
 
 // The script that the preference at a position takes from an earlier one, if it takes any.
@@ -47,36 +86,4 @@ spec fn Tables.first_script(self, tags: [Tag], language: Text?) -> Text? {
   if @first_script(tags[..tags.size - 1], language) is some(script) { return script }
   meaning = @spec_meaning_of(last)
   if meaning.tag.language == language { meaning.script } else { none }
-}
-
-// These two are `fit_of` and `can_read` for a preference that may take a script.
-pub spec fn Tables.fit_at(
-  self,
-  preferences: [Tag],
-  at: Int,
-  translation: Tag,
-  allow_other_scripts: Bool,
-) -> ScriptFit {
-  require 0 <= at < preferences.size
-
-  if not allow_other_scripts
-      and @script_taken(preferences, at) is some(taken)
-      and @script_of(translation) is some(given) {
-    return if taken == given { :same } else { :different }
-  }
-
-  @fit_of(preferences[at], translation)
-}
-
-pub spec fn Tables.can_read_at(
-  self,
-  preferences: [Tag],
-  at: Int,
-  translation: Tag,
-  allow_other_scripts: Bool,
-) -> Bool {
-  require 0 <= at < preferences.size
-
-  (allow_other_scripts or @fit_at(preferences, at, translation, false) != :different)
-    and @can_read(preferences[at], translation, allow_other_scripts: true)
 }

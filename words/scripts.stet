@@ -8,8 +8,14 @@ pub spec fn Tables.scripts_differ(self, a: Tag, b: Tag) -> Bool {
 }
 
 pub spec fn Tables.fit_of(self, a: Tag, b: Tag) -> ScriptFit {
-  if @script_of(a) is none or @script_of(b) is none { return :unknown }
-  if @scripts_differ(a, b) { :different } else { :same }
+  spec_script_fit(@script_of(a), @script_of(b))
+}
+
+// The spec of `script_fit`.
+spec fn spec_script_fit(a: Text?, b: Text?) -> ScriptFit {
+  first = a else return :unknown
+  second = b else return :unknown
+  if first == second { :same } else { :different }
 }
 
 // The spec of `meaning_of`. A lemma can't take for granted that a call of that returns.
