@@ -16,21 +16,19 @@ pub data Choice {
 // Returns the closest translation for the earliest preference that any translation suits, or none
 // if the caller has to use its own default. Tags in both lists are made canonical first.
 //
-// Unless other scripts are allowed, a preference that's a language alone is in the script of the
-// first earlier one in that language whose script is known, since browsers add zh after zh-TW.
+// The choice is made in five stages, each of which has a file in choose/:
 //
-// Of those that suit it, one in the reader's script beats one whose script is unknown. Then the
-// order is that of the preference's fallbacks, then of later preferences' fallbacks, and last come
-// other forms of the language, such as en-US for a reader of en-GB. Ties go to the first listed.
-//
-// A relative, such as es-AR for a reader of es-MX if both have the parent es-419, then replaces any
-// pick but a fallback from a step before the reader's language alone.
-//
-// Only if no translation suits any preference are the other languages in their lines tried, in the
-// order of the preferences and then of each line.
-//
-// Last, of those with the pick's canonical tag and script fit, the choice is the one that's written
-// as the preference is, or else one whose language is, or else the first listed.
+// 1. Readers. Unless other scripts are allowed, a preference that's a language alone takes the
+//    first known script of an earlier one in that language, since browsers add zh after zh-TW.
+// 2. Deciding. The earliest preference that any translation suits decides. Only if there's none are
+//    the other languages in their lines tried, in the order of the preferences and of each line.
+// 3. Ranking. A translation in the reader's script beats one whose script is unknown. Then come the
+//    preference's fallbacks, then later preferences' fallbacks, and last other forms of the
+//    language, such as en-US for a reader of en-GB. Of those equally close, it picks the first.
+// 4. Relatives. One such as es-AR, for a reader of es-MX if both have the parent es-419, replaces
+//    any pick but a fallback from a step before the reader's language alone.
+// 5. Names. The pick settles the canonical tag and the script fit. If several translations have
+//    those, as mo and ro may, the choice is the one that's written most like the preference.
 pub fn Tables.choose(
   self,
   preferences: [Tag],
@@ -112,20 +110,18 @@ pub fn Tables.choose(
 
   readers = @readers_for(preferences, allow_other_scripts)
   offered = available.map(tag => @meaning_of(tag))
+
+  // The claims are about the caller's tags, and the stages work on what those mean.
   prove every at, reader in readers {
     every i, offer in offered {
       @fit_at(preferences, at, available[i], allow_other_scripts)
-        == script_fit(reader.script, offer.script)
+          == script_fit(reader.script, offer.script)
+        and @can_read_at(preferences, at, available[i], allow_other_scripts)
+          == can_use(reader, offer.tag.language, offer, allow_other_scripts)
     }
   }
 
-  prove every at, reader in readers {
-    every i, offer in offered {
-      @can_read_at(preferences, at, available[i], allow_other_scripts)
-        == can_use(reader, offer.tag.language, offer, allow_other_scripts)
-    }
-  }
-
+  // A language alone has no private use, so whatever suits it suits the one whose script it takes.
   prove every at, reader in readers {
     if not allow_other_scripts and @script_taken(preferences, at) is not none {
       reader.tag.private_use.is_empty()
@@ -136,7 +132,6 @@ pub fn Tables.choose(
   reader = readers[preference]
   prove @canonical(preferences[preference]) == reader.tag
   pick = @closest(readers[preference..], language, offered, allow_other_scripts)
-    else panic("one translation serves the preference")
   index = written_most_like(pick, preferences[preference], reader.script, available, offered)
   Choice {
     tag: available[index],

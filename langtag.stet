@@ -5,7 +5,7 @@ pub module
 part accept_language, irregular, locale, parse
 part aliases, parents, regions, scripts, tables
 part choose, fallbacks
-part choose/deciding, choose/ranking, choose/readers, choose/relatives, choose/ties
+part choose/readers, choose/deciding, choose/ranking, choose/relatives, choose/names
 
 // words/ defines the words that the package's promises use, in a file for each subject.
 part words/aliases, words/choose, words/fallbacks, words/grammar, words/locale

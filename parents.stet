@@ -162,27 +162,15 @@ pub proof fn parents_keep_the_language(
 
   if plain.choose(preferences, available, allow_other_scripts) returns some(before)
       and tables.choose(preferences, available, allow_other_scripts) returns choice {
-    prove every at in 0..preferences.size {
-      tables.script_taken(preferences, at) == plain.script_taken(preferences, at)
-    } by {
-      parents_change_no_first_script(
-        tables,
-        plain,
-        preferences[..at],
-        plain.spec_meaning_of(preferences[at]).tag.language,
-      )
-    }
-
+    // Each choice suits its preference under the other tables too, so neither can come later.
+    parents_change_no_fit(tables, plain, preferences, before, allow_other_scripts)
     prove available.has(before.tag)
-      and tables.same_language(preferences[before.preference], before.tag)
-      and tables.can_read_at(preferences, before.preference, before.tag, allow_other_scripts)
     prove choice is some(made)
       and not made.in_other_language
       and made.preference <= before.preference
     if choice is some(after) {
+      parents_change_no_fit(tables, plain, preferences, after, allow_other_scripts)
       prove available.has(after.tag)
-        and plain.same_language(preferences[after.preference], after.tag)
-        and plain.can_read_at(preferences, after.preference, after.tag, allow_other_scripts)
       prove after.preference == before.preference
     }
   }

@@ -10,50 +10,63 @@ type Distance { script_fit: Int, fallback_rank: Int, lacks_region: Bool, is_spec
 
 Distance is Ordered
 
-// Returns the position of the translation in the language that's best for the first preference.
+// Returns the position of the translation in the language that's best for the first reader. Later
+// readers only help to rank those that aren't the first one's fallbacks.
 fn Tables.closest(
   self,
   readers: [Reader],
   language: Text?,
   offered: [Meaning],
   allow_other_scripts: Bool,
-) -> Size? {
+) -> Size {
   require not readers.is_empty()
-  claim if result is some(index) {
-    index < offered.size and can_use(readers[0], language, offered[index], allow_other_scripts)
-  }
+  proved require is_served(readers[0], language, offered, allow_other_scripts)
+  claim result < offered.size
+    and can_use(readers[0], language, offered[result], allow_other_scripts)
 
+  // No translation that the reader can use has a script that fits better.
   claim every offer in offered {
     not can_use(readers[0], language, offer, allow_other_scripts)
-      or (result is some(index)
-        and Int(script_fit(readers[0].script, offered[index].script))
-          <= Int(script_fit(readers[0].script, offer.script)))
+      or Int(script_fit(readers[0].script, offered[result].script))
+        <= Int(script_fit(readers[0].script, offer.script))
   }
 
   // Nothing is closer than the reader's own canonical tag in their own script.
-  claim if language == readers[0].tag.language
-      and offered.has(readers[0])
-      and every offer in offered { offer.tag.is_well_formed() } {
-    result is some(index) and offered[index].tag == readers[0].tag
-  }
+  spec has_own_tag = language == readers[0].tag.language
+    and offered.has(readers[0])
+    and every offer in offered { offer.tag.is_well_formed() }
+  claim if has_own_tag { offered[result].tag == readers[0].tag }
 
   reader = readers[0]
   ranks = @fallback_ranks(readers, language, offered, allow_other_scripts)
+  candidates = candidates_for(reader, language, offered, ranks, allow_other_scripts)
+  pick = candidates.min_by(candidate => candidate.distance)
+    else panic("a reader who's served has a candidate")
+  proof if has_own_tag {
+    own_tag_is_closest(pick, candidates, reader, offered, allow_other_scripts)
+  }
+
+  if language != reader.tag.language { return pick.index }
+  @relative_instead(pick, candidates, reader, allow_other_scripts) else pick.index
+}
+
+// Returns each translation in the language that the reader can use, with its distance from them.
+fn candidates_for(
+  reader: Reader,
+  language: Text?,
+  offered: [Meaning],
+  ranks: Map<Text, Int>,
+  allow_other_scripts: Bool,
+) -> List<Candidate> {
+  claim are_candidates(result, reader, language, offered, allow_other_scripts)
+  claim if starts_with_only(ranks, reader.tag.written()) { ranks_first(reader.tag, result) }
+
   variants = Set.of(reader.tag.variants)
   var candidates = List<Candidate>()
   for index, offer in offered {
-    invariant every candidate in candidates {
-      candidate.index < index
-        and can_use(reader, language, offered[candidate.index], allow_other_scripts)
-        and candidate.distance.script_fit
-          == Int(script_fit(reader.script, offered[candidate.index].script))
-        and candidate.tag == offered[candidate.index].tag
-        and candidate.distance.fallback_rank == (ranks.get(candidate.tag.written()) else ranks.size)
-    }
-
-    invariant every at in 0..index {
-      not can_use(reader, language, offered[at], allow_other_scripts)
-        or any candidate in candidates { candidate.index == at }
+    invariant are_candidates(candidates, reader, language, offered[..index], allow_other_scripts)
+    invariant if starts_with_only(ranks, reader.tag.written()) {
+      ranks_first(reader.tag, candidates)
     }
 
     if can_use(reader, language, offer, allow_other_scripts) {
@@ -65,18 +78,7 @@ fn Tables.closest(
     }
   }
 
-  pick = try candidates.min_by(candidate => candidate.distance)
-  if language != reader.tag.language { return pick.index }
-  proof if offered.has(reader) and every offer in offered { offer.tag.is_well_formed() } {
-    prove any candidate in candidates { offered[candidate.index] == reader }
-    prove starts_with_only(ranks, reader.tag.written())
-    prove pick.distance.fallback_rank <= 0
-    prove pick.tag.written() == reader.tag.written()
-    writing_is_unique(pick.tag, reader.tag)
-    prove pick.tag == reader.tag
-  }
-
-  @relative_instead(pick, candidates, reader, allow_other_scripts) else pick.index
+  candidates
 }
 
 fn can_use(reader: Reader, language: Text?, offer: Meaning, allow_other_scripts: Bool) -> Bool {

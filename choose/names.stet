@@ -3,7 +3,7 @@
 part of langtag
 
 // Of the translations with the pick's canonical tag and script fit, returns the position of the one
-// that's written most like the preference. `script` is the reader's.
+// that's written most like the preference, or the first listed of those. `script` is the reader's.
 fn written_most_like(
   pick: Size,
   asked: Tag,
