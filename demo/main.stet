@@ -7,6 +7,7 @@ fn main() {
     ("zh", "Hans"),
     ("zh-TW", "Hant"),
     ("zh-HK", "Hant"),
+    ("zh-MO", "Hant"),
     ("sr", "Cyrl"),
   ])
 
