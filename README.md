@@ -34,7 +34,7 @@ The header is a browser's Accept-Language. The tables say that Chinese is Simpli
 | `tables.script_of(tag)` | Returns the tag's own script, or else the default for its language and region, or else that for its language, or else none. |
 | `tables.fallbacks(tag)` | Returns a *chain* of the canonical tag and its more general forms, closest first. With the tables above, `zh-TW` gives `zh-TW`, `zh-Hant-TW` and `zh-Hant`. |
 
-`choose` and `fallbacks` also take `allow_other_scripts: true`.
+`choose` and `fallbacks` also take `allow_other_scripts: true`. `fallbacks` takes `max_variants` too, which limits the variants that a shortened tag keeps.
 
 ## Writing your tables
 The package has no language data of its own, so you list what matters to you. All three tables are optional. Make them once, and keep them.
