@@ -98,7 +98,6 @@ proof fn own_tag_is_closest(
   // The reader's own tag is a candidate of the first rank, so the pick has that rank too. Ranks go
   // by a tag's text, but no two tags are written alike.
   prove any candidate in candidates { offered[candidate.index] == reader }
-  prove pick.distance.fallback_rank == 0
 
   writing_is_unique(offered[pick.index].tag, reader.tag)
 }
