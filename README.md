@@ -65,7 +65,7 @@ These hold for every text and every table. The words in italics are explained un
 - `parse_locale` follows the rules for *locale names*. It gives the same tag as `parse` for any text that `parse` accepts, apart from `POSIX`. A name's case, or a well-formed encoding, makes no difference.
 
 **Tables,** if `Tables.new` accepts them
-- Every alias is kept, unless `parse` has applied it already. `canonical` applies aliases until none matches, so a second call changes nothing. No alias changes private use or extensions.
+- Every alias is kept, unless `parse` has applied it already. `canonical` applies them by the rules for *aliases* until none matches, so a second call changes nothing. No alias changes private use or extensions.
 - A tag is in the script that it or its locale's modifier names, and each tag in your default scripts is in the one that you listed, unless an alias *overrules* that script. A tag has no script that doesn't come from itself or your tables.
 - A language's default script holds in each region that your aliases and default scripts never name.
 - The parents are just those that you listed, made canonical. They change no tag's canonical form or script.
@@ -79,8 +79,9 @@ These hold for every text and every table. The words in italics are explained un
 - A reader who'd get a translation without parents gets one with them, for the same preference, in the same language, and with a script that fits as well.
 
 **Fallbacks**
-- A chain has only canonical tags in the languages of the reader's line, with no private use but the reader's own. Unless you allow it, none is known to be in a different script.
-- A chain starts with the canonical tag, unless an alias has taken the reader's script out of that.
+- A line starts with the tag's language and region, and has no step twice. It has each step's language alone, and the parent of each step that has a region.
+- A chain has only canonical tags in the languages of the reader's line. They have no private use but the reader's own, and no variants outside the reader's language. Unless you allow it, none is known to be in a different script.
+- A chain starts with the canonical tag, unless an alias has taken the reader's script out of that. No other tag in it is spelled with a script that isn't the reader's.
 - Parents only add to a chain, and keep the order of the rest.
 - With no parents, a chain has at most 4 × `max_variants` + 17 tags. Each parent raises that limit by 4 × `max_variants` + 16.
 
@@ -93,7 +94,8 @@ No proof covers these:
 - The rest of the order among translations whose scripts fit equally. That includes *relatives*, and even that `en` beats `en-US` for a reader of `en-GB`.
 - The exact tags of a chain and steps of a line, their order, and which of a line's other languages is chosen. So it isn't proved that a reader of `nn` reaches its parent `nb`.
 - Which tables are accepted, and why the others aren't. The proofs would let `Tables.new` refuse too many.
-- The script that results when an alias overrules one, or gives one that another alias takes away, and the order of the variants that an alias leaves.
+- The script that results when an alias overrules one, or gives one that another alias takes away.
+- The order of the variants that an alias leaves.
 - Which headers are refused, which tags are read from one, and their order.
 - Which tags are the old ones, and the modern form of each.
 - The piece and the problem that a `ParseError` names, and the text of all errors.
