@@ -53,9 +53,8 @@ pub fn random_model(edit rng: random.Rng) -> Model {
   for _ in 0..rng.below(6) {
     language = pick(edit rng, ["aa", "aa", "bb"])
     region = pick(edit rng, ["", "XX", "YY"])
-    add_if_accepted(edit model, :script(Form { language, region }, pick(edit rng, [
-      "Latn", "Cyrl",
-    ])))
+    script = pick(edit rng, ["Latn", "Cyrl"])
+    add_if_accepted(edit model, :script(Form { language, region }, script))
   }
 
   model

@@ -3,7 +3,8 @@
 
 part of langtag
 
-// The chain's forms for the reader's own steps are just the plain chain's, in the same order.
+// A reader's own steps are their language in their region, and their language alone. The chain's
+// forms for those are just the plain chain's, in the same order.
 spec fn Tables.has_plain_chain(
   self,
   chain: [Tag],
