@@ -218,6 +218,14 @@ test "a later preference's own language beats an earlier one's parent" {
   }
 }
 
+test "a parent can put a choice in another language, but an alias can't" {
+  tables = Tables.new(aliases: [("tl", "fil")], parents: [("gl", "es")])
+  expect chosen(tables, "gl-ES", "en es") == "es, in another language"
+  expect chosen(tables, "gl-ES en", "en es") == "en"
+  expect tables.choose(tags("gl-ES en"), tags("en es"))?.preference == 1
+  expect chosen(tables, "tl-PH", "en fil") == "fil"
+}
+
 test "relatives play no part in another language" {
   tables = Tables.new(parents: [("ca", "es-ES"), ("es-AD", "es-ES")])
   expect tables.choose(tags("ca-ES"), tags("es-AD es"))?.tag == parse("es")
