@@ -9,7 +9,7 @@ pub data Choice {
   // The position of the preference that it was chosen for.
   preference: Size,
   script_fit: ScriptFit,
-  // Parents led to it from the preference's language, which you may reader to tell the reader.
+  // Parents led to it from the preference's language, which you may want to tell the reader.
   in_other_language: Bool = false,
 }
 
